@@ -1,0 +1,51 @@
+import crc
+
+fn sealed(header: Header, body: [u8], check: u32) -> List<u8> {
+  var packet = concat([[u8(0); 8], body, [u8(0); 4]])
+  seal(edit packet, header, check)
+  packet
+}
+
+fn last_two_of(header: Header) -> List<u8> { copy sealed(header, [], 0)[6..8] }
+
+test "an express packet is an ordinary Ethernet one" {
+  zeros = [u8(0); 60]
+  packet = sealed(:express, zeros, checksum(crc.crc32(0, zeros), is_last: true))
+  expect packet[..8] == [0x55, 0x55, 0x55, 0x55, 0x55, 0x55, 0x55, 0xd5]
+  expect packet[68..] == [0x08, 0x89, 0x12, 0x04]
+}
+
+test "pieces have the codes of 802.3br" {
+  counts: List<Count> = [0, 1, 2, 3]
+  expect counts.flat_map(n => last_two_of(:first(n)))
+    == [0x55, 0xe6, 0x55, 0x4c, 0x55, 0x7f, 0x55, 0xb3]
+  expect counts.flat_map(n => last_two_of(:later(n, 3 - n)))
+    == [0x61, 0xb3, 0x52, 0x7f, 0x9e, 0x4c, 0x2a, 0xe6]
+}
+
+test "a checksum's first two bytes are inverted when more follows" {
+  expect sealed(:first(0), [], checksum(0x0412_8908, is_last: false))[8..]
+    == [0xf7, 0x76, 0x12, 0x04]
+}
+
+test "a packet reads back as it was sealed" (header: Header, extra: List<u8>, check: u32) {
+  body = concat([[u8(7); 60], extra])
+  packet = sealed(header, body, check)
+  expect parse(packet) == Parts { header, body, check }
+}
+
+test "a packet below the minimum length isn't read" {
+  expect parse(sealed(:express, [u8(0); 59], 0)) is none
+  expect parse([]) is none
+}
+
+test "only 21 headers are known" {
+  var known = 0
+  for first in 0..256 {
+    for second in 0..256 {
+      known += Int(parse_header(u8(first), u8(second)) is not none)
+    }
+  }
+
+  expect known == 1 + 4 + 4 * 4
+}
