@@ -1,0 +1,37 @@
+// Frames and packets for tests. The packets are built from the format's description, without any of
+// the package's code.
+
+import crc
+import random
+
+pub fn frame_of(size: Size, seed: Int = 1) -> List<u8> {
+  var rng = random.new(seed)
+  rng.bytes(size)
+}
+
+pub fn express_packet(frame: [u8]) -> List<u8> {
+  concat([[u8(0x55); 7], [u8(0xd5)], frame, crc.crc32(0, frame).le_bytes()])
+}
+
+// The packet that carries `frame[from..to]`, as piece number `piece` of bulk frame number `number`.
+pub fn piece_packet(frame: [u8], from: Size, to: Size, number: Size, piece: Size) -> List<u8> {
+  starts: [u8; 4] = [0xe6, 0x4c, 0x7f, 0xb3]
+  resumes: [u8; 4] = [0x61, 0x52, 0x9e, 0x2a]
+  codes: [u8; 2] = if piece == 0 {
+    [0x55, starts[number % 4]]
+  } else {
+    [resumes[number % 4], starts[(piece - 1) % 4]]
+  }
+
+  sum = crc.crc32(0, frame[..to])
+  check = if to == frame.size { sum } else { sum ^ 0xffff }
+  concat([[u8(0x55); 6], codes, frame[from..to], check.le_bytes()])
+}
+
+// The packets of a frame that's cut at each of the given positions.
+pub fn cut_at(frame: [u8], positions: [Int], number: Size = 0) -> List<List<u8>> {
+  var edges: List<Int> = [0]
+  edges.extend(positions)
+  edges.push(frame.size)
+  List.filled_by(edges.size - 1, i => piece_packet(frame, edges[i], edges[i + 1], number, i))
+}

@@ -1,0 +1,112 @@
+// The far end of the cable. It stitches one bulk frame at a time together in a single buffer, and
+// lets express frames past without touching that buffer.
+
+import crc
+import ./packet { Count, Parts, checksum, next_count }
+
+// The largest Ethernet frame with a VLAN tag, not counting its checksum.
+pub const default_max_frame = 1518
+
+// What one packet amounted to. An express frame is borrowed from its packet. After `bulk`, the
+// receiver's `bulk_frame` returns the frame.
+pub type Arrival = express([u8]) | bulk | partial | dropped(Fault)
+
+pub table Fault   | meaning: Str {
+  unreadable      | "it's too short, or its header isn't known"
+  damaged         | "its checksum is wrong"
+  out_of_sequence | "an earlier piece of its frame is missing"
+  too_long        | "its frame doesn't fit in the buffer"
+}
+
+// Which piece a half-stitched frame needs, and the CRC-32 of what it has so far.
+data Awaited { frame: Count, piece: Count, sum: u32 }
+
+// The first `size` bytes of the buffer are a frame, which is whole unless a piece is awaited.
+pub type Receiver {
+  buffer: List<u8>,
+  size: Size = 0,
+  awaited: Awaited? = none,
+
+  // How many frames were begun and then thrown away, as a later piece was missing or was dropped.
+  pub readonly discarded: Size = 0,
+} where size <= buffer.size
+
+// Makes a receiver for bulk frames of up to `max_frame` bytes. It never allocates after this.
+pub fn Receiver.new(max_frame: Size = default_max_frame) -> Receiver {
+  Receiver { buffer: List.filled(max_frame, u8(0)) }
+}
+
+// Returns the bulk frame that was last completed. It's empty once another bulk packet has arrived,
+// so half a frame is never shown.
+pub fn Receiver.bulk_frame(self) -> [u8] {
+  @buffer[..if @is_stitching() { 0 } else { @size }]
+}
+
+// Whether part of a frame is in the buffer. If a frame's last piece is lost, this stays true until
+// the next bulk packet shows that.
+pub fn Receiver.is_stitching(self) -> Bool { @awaited is not none }
+
+// Takes the next packet off the wire. It may be given any bytes at all.
+pub fn Receiver.receive(edit self, bytes: [u8]) -> Arrival {
+  from bytes
+  claim never allocates
+
+  parts = packet.parse(bytes) else return :dropped(:unreadable)
+  match parts.header {
+    :express => {
+      if parts.check == crc.crc32(0, parts.body) {
+        :express(parts.body)
+      } else {
+        :dropped(:damaged)
+      }
+    }
+    :first(frame) => {
+      @clear()
+      @stitch(parts, frame, next_piece: 0, sum_so_far: 0)
+    }
+    :later(frame, piece) => {
+      if @awaited is some(awaited) and awaited.frame == frame and awaited.piece == piece {
+        return @stitch(parts, frame, next_count(piece), awaited.sum)
+      }
+
+      @clear()
+      :dropped(:out_of_sequence)
+    }
+  }
+}
+
+// Adds a piece to the buffer, or gives the frame up if the piece is bad.
+fn Receiver.stitch(
+  edit self,
+  parts: Parts,
+  frame: Count,
+  next_piece: Count,
+  sum_so_far: u32,
+) -> Arrival {
+  from parts
+
+  size = @size + parts.body.size
+  if size > @buffer.size {
+    @clear()
+    return :dropped(:too_long)
+  }
+
+  // The counts can't show that exactly four pieces were lost, but the checksum covers them all.
+  sum = crc.crc32(sum_so_far, parts.body)
+  is_last = parts.check == checksum(sum, is_last: true)
+  if not is_last and parts.check != checksum(sum, is_last: false) {
+    @clear()
+    return :dropped(:damaged)
+  }
+
+  @buffer[@size..size].copy_from(parts.body)
+  @size = size
+  @awaited = if is_last { none } else { Awaited { frame, piece: next_piece, sum } }
+  if is_last { :bulk } else { :partial }
+}
+
+fn Receiver.clear(edit self) {
+  if @is_stitching() { @discarded += 1 }
+  @awaited = none
+  @size = 0
+}

@@ -1,0 +1,113 @@
+import ./helpers { cut_at, express_packet, frame_of }
+
+// Feeds the packets in, and returns the bulk frames that come out.
+fn Receiver.bulk_from(edit self, packets: [List<u8>]) -> List<List<u8>> {
+  var frames = List<List<u8>>()
+  for bytes in packets {
+    if @receive(bytes) is :bulk { frames.push(copy @bulk_frame()) }
+  }
+
+  frames
+}
+
+test "an express frame passes between two pieces" {
+  picture = frame_of(300)
+  command = frame_of(60, seed: 2)
+  pieces = cut_at(picture, [100])
+  var receiver = Receiver.new()
+  expect receiver.receive(pieces[0]) == :partial
+  expect receiver.receive(express_packet(command)) == :express(command)
+  expect receiver.is_stitching() and receiver.bulk_frame().is_empty()
+  expect receiver.receive(pieces[1]) == :bulk and receiver.bulk_frame() == picture
+  expect not receiver.is_stitching() and receiver.discarded == 0
+}
+
+test "a frame comes out byte for byte, however it was cut" (
+  extras: List<u8>,
+  last: u8,
+  number: u8,
+) {
+  var positions = List<Int>(), size = 0
+  for extra in extras {
+    size += 60 + Int(extra)
+    positions.push(size)
+  }
+
+  frame = frame_of(size + 60 + Int(last))
+  var receiver = Receiver.new(frame.size)
+  expect receiver.bulk_from(cut_at(frame, positions, number)) == [frame]
+}
+
+// Two frames in a row, and every choice of pieces to lose. That includes runs of four, which the
+// counts can't see, and the end of one frame together with the start of the next.
+test "a frame comes out only if none of its pieces is lost" {
+  first = frame_of(420)
+  second = frame_of(240, seed: 2)
+
+  // With four frames lost in between, the second has the same number as the first.
+  packets =
+    cut_at(first, [60, 120, 180, 240, 300, 360]) + cut_at(second, [60, 120, 180], each(1, 4))
+  for lost in 0..1 << 11 {
+    var receiver = Receiver.new(), kept = List<List<u8>>(), expected = List<List<u8>>()
+    for i, bytes in packets {
+      if (lost >> i) & 1 == 0 { kept.push(bytes) }
+    }
+
+    if lost & 0x7f == 0 { expected.push(first) }
+    if lost >> 7 == 0 { expected.push(second) }
+    expect receiver.bulk_from(kept) == expected
+  }
+}
+
+test "a gap in the pieces discards the frame, once" {
+  pieces = cut_at(frame_of(240), [60, 120, 180])
+  var receiver = Receiver.new()
+  expect receiver.receive(pieces[0]) == :partial
+  expect receiver.receive(pieces[2]) == :dropped(:out_of_sequence)
+  expect receiver.receive(pieces[1]) == :dropped(:out_of_sequence)
+  expect receiver.discarded == 1
+}
+
+test "a lost last piece is noticed when the next frame starts" {
+  next = frame_of(60, seed: 2)
+  var receiver = Receiver.new()
+  expect receiver.bulk_from([cut_at(frame_of(120), [60])[0], cut_at(next, [], 1)[0]]) == [next]
+  expect receiver.discarded == 1
+}
+
+test "a piece that arrives twice isn't stitched in twice" {
+  pieces = cut_at(frame_of(180), [60, 120])
+  var receiver = Receiver.new()
+  expect receiver.bulk_from([pieces[0], pieces[1], pieces[1], pieces[2]]).is_empty()
+}
+
+test "any one flipped bit after the preamble loses the frame" {
+  pieces = cut_at(frame_of(180), [60, 120])
+  victim = each(0..3)
+  for bit in 6 * 8..72 * 8 {
+    var receiver = Receiver.new(), packets = copy pieces
+    packets[victim][bit / 8] ^= u8(1 << (bit % 8))
+    expect receiver.bulk_from(packets).is_empty()
+  }
+}
+
+test "a damaged express frame and noise leave the buffer alone" {
+  picture = frame_of(120)
+  pieces = cut_at(picture, [60])
+  var receiver = Receiver.new(), command = express_packet(frame_of(60))
+  command[20] ^= 1
+  expect receiver.receive(pieces[0]) == :partial
+  expect receiver.receive(command) == :dropped(:damaged)
+  expect receiver.receive([u8(0); 80]) == :dropped(:unreadable)
+  expect receiver.receive(pieces[1]) == :bulk and receiver.bulk_frame() == picture
+}
+
+test "a frame that outgrows the buffer is dropped, whether it was cut or not" {
+  frame = frame_of(121)
+  pieces = cut_at(frame, [60])
+  var receiver = Receiver.new(120)
+  expect receiver.receive(cut_at(frame, [])[0]) == :dropped(:too_long)
+  expect receiver.receive(pieces[0]) == :partial
+  expect receiver.receive(pieces[1]) == :dropped(:too_long)
+  expect not receiver.is_stitching()
+}
