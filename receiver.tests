@@ -22,11 +22,10 @@ test "an express frame passes between two pieces" {
   expect not receiver.is_stitching() and receiver.discarded == 0
 }
 
-test "a frame comes out byte for byte, however it was cut" (
-  extras: List<u8>,
-  last: u8,
-  number: u8,
-) {
+// How far each piece is above the minimum. With 64 pieces, the count wraps around many times.
+type Extras = List<u8> where it.size <= 64
+
+test "a frame comes out byte for byte, however it was cut" (extras: Extras, last: u8, number: u8) {
   var positions = List<Int>(), size = 0
   for extra in extras {
     size += 60 + Int(extra)
