@@ -1,0 +1,52 @@
+fn window(ticks: Int, take open: List<Queue>) -> Window { Window { ticks, open } }
+
+test "a window that opens no bulk queue is protected, in every cycle" {
+  timetable = Timetable.new([window(100, [7]), window(300, [0, 7]), window(50, [])], express: [7])
+  start = 450 * each(0, 1, 1_000_000_000_000)
+  expect [0, 99, 100, 399, 400, 449].map(offset => timetable.is_protected(start + offset))
+    == [true, true, false, false, true, true]
+  expect timetable.is_open(7, start + 399) and not timetable.is_open(7, start + 400)
+}
+
+test "a gate that's open at both ends of the cycle stays open across the join" {
+  timetable = Timetable.new([window(10, [0]), window(20, []), window(30, [0])], express: [])
+  expect timetable.gates_at(45).changes_at(0) == 70
+}
+
+test "a timetable that can't run is refused" {
+  expect Timetable.new([], []) fails :no_windows
+  expect Timetable.new([window(5, []), window(each(0, -1), [])], []) fails :empty_window(1)
+  expect Timetable.new([window(max_cycle, []), window(1, [])], []) fails :cycle_too_long
+  expect Timetable.new([window(1, []), window(Int.max_value(), [])], []) fails :cycle_too_long
+  expect Timetable.new([window(max_cycle, [])], []).cycle == max_cycle
+}
+
+type Brief = Int where 1 <= it <= 5
+type Queues = List<Queue> where it.size <= 8
+type Plan = List<(Brief, Queues)> where 1 <= it.size <= 6
+
+test "every gate agrees with a timetable that's written out tick by tick" (
+  plan: Plan,
+  express: Queues,
+) {
+  timetable = Timetable.new(plan.map(((ticks, open)) => window(ticks, open)), express)
+  var ticks = List<Queues>()
+  for _ in 0..3 {
+    for (length, open) in plan { ticks.grow_by(length, open) }
+  }
+
+  for gate in 0..gate_count {
+    states = ticks.map(open => {
+      if gate == bulk_gate { open.any(queue => not express.has(queue)) } else { open.has(gate) }
+    })
+
+    for tick in 0..2 * timetable.cycle {
+      gates = timetable.gates_at(tick)
+      expect (gates.open() & gate_bit(gate) != 0) == states[tick]
+      match states[tick..].find(not states[tick]) {
+        some(later) => expect gates.changes_at(gate) == tick + later
+        none => expect gates.changes_at(gate) >= no_change
+      }
+    }
+  }
+}
