@@ -1,0 +1,42 @@
+import ./helpers { frame_of }
+
+type Step = push(u8) | remove(u8)
+type Steps = List<Step> where it.size <= 100
+
+test "it behaves like a list of frames" (spare: u8, steps: Steps) {
+  capacity = 315 + Int(spare)
+  var queue = FrameQueue.new(capacity), model = List<(List<u8>, Int)>()
+  for now, step in steps {
+    match step {
+      :push(extra) => {
+        frame = frame_of(60 + Int(extra), seed: now)
+        fits = model.sum(entry => entry.0.size) + frame.size <= capacity
+        expect queue.has_room(frame.size) == fits
+        if fits {
+          queue.push(frame, now)
+          model.push((frame, now))
+        }
+      }
+      :remove(skip) => if not model.is_empty() {
+        (frame, offered_at) = model.remove(0)
+        expect queue.first() == Waiting { size: frame.size, offered_at }
+        offset = Int(skip) % frame.size
+        var out = List.filled(frame.size - offset, u8(0))
+        queue.read_first(offset, edit out)
+        expect out == frame[offset..]
+        queue.remove_first()
+      }
+    }
+
+    expect queue.is_empty() == model.is_empty()
+  }
+}
+
+test "the shortest frames can fill it to the last byte" {
+  var queue = FrameQueue.new(180)
+  for now in 0..3 { queue.push(frame_of(60), now) }
+  expect not queue.has_room(1)
+  queue.remove_first()
+  queue.push(frame_of(60), 3)
+  expect queue.first().offered_at == 1
+}
