@@ -3,6 +3,7 @@
 // When each gate next changes is worked out in advance, for every window. So the port can tell how
 // much room a frame has without looking ahead.
 
+import ./cuts { overhead }
 import ./window_index { WindowIndex, max_cycle }
 
 pub const queue_count = 8
@@ -55,6 +56,9 @@ pub type Timetable {
   internal readonly express: GateSet,
   rows: List<Row>,
   index: WindowIndex,
+
+  // The most ticks that each gate stays open for.
+  longest_open: [Int; gate_count],
 } where 0 < cycle <= max_cycle
 
 // Makes a timetable whose first window starts at tick 0. The queues in `express` carry express
@@ -74,8 +78,18 @@ pub fn Timetable.new(windows: [Window], express: [Queue]) -> Timetable fails Bad
     cycle += window.ticks
   }
 
-  for gate in 0..gate_count { find_changes(edit rows, gate, cycle) }
-  Timetable { cycle, express: express_set, index: WindowIndex.new(rows.map(row => row.end)), rows }
+  var longest_open = [0; gate_count]
+  for gate in 0..gate_count {
+    find_changes(edit rows, gate, cycle)
+    for row in rows {
+      if row.is_open(gate) {
+        longest_open[gate] = max(longest_open[gate], row.changes[gate] - row.start)
+      }
+    }
+  }
+
+  index = WindowIndex.new(rows.map(row => row.end))
+  Timetable { cycle, express: express_set, rows, index, longest_open }
 }
 
 fn set_of(queues: [Queue]) -> GateSet {
@@ -116,6 +130,16 @@ internal fn Gates.open(self) -> GateSet { @row.open }
 // Returns the tick at which an open gate next closes, or a closed one next opens.
 internal fn Gates.changes_at(self, gate: Gate) -> Int { @cycle_start + @row.changes[gate] }
 
+// Returns the first tick at which any of these gates changes.
+internal fn Gates.first_change(self, among: GateSet) -> Int {
+  var first = no_change
+  for gate in 0..gate_count {
+    if among & gate_bit(gate) != 0 { first = min(first, @row.changes[gate]) }
+  }
+
+  @cycle_start + first
+}
+
 pub fn Timetable.is_open(self, queue: Queue, tick: Int) -> Bool {
   require tick >= 0
 
@@ -129,3 +153,8 @@ pub fn Timetable.is_protected(self, tick: Int) -> Bool {
 }
 
 pub fn Timetable.is_express(self, queue: Queue) -> Bool { @express & gate_bit(queue) != 0 }
+
+// Whether a frame of this size would ever be sent, if it had the wire to itself.
+pub fn Timetable.can_carry(self, queue: Queue, size: Size) -> Bool {
+  size + overhead <= @longest_open[queue]
+}

@@ -1,0 +1,68 @@
+import ./helpers { express_packet, frame_of, piece_packet }
+import ./timetable { Window }
+
+// Queues 6 and 7 are express in all of these tests.
+fn port_with(windows: [Window], limits: Limits = Limits {}) -> Port {
+  Port.new(Timetable.new(windows, express: [6, 7]), limits)
+}
+
+fn window(ticks: Int, take open: List<Queue>) -> Window { Window { ticks, open } }
+
+fn open_port() -> Port { port_with([window(1000, [0, 1, 6, 7])]) }
+
+// Runs to `until`, and returns the queue, start and size of each transmission.
+fn Port.run(edit self, until: Tick = 100_000) -> List<(Int, Int, Int)> {
+  var log = List<(Int, Int, Int)>()
+  while @next(until) is some(sent) { log.push((sent.queue, sent.start, sent.size)) }
+  log
+}
+
+test "express queues go first, and then the higher number" {
+  var egress = Port.new(Timetable.new([window(9, [0, 1, 2, 3])], express: [0, 2]))
+  for queue in 0..4 { egress.offer(queue, frame_of(76)) }
+  expect egress.run() == [(2, 0, 76), (0, 100, 76), (3, 200, 76), (1, 300, 76)]
+  expect not egress.has_frames() and egress.now == 100_000
+}
+
+test "a transmission is returned when it ends, with its packet" {
+  var egress = open_port()
+  egress.offer(7, frame_of(60))
+  egress.offer(0, frame_of(70))
+  expect egress.next(83) is none and egress.now == 83
+  expect egress.next(84) is not none and egress.packet() == express_packet(frame_of(60))
+  expect egress.next(500) is not none and egress.now == 178
+  expect egress.packet() == piece_packet(frame_of(70), 0, 70, number: 0, piece: 0)
+}
+
+test "a frame waits for its gate, and has to end before that closes" {
+  var egress = port_with([window(500, [0]), window(84, [7]), window(84, [6, 7])])
+  for _ in 0..3 { egress.offer(7, frame_of(60)) }
+  expect egress.run() == [(7, 500, 60), (7, 584, 60), (7, 1168, 60)]
+}
+
+test "a lower queue uses the room that a higher one's frame doesn't fit in" {
+  var egress = port_with([window(300, [6, 7]), window(100, [])])
+  _ = egress.run(until: 200)
+  egress.offer(7, frame_of(77))
+  egress.offer(6, frame_of(76))
+  expect egress.run() == [(6, 200, 76), (7, 400, 77)]
+}
+
+test "a frame is refused, and leaves no trace, if it can't be sent or stored" {
+  var egress = port_with([window(200, [7, 0]), window(1, [0])], Limits { queue_bytes: 2000 })
+  expect egress.offer(7, frame_of(59)) fails :too_short
+  expect egress.offer(0, frame_of(1519)) fails :too_long
+  expect egress.offer(7, frame_of(177)) fails :never_fits
+  expect egress.offer(1, frame_of(60)) fails :never_fits
+  egress.offer(0, frame_of(1518))
+  expect egress.offer(0, frame_of(483)) fails :queue_full
+  egress.offer(0, frame_of(482))
+  expect egress.run() == [(0, 0, 1518), (0, 1542, 482)]
+}
+
+test "the clock can jump to its very end" {
+  var egress = port_with([window(100, [7]), window(28, [])])
+  expect egress.run(until: last_tick - 129).is_empty()
+  for _ in 0..2 { egress.offer(7, frame_of(60)) }
+  expect egress.run(until: last_tick) == [(7, last_tick - 128, 60)]
+}
