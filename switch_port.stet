@@ -5,11 +5,11 @@
 
 import arrays
 import crc
-import ./cuts { header_size, min_piece, overhead }
+import ./cuts { header_size, largest_piece, min_piece, overhead }
 import ./frame_queue { FrameQueue }
 import ./packet { Count, Header, checksum, framing_size, next_count }
 import ./receiver { default_max_frame }
-import ./timetable { GateSet, Gates, Queue, Timetable, gate_bit, queue_count }
+import ./timetable { GateSet, Gates, Queue, Timetable, bulk_gate, gate_bit, queue_count }
 
 // At 10 Gb/s, that's 58 years.
 pub const last_tick = 1 << 61
@@ -31,11 +31,15 @@ pub Refusal is Shown {
   fn text(self) -> Text { "the frame was refused, as {@meaning}" }
 }
 
-// One packet on the wire, which carries `size` bytes of the first frame in `queue`.
-pub data Transmission { queue: Queue, start: Tick, size: Size }
+// One packet on the wire. It carries `size` bytes of a frame from `queue`, starting `offset` bytes
+// into the frame, and leaves `left` bytes for later pieces.
+pub data Transmission { queue: Queue, start: Tick, offset: Size, size: Size, left: Size }
 
 // Returns the tick at which the wire is free again, after the packet and the gap that follows it.
 pub fn Transmission.end(self) -> Int { @start + @size + overhead }
+
+// A bulk frame that has been cut: how much of it has gone, the CRC-32 of that, and its next piece.
+data Suspended { queue: Queue, sent: Size, sum: u32, next_piece: Count }
 
 pub type Port {
   pub readonly timetable: Timetable,
@@ -46,6 +50,7 @@ pub type Port {
   // The queues that aren't empty. A frame stays in its queue until all of it has been sent.
   waiting: GateSet = 0,
   on_wire: Transmission? = none,
+  suspended: Suspended? = none,
   bulk_frame_number: Count = 0,
   packet_buffer: List<u8>,
   packet_size: Size = 0,
@@ -95,7 +100,7 @@ pub fn Port.next(edit self, until: Tick) -> Transmission? {
     gates = @timetable.gates_at(@now)
     match @pick(gates) {
       some(picked) => @on_wire = picked
-      none => @now = min(gates.first_change(@waiting), until)
+      none => @now = min(gates.first_change(@awaited_gates()), until)
     }
   }
 
@@ -111,38 +116,90 @@ pub fn Port.next(edit self, until: Tick) -> Transmission? {
   sent
 }
 
-// Chooses what to send now. Express queues go before bulk ones, and higher numbers before lower.
-fn Port.pick(self, gates: Gates) -> Transmission? {
-  express = @timetable.express
-  queue =
-    try (@first_ready(@waiting & express, gates) else @first_ready(@waiting & ~express, gates))
-  Transmission { queue, start: @now, size: @queues[queue].first().size }
+// The gates that matter to the frames that could go next. The receiver has one buffer, so no other
+// bulk frame can start while one is suspended. That one therefore doesn't wait for its own gate.
+fn Port.awaited_gates(self) -> GateSet {
+  if @suspended is none { @waiting } else { (@waiting & @timetable.express) | gate_bit(bulk_gate) }
 }
 
-fn Port.first_ready(self, among: GateSet, gates: Gates) -> Queue? {
-  candidates = among & gates.open()
+// Chooses what to send now: an express frame, or else the suspended one, or else a new bulk frame.
+// Higher queues go before lower ones.
+fn Port.pick(self, gates: Gates) -> Transmission? {
+  if @ready_express(gates, @now) is some(queue) { return @piece(queue, 0, @first_size(queue)) }
+  if not gates.is_open(bulk_gate) { return none }
+
+  protected_at = gates.changes_at(bulk_gate)
+  if @suspended is some(frame) {
+    size = try largest_piece(@first_size(frame.queue) - frame.sent, protected_at - @now)
+    return @piece(frame.queue, frame.sent, size)
+  }
+
+  candidates = @waiting & gates.open() & ~@timetable.express
   for queue in reverse 0..queue_count {
     if candidates & gate_bit(queue) == 0 { continue }
-    if @now + @queues[queue].first().size + overhead <= gates.changes_at(queue) { return queue }
+
+    // Cutting a frame just because its gate closes would let it resume at once, in another queue's
+    // time. So it has to fit whole, unless it's a protected window that closes the gate.
+    closes_at = gates.changes_at(queue)
+    size = largest_piece(@first_size(queue), closes_at - @now) else continue
+    if size == @first_size(queue) or closes_at == protected_at { return @piece(queue, 0, size) }
   }
 
   none
 }
 
-// Builds the packet of a transmission that has ended, and takes its frame out of the queue.
-fn Port.finish(edit self, sent: Transmission) {
-  var header = Header.express
-  if not @timetable.is_express(sent.queue) {
-    header = :first(@bulk_frame_number)
-    @bulk_frame_number = next_count(@bulk_frame_number)
+// Returns the highest express queue whose first frame could start at `tick`, and end before its
+// gate closes. `gates` are those of that tick.
+fn Port.ready_express(self, gates: Gates, tick: Int) -> Queue? {
+  candidates = @waiting & gates.open() & @timetable.express
+  for queue in reverse 0..queue_count {
+    if candidates & gate_bit(queue) == 0 { continue }
+    if tick + @first_size(queue) + overhead <= gates.changes_at(queue) { return queue }
   }
 
+  none
+}
+
+fn Port.first_size(self, queue: Queue) -> Size { @queues[queue].first().size }
+
+fn Port.piece(self, queue: Queue, offset: Size, size: Size) -> Transmission {
+  Transmission { queue, start: @now, offset, size, left: @first_size(queue) - offset - size }
+}
+
+// Builds the packet of a transmission that has ended, and suspends its frame or is done with it.
+fn Port.finish(edit self, sent: Transmission) {
+  is_last = sent.left == 0
+  if @timetable.is_express(sent.queue) {
+    _ = @build_packet(sent, :express, 0)
+  } else {
+    (header, sum_so_far, next_piece) = @bulk_header()
+    sum = @build_packet(sent, header, sum_so_far)
+    if is_last {
+      @suspended = none
+      @bulk_frame_number = next_count(@bulk_frame_number)
+    } else {
+      @suspended = Suspended { queue: sent.queue, sent: sent.offset + sent.size, sum, next_piece }
+    }
+  }
+
+  if is_last {
+    @queues[sent.queue].remove_first()
+    if @queues[sent.queue].is_empty() { @waiting &= ~gate_bit(sent.queue) }
+  }
+}
+
+// Returns the next bulk piece's header, its frame's CRC-32 so far, and the count that follows it.
+fn Port.bulk_header(self) -> (Header, u32, Count) {
+  frame = @suspended else return (:first(@bulk_frame_number), 0, 0)
+  (:later(@bulk_frame_number, frame.next_piece), frame.sum, next_count(frame.next_piece))
+}
+
+// Returns the CRC-32 of the frame up to the end of this packet.
+fn Port.build_packet(edit self, sent: Transmission, header: Header, sum_so_far: u32) -> u32 {
   @packet_size = sent.size + framing_size
   edit body = @packet_buffer[header_size..header_size + sent.size]
-  @queues[sent.queue].read_first(0, edit body)
-  sum = crc.crc32(0, body)
-  packet.seal(edit @packet_buffer[..@packet_size], header, checksum(sum, is_last: true))
-
-  @queues[sent.queue].remove_first()
-  if @queues[sent.queue].is_empty() { @waiting &= ~gate_bit(sent.queue) }
+  @queues[sent.queue].read_first(sent.offset, edit body)
+  sum = crc.crc32(sum_so_far, body)
+  packet.seal(edit @packet_buffer[..@packet_size], header, checksum(sum, is_last: sent.left == 0))
+  sum
 }

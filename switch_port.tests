@@ -1,4 +1,4 @@
-import ./helpers { express_packet, frame_of, piece_packet }
+import ./helpers { cut_at, express_packet, frame_of, piece_packet }
 import ./timetable { Window }
 
 // Queues 6 and 7 are express in all of these tests.
@@ -65,4 +65,52 @@ test "the clock can jump to its very end" {
   expect egress.run(until: last_tick - 129).is_empty()
   for _ in 0..2 { egress.offer(7, frame_of(60)) }
   expect egress.run(until: last_tick) == [(7, last_tick - 128, 60)]
+}
+
+test "a bulk frame is cut to end as a protected window begins, and resumes after it" {
+  var egress = port_with([window(500, [0]), window(100, [7])])
+  egress.offer(0, frame_of(1000))
+  egress.offer(7, frame_of(60))
+  expect egress.run() == [(0, 0, 476), (7, 500, 60), (0, 600, 464), (0, 1200, 60)]
+}
+
+test "a frame that can't be cut waits until after the protected window" {
+  var egress = port_with([window(500, [0]), window(100, [])])
+  _ = egress.run(until: 358)
+  egress.offer(0, frame_of(119))
+  expect egress.run() == [(0, 600, 119)]
+}
+
+test "a suspended frame goes before other bulk frames, even through a closed gate" {
+  var egress = port_with([window(200, [0]), window(100, []), window(900, [1])])
+  egress.offer(0, frame_of(500))
+  egress.offer(1, frame_of(60))
+  expect egress.run() == [(0, 0, 176), (0, 300, 324), (1, 648, 60)]
+}
+
+test "a frame isn't cut merely to hand over to another bulk queue" {
+  var egress = port_with([window(600, [0]), window(600, [1])])
+  for _ in 0..2 { egress.offer(0, frame_of(400)) }
+  expect egress.offer(0, frame_of(577)) fails :never_fits
+  expect egress.run() == [(0, 0, 400), (0, 1200, 400)]
+}
+
+test "a frame that could start but might never finish is refused" {
+  var egress = port_with([window(142, [0]), window(100, [])])
+  expect egress.offer(0, frame_of(237)) fails :never_fits
+
+  var roomier = port_with([window(143, [0]), window(100, [])])
+  roomier.offer(0, frame_of(238))
+  expect roomier.run() == [(0, 0, 119), (0, 243, 119)]
+}
+
+test "pieces and frames are numbered in turn" {
+  var egress = port_with([window(143, [0]), window(100, [])])
+  frame = frame_of(7 * 119)
+  for number in 0..5 {
+    egress.offer(0, frame)
+    for expected in cut_at(frame, [119, 238, 357, 476, 595, 714], number) {
+      expect egress.next(last_tick) is not none and egress.packet() == expected
+    }
+  }
 }

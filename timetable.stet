@@ -3,7 +3,7 @@
 // When each gate next changes is worked out in advance, for every window. So the port can tell how
 // much room a frame has without looking ahead.
 
-import ./cuts { overhead }
+import ./cuts { largest_piece, longest_uncuttable, min_piece, overhead }
 import ./window_index { WindowIndex, max_cycle }
 
 pub const queue_count = 8
@@ -59,6 +59,9 @@ pub type Timetable {
 
   // The most ticks that each gate stays open for.
   longest_open: [Int; gate_count],
+
+  // The same, but only counting the times when a protected window is what closes it.
+  longest_until_protected: [Int; gate_count],
 } where 0 < cycle <= max_cycle
 
 // Makes a timetable whose first window starts at tick 0. The queues in `express` carry express
@@ -78,18 +81,33 @@ pub fn Timetable.new(windows: [Window], express: [Queue]) -> Timetable fails Bad
     cycle += window.ticks
   }
 
-  var longest_open = [0; gate_count]
-  for gate in 0..gate_count {
-    find_changes(edit rows, gate, cycle)
-    for row in rows {
-      if row.is_open(gate) {
-        longest_open[gate] = max(longest_open[gate], row.changes[gate] - row.start)
+  for gate in 0..gate_count { find_changes(edit rows, gate, cycle) }
+
+  Timetable {
+    cycle,
+    express: express_set,
+    index: WindowIndex.new(rows.map(row => row.end)),
+    longest_open: longest_openings(rows, (_, _) => true),
+    longest_until_protected: longest_openings(
+      rows,
+      (row, closes) => closes == row.changes[bulk_gate],
+    ),
+    rows,
+  }
+}
+
+// Returns each gate's longest opening, among those that `counts` accepts given when they close.
+fn longest_openings(rows: [Row], counts: fn(Row, Int) -> Bool) -> [Int; gate_count] {
+  var longest = [0; gate_count]
+  for row in rows {
+    for gate, closes in row.changes {
+      if row.is_open(gate) and counts(row, closes) {
+        longest[gate] = max(longest[gate], closes - row.start)
       }
     }
   }
 
-  index = WindowIndex.new(rows.map(row => row.end))
-  Timetable { cycle, express: express_set, rows, index, longest_open }
+  longest
 }
 
 fn set_of(queues: [Queue]) -> GateSet {
@@ -127,6 +145,8 @@ internal fn Timetable.gates_at(self, tick: Int) -> Gates {
 
 internal fn Gates.open(self) -> GateSet { @row.open }
 
+internal fn Gates.is_open(self, gate: Gate) -> Bool { @row.is_open(gate) }
+
 // Returns the tick at which an open gate next closes, or a closed one next opens.
 internal fn Gates.changes_at(self, gate: Gate) -> Int { @cycle_start + @row.changes[gate] }
 
@@ -143,18 +163,24 @@ internal fn Gates.first_change(self, among: GateSet) -> Int {
 pub fn Timetable.is_open(self, queue: Queue, tick: Int) -> Bool {
   require tick >= 0
 
-  @gates_at(tick).row.is_open(queue)
+  @gates_at(tick).is_open(queue)
 }
 
 pub fn Timetable.is_protected(self, tick: Int) -> Bool {
   require tick >= 0
 
-  not @gates_at(tick).row.is_open(bulk_gate)
+  not @gates_at(tick).is_open(bulk_gate)
 }
 
 pub fn Timetable.is_express(self, queue: Queue) -> Bool { @express & gate_bit(queue) != 0 }
 
 // Whether a frame of this size would ever be sent, if it had the wire to itself.
 pub fn Timetable.can_carry(self, queue: Queue, size: Size) -> Bool {
-  size + overhead <= @longest_open[queue]
+  if size + overhead <= @longest_open[queue] { return true }
+  if @is_express(queue) or size < min_piece { return false }
+
+  // It has to be able to start, and express traffic may then leave it with a rest that can't be
+  // cut.
+  largest_piece(size, @longest_until_protected[queue]) is not none
+    and @longest_open[bulk_gate] >= longest_uncuttable
 }
