@@ -5,7 +5,7 @@
 
 import arrays
 import crc
-import ./cuts { header_size, largest_piece, min_piece, overhead }
+import ./cuts { earliest_cut, header_size, largest_piece, min_piece, overhead }
 import ./frame_queue { FrameQueue }
 import ./packet { Count, Header, checksum, framing_size, next_count }
 import ./receiver { default_max_frame }
@@ -85,8 +85,12 @@ pub fn Port.offer(edit self, queue: Queue, frame: [u8]) fails Refusal {
   if not @timetable.can_carry(queue, frame.size) { fail :never_fits }
   if not @queues[queue].has_room(frame.size) { fail :queue_full }
 
+  is_first = @queues[queue].is_empty()
   @queues[queue].push(frame, @now)
   @waiting |= gate_bit(queue)
+  if is_first and @timetable.is_express(queue) and @on_wire is some(sending) {
+    @on_wire = @make_way(sending)
+  }
 }
 
 // Moves the clock to the end of the next transmission, and returns that. If none ends by `until`,
@@ -99,7 +103,7 @@ pub fn Port.next(edit self, until: Tick) -> Transmission? {
   while @on_wire is none and @now < until {
     gates = @timetable.gates_at(@now)
     match @pick(gates) {
-      some(picked) => @on_wire = picked
+      some(picked) => @on_wire = @make_way(picked)
       none => @now = min(gates.first_change(@awaited_gates()), until)
     }
   }
@@ -158,6 +162,28 @@ fn Port.ready_express(self, gates: Gates, tick: Int) -> Queue? {
   }
 
   none
+}
+
+// Shortens a bulk transmission to the first legal cut after which a waiting express frame can
+// start. If there's no such cut, it's left as it is, since any other would waste wire time for
+// nothing.
+fn Port.make_way(self, sending: Transmission) -> Transmission {
+  urgent = @waiting & @timetable.express
+  if urgent == 0 or @timetable.is_express(sending.queue) { return sending }
+
+  unsent = sending.size + sending.left
+  var size: Int = earliest_cut(unsent, @now - sending.start - header_size) else return sending
+  while size < sending.size and size <= unsent - min_piece {
+    free_at = sending.start + size + overhead
+    gates = @timetable.gates_at(free_at)
+    if @ready_express(gates, free_at) is not none {
+      return Transmission { ..sending, size, left: unsent - size }
+    }
+
+    size += gates.first_change(urgent) - free_at
+  }
+
+  sending
 }
 
 fn Port.first_size(self, queue: Queue) -> Size { @queues[queue].first().size }

@@ -114,3 +114,54 @@ test "pieces and frames are numbered in turn" {
     }
   }
 }
+
+// Sends a picture at tick 0, and offers a command at `tick`.
+fn Port.interrupted_at(edit self, tick: Tick, picture_size: Size = 1000) -> List<(Int, Int, Int)> {
+  @offer(0, frame_of(picture_size))
+  before = @run(until: tick)
+  @offer(7, frame_of(60))
+  before + @run()
+}
+
+test "a command cuts a bulk frame at the byte that's on the wire" {
+  var egress = open_port()
+  expect egress.interrupted_at(308) == [(0, 0, 300), (7, 324, 60), (0, 408, 700)]
+}
+
+test "a command waits until the first piece is long enough" {
+  var egress = open_port()
+  expect egress.interrupted_at(each(1, 68)) == [(0, 0, 60), (7, 84, 60), (0, 168, 940)]
+}
+
+test "a command lets a frame finish if too little of it is left" {
+  var just_in_time = open_port(), too_late = open_port()
+  expect just_in_time.interrupted_at(948) == [(0, 0, 940), (7, 964, 60), (0, 1048, 60)]
+  expect too_late.interrupted_at(949) == [(0, 0, 1000), (7, 1024, 60)]
+}
+
+test "a command never waits more than 143 ticks for bulk traffic" {
+  size = each(60, 119, 120, 121, 300)
+  for tick in 0..size + 30 {
+    var egress = open_port()
+    (_, start, _) = try egress.interrupted_at(tick, size).first_where(sent => sent.0 == 7)
+    expect start - tick <= 143
+  }
+}
+
+test "a cut is timed to free the wire just as the command's gate opens" {
+  var egress = port_with([window(400, [0]), window(84, [0, 7])])
+  expect egress.interrupted_at(each(0, 10, 384)) == [(0, 0, 376), (7, 400, 60), (0, 484, 624)]
+}
+
+test "nothing is cut for a command that would miss its gate" {
+  var egress = port_with([window(400, [0, 7]), window(1000, [0])])
+  expect egress.interrupted_at(301) == [(0, 0, 1000), (7, 1400, 60)]
+}
+
+test "an express frame is never cut" {
+  var egress = open_port()
+  egress.offer(6, frame_of(1000))
+  _ = egress.run(until: 100)
+  egress.offer(7, frame_of(60))
+  expect egress.run() == [(6, 0, 1000), (7, 1024, 60)]
+}
