@@ -32,6 +32,14 @@ pub fn FrameQueue.first(self) -> Waiting {
   @frames[@first_frame]
 }
 
+pub fn FrameQueue.get(self, position: Size) -> Waiting? {
+  if position < @frame_count {
+    @frames[wrapped(@first_frame + position, @frames.size)]
+  } else {
+    none
+  }
+}
+
 pub fn FrameQueue.push(edit self, frame: [u8], now: Int) {
   require frame.size >= min_piece, @has_room(frame.size)
 

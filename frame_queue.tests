@@ -29,6 +29,7 @@ test "it behaves like a list of frames" (spare: u8, steps: Steps) {
     }
 
     expect queue.is_empty() == model.is_empty()
+    expect queue.get(1)?.offered_at == model.get(1).map(entry => entry.1)
   }
 }
 

@@ -9,6 +9,7 @@ import ./cuts { earliest_cut, header_size, largest_piece, min_piece, overhead }
 import ./frame_queue { FrameQueue }
 import ./packet { Count, Header, checksum, framing_size, next_count }
 import ./receiver { default_max_frame }
+import ./report { Report }
 import ./timetable { GateSet, Gates, Queue, Timetable, bulk_gate, gate_bit, queue_count }
 
 // At 10 Gb/s, that's 58 years.
@@ -54,6 +55,7 @@ pub type Port {
   bulk_frame_number: Count = 0,
   packet_buffer: List<u8>,
   packet_size: Size = 0,
+  totals: Report = Report {},
 }
 
 // Makes a port whose clock is at tick 0. It never allocates after this.
@@ -78,12 +80,10 @@ pub fn Port.packet(self) -> [u8] { @packet_buffer[..@packet_size] }
 pub fn Port.offer(edit self, queue: Queue, frame: [u8]) fails Refusal {
   claim never allocates
 
-  if frame.size < min_piece { fail :too_short }
-  if frame.size > @max_frame { fail :too_long }
-
-  // Such a frame would block its queue forever.
-  if not @timetable.can_carry(queue, frame.size) { fail :never_fits }
-  if not @queues[queue].has_room(frame.size) { fail :queue_full }
+  if @refusal(queue, frame.size) is some(reason) {
+    @totals.queues[queue].refused += 1
+    fail reason
+  }
 
   is_first = @queues[queue].is_empty()
   @queues[queue].push(frame, @now)
@@ -91,6 +91,15 @@ pub fn Port.offer(edit self, queue: Queue, frame: [u8]) fails Refusal {
   if is_first and @timetable.is_express(queue) and @on_wire is some(sending) {
     @on_wire = @make_way(sending)
   }
+}
+
+fn Port.refusal(self, queue: Queue, size: Size) -> Refusal? {
+  if size < min_piece { return :too_short }
+  if size > @max_frame { return :too_long }
+
+  // Such a frame would block its queue forever.
+  if not @timetable.can_carry(queue, size) { return :never_fits }
+  if @queues[queue].has_room(size) { none } else { :queue_full }
 }
 
 // Moves the clock to the end of the next transmission, and returns that. If none ends by `until`,
@@ -102,10 +111,13 @@ pub fn Port.next(edit self, until: Tick) -> Transmission? {
 
   while @on_wire is none and @now < until {
     gates = @timetable.gates_at(@now)
-    match @pick(gates) {
-      some(picked) => @on_wire = @make_way(picked)
-      none => @now = min(gates.first_change(@awaited_gates()), until)
+    if @pick(gates) is some(picked) {
+      @start(picked)
+      break
     }
+
+    awaited = @awaited_gates()
+    @stay_silent(min(gates.first_change(awaited), until), any_open: awaited & gates.open() != 0)
   }
 
   sent = try @on_wire
@@ -118,6 +130,43 @@ pub fn Port.next(edit self, until: Tick) -> Transmission? {
   @on_wire = none
   @finish(sent)
   sent
+}
+
+// Returns the worst waits and the use of the wire, from tick 0 until now.
+pub fn Port.report(self) -> Report {
+  var totals = Report { ..@totals, ticks: @now }
+  for queue, frames in @queues {
+    edit line = totals.queues[queue]
+    oldest = frames.get(0) else continue
+    line.worst_delay = max(line.worst_delay, @now - oldest.offered_at)
+
+    has_started = @on_wire?.queue == queue or @suspended?.queue == queue
+    unstarted = frames.get(Int(has_started)) else continue
+    line.worst_wait = max(line.worst_wait, @now - unstarted.offered_at)
+  }
+
+  totals
+}
+
+fn Port.start(edit self, picked: Transmission) {
+  @on_wire = @make_way(picked)
+  if picked.offset == 0 {
+    edit line = @totals.queues[picked.queue]
+    line.worst_wait = max(line.worst_wait, @now - @queues[picked.queue].first().offered_at)
+  }
+}
+
+fn Port.stay_silent(edit self, until: Tick, any_open: Bool) {
+  ticks = until - @now
+  if @waiting == 0 {
+    @totals.idle += ticks
+  } else if any_open {
+    @totals.guard += ticks
+  } else {
+    @totals.gated += ticks
+  }
+
+  @now = until
 }
 
 // The gates that matter to the frames that could go next. The receiver has one buffer, so no other
@@ -208,10 +257,16 @@ fn Port.finish(edit self, sent: Transmission) {
     }
   }
 
-  if is_last {
-    @queues[sent.queue].remove_first()
-    if @queues[sent.queue].is_empty() { @waiting &= ~gate_bit(sent.queue) }
-  }
+  if is_last { @remove_first(sent.queue) } else { @totals.cuts += 1 }
+}
+
+fn Port.remove_first(edit self, queue: Queue) {
+  edit line = @totals.queues[queue]
+  line.sent += 1
+  line.worst_delay = max(line.worst_delay, @now - @queues[queue].first().offered_at)
+
+  @queues[queue].remove_first()
+  if @queues[queue].is_empty() { @waiting &= ~gate_bit(queue) }
 }
 
 // Returns the next bulk piece's header, its frame's CRC-32 so far, and the count that follows it.

@@ -1,4 +1,5 @@
 import ./helpers { cut_at, express_packet, frame_of, piece_packet }
+import ./report { QueueReport }
 import ./timetable { Window }
 
 // Queues 6 and 7 are express in all of these tests.
@@ -48,7 +49,7 @@ test "a lower queue uses the room that a higher one's frame doesn't fit in" {
   expect egress.run() == [(6, 200, 76), (7, 400, 77)]
 }
 
-test "a frame is refused, and leaves no trace, if it can't be sent or stored" {
+test "a frame is refused, and only counted, if it can't be sent or stored" {
   var egress = port_with([window(200, [7, 0]), window(1, [0])], Limits { queue_bytes: 2000 })
   expect egress.offer(7, frame_of(59)) fails :too_short
   expect egress.offer(0, frame_of(1519)) fails :too_long
@@ -58,6 +59,7 @@ test "a frame is refused, and leaves no trace, if it can't be sent or stored" {
   expect egress.offer(0, frame_of(483)) fails :queue_full
   egress.offer(0, frame_of(482))
   expect egress.run() == [(0, 0, 1518), (0, 1542, 482)]
+  expect egress.report().queues[0].refused == 2 and egress.report().queues[7].refused == 2
 }
 
 test "the clock can jump to its very end" {
@@ -164,4 +166,28 @@ test "an express frame is never cut" {
   _ = egress.run(until: 100)
   egress.offer(7, frame_of(60))
   expect egress.run() == [(6, 0, 1000), (7, 1024, 60)]
+}
+
+test "the report gives the worst waits, and accounts for every tick" {
+  var egress = port_with([window(550, [0]), window(200, [7])])
+  egress.offer(0, frame_of(550))
+  egress.offer(7, frame_of(60))
+  expect egress.run(until: 1000) == [(0, 0, 490), (7, 550, 60), (0, 750, 60)]
+
+  totals = egress.report()
+  expect totals.queues[0] == QueueReport { sent: 1, worst_wait: 0, worst_delay: 834 }
+  expect totals.queues[7] == QueueReport { sent: 1, worst_wait: 550, worst_delay: 634 }
+  expect (totals.cut_overhead(), totals.guard, totals.gated) == (24, 36, 116)
+  expect (totals.wasted(), totals.useful(), totals.idle) == (176, 574 + 84, 166)
+}
+
+test "frames that are still queued count toward the worst waits" {
+  var egress = open_port()
+  egress.offer(7, frame_of(1500))
+  egress.offer(0, frame_of(60))
+  _ = egress.run(until: 100)
+  egress.offer(7, frame_of(60))
+  _ = egress.run(until: 900)
+  expect egress.report().queues[0] == QueueReport { worst_wait: 900, worst_delay: 900 }
+  expect egress.report().queues[7] == QueueReport { worst_wait: 800, worst_delay: 900 }
 }

@@ -1,0 +1,41 @@
+// What a port has done since tick 0. All times are in ticks.
+
+import ./cuts { overhead }
+import ./timetable { queue_count }
+
+// The worst times count the frames that are still queued, so a starved queue can't look healthy.
+pub data QueueReport {
+  sent: Size = 0,
+  refused: Size = 0,
+
+  // The longest that a frame has waited, from being offered until its first transmission starts.
+  worst_wait: Int = 0,
+
+  // The same, but until its last transmission ends.
+  worst_delay: Int = 0,
+}
+
+pub data Report {
+  ticks: Int = 0,
+  cuts: Size = 0,
+
+  // The wire was silent since no frame was waiting.
+  idle: Int = 0,
+
+  // It was silent since every frame that could go next was behind a closed gate.
+  gated: Int = 0,
+
+  // It was silent since a gate was open, but would have closed too soon. This is the guard band.
+  guard: Int = 0,
+
+  queues: [QueueReport; queue_count] = [QueueReport {}; queue_count],
+}
+
+// The ticks that went on the extra header, checksum and gap that each cut needs.
+pub fn Report.cut_overhead(self) -> Int { @cuts * overhead }
+
+// The ticks in which there were frames to send, but which didn't get any of them further.
+pub fn Report.wasted(self) -> Int { @cut_overhead() + @gated + @guard }
+
+// The ticks that carried frames, counting one header, checksum and gap for each.
+pub fn Report.useful(self) -> Int { @ticks - @idle - @wasted() }
