@@ -1,0 +1,262 @@
+// Compares the port with a plain one that steps through every tick, and looks ahead a tick at a
+// time. The plain one uses none of the package's code.
+
+import express { Limits, Port, QueueReport, Receiver, Report, Timetable, Transmission, Window }
+import random
+import ../helpers { express_packet, frame_of, piece_packet }
+
+data Frame { bytes: List<u8>, offered_at: Int, sent: Int = 0, pieces: Int = 0 }
+
+type Model {
+  // The queues that are open at each tick of the cycle.
+  open: List<List<Int>>,
+  express: List<Int>,
+  queues: List<List<Frame>> = List.filled(8, List<Frame>()),
+  on_wire: Transmission? = none,
+  bulk_frames: Int = 0,
+  report: Report = Report {},
+}
+
+fn Model.is_open(self, queue: Int, tick: Int) -> Bool { @open[tick % @open.size].has(queue) }
+
+fn Model.is_protected(self, tick: Int) -> Bool {
+  @open[tick % @open.size].all(queue => @express.has(queue))
+}
+
+// Counts how many ticks in a row pass a test, up to `most`.
+fn run_length(start: Int, most: Int, passes: fn(Int) -> Bool) -> Int {
+  var length = 0
+  while length < most and passes(start + length) { length += 1 }
+  length
+}
+
+fn Model.ready_express(self, tick: Int) -> Int? {
+  for queue in reverse 0..8 {
+    if @express.has(queue) and @queues[queue].first() is some(frame) {
+      ticks = frame.bytes.size + 24
+      if run_length(tick, ticks, t => @is_open(queue, t)) == ticks { return queue }
+    }
+  }
+
+  none
+}
+
+fn Model.suspended(self) -> Int? {
+  @queues.find_where(frames => frames.first() is some(frame) and frame.sent > 0)
+}
+
+fn Model.pick(self, now: Int) -> Transmission? {
+  if @ready_express(now) is some(queue) {
+    return Transmission {
+      queue,
+      start: now,
+      offset: 0,
+      size: @queues[queue][0].bytes.size,
+      left: 0,
+    }
+  }
+
+  for queue in reverse 0..8 {
+    if @express.has(queue) or (@suspended() is some(other) and other != queue) { continue }
+    frame = @queues[queue].first() else continue
+    unsent = frame.bytes.size - frame.sent
+    room = run_length(now, unsent + 24, t => {
+      if frame.sent > 0 { not @is_protected(t) } else { @is_open(queue, t) }
+    })
+
+    for size in reverse 60..=room - 24 {
+      if size == unsent or (unsent - size >= 60 and @is_protected(now + room)) {
+        return Transmission { queue, start: now, offset: frame.sent, size, left: unsent - size }
+      }
+    }
+  }
+
+  none
+}
+
+fn Model.count_silence(edit self, now: Int) {
+  if @queues.all(frames => frames.is_empty()) {
+    @report.idle += 1
+    return
+  }
+
+  var any_open = @suspended() is not none and not @is_protected(now)
+  for queue, frames in @queues {
+    if not frames.is_empty() and @is_open(queue, now) { any_open = true }
+  }
+
+  if any_open { @report.guard += 1 } else { @report.gated += 1 }
+}
+
+// Each frame that's in a queue has waited one tick more.
+fn Model.count_waits(edit self) {
+  for queue, frames in @queues {
+    for position, frame in frames {
+      age = @report.ticks - frame.offered_at
+      has_started = frame.sent > 0 or (position == 0 and @on_wire?.queue == queue)
+      edit line = @report.queues[queue]
+      line.worst_delay = max(line.worst_delay, age)
+      if not has_started { line.worst_wait = max(line.worst_wait, age) }
+    }
+  }
+}
+
+// Runs one tick, and returns the transmission that ends with it and its packet.
+fn Model.step(edit self) -> (Transmission, List<u8>)? {
+  now = @report.ticks
+  if @on_wire is none { @on_wire = @pick(now) }
+  if @on_wire is none { @count_silence(now) }
+  @report.ticks += 1
+  @count_waits()
+
+  var sending = try @on_wire
+  gone = now - sending.start - 8
+  left = sending.size + sending.left - gone
+  can_cut = not @express.has(sending.queue) and 60 <= gone < sending.size and left >= 60
+  if can_cut and @ready_express(now + 4 + 12) is not none {
+    sending = Transmission { ..sending, size: gone, left }
+  }
+
+  @on_wire = sending
+  if now + 1 < sending.start + 8 + sending.size + 4 + 12 { return none }
+  @on_wire = none
+  (sending, @finish(sending))
+}
+
+fn Model.finish(edit self, sent: Transmission) -> List<u8> {
+  is_express = @express.has(sent.queue)
+  edit frame = @queues[sent.queue][0]
+  bytes = if is_express {
+    express_packet(frame.bytes)
+  } else {
+    piece_packet(frame.bytes, frame.sent, frame.sent + sent.size, @bulk_frames, frame.pieces)
+  }
+
+  frame.sent += sent.size
+  frame.pieces += 1
+  if frame.sent < frame.bytes.size {
+    @report.cuts += 1
+  } else {
+    _ = @queues[sent.queue].remove(0)
+    @report.queues[sent.queue].sent += 1
+    if not is_express { @bulk_frames += 1 }
+  }
+
+  bytes
+}
+
+// Lengths and sizes gather around the limits, where one tick decides what happens.
+const edge_lengths = [1, 2, 16, 83, 84, 85, 142, 143, 144, 168]
+const edge_sizes = [60, 61, 119, 120, 121, 179, 180]
+
+fn edge_or_any(edit rng: random.Rng, edges: [Int], most: Int) -> Int {
+  if rng.chance(0.5) { edges[rng.below(edges.size)] } else { rng.between(edges[0], most) }
+}
+
+fn some_of(edit rng: random.Rng, queues: [Int], chance: F64) -> List<express.Queue> {
+  var chosen = List<express.Queue>()
+  for queue in queues {
+    if rng.chance(chance) { chosen.push(queue) }
+  }
+
+  chosen
+}
+
+// A port and a model with the same timetable, and the frames that have yet to come out of each
+// queue.
+type Bench {
+  egress: Port,
+  model: Model,
+  receiver: Receiver = Receiver.new(),
+  expected: List<List<List<u8>>> = List.filled(8, List<List<u8>>()),
+}
+
+fn Bench.new(edit rng: random.Rng, queues: [Int]) -> Bench {
+  express_queues = some_of(edit rng, queues, 0.45)
+  var windows = List<Window>(), open = List<List<Int>>()
+  for _ in 0..rng.between(1, 6) {
+    window = Window {
+      ticks: edge_or_any(edit rng, edge_lengths, 500),
+      open: some_of(edit rng, queues, 0.65),
+    }
+
+    open.grow_by(window.ticks, window.open.map(queue => Int(queue)))
+    windows.push(window)
+  }
+
+  Bench {
+    egress: Port.new(Timetable.new(windows, express_queues), Limits { queue_bytes: 1000 }),
+    model: Model { open, express: express_queues.map(queue => Int(queue)) },
+  }
+}
+
+fn Bench.offer(edit self, queue: Int, frame: [u8]) {
+  is_full = @model.queues[queue].sum(queued => queued.bytes.size) + frame.size > 1000
+  @egress.offer(queue, frame) catch reason {
+    expect reason == :never_fits or (reason == :queue_full and is_full)
+    if reason == :never_fits { @expect_no_whole_fit(queue, frame.size) }
+    @model.report.queues[queue].refused += 1
+    return
+  }
+
+  expect not is_full
+  @model.queues[queue].push(Frame { bytes: frame, offered_at: @egress.now })
+  @expected[queue].push(frame)
+}
+
+fn Bench.expect_no_whole_fit(self, queue: Int, size: Int) {
+  var open_for = 0
+  for tick in 0..@model.open.size + size + 24 {
+    open_for = if @model.is_open(queue, tick) { open_for + 1 } else { 0 }
+    expect open_for < size + 24
+  }
+}
+
+fn Bench.run_for(edit self, ticks: Int) {
+  until = @egress.now + ticks
+  for _ in 0..ticks {
+    (sent, bytes) = @model.step() else continue
+    expect @egress.next(until) == sent and @egress.packet() == bytes
+    @expect_no_harm(sent, bytes)
+  }
+
+  expect @egress.next(until) is none
+  expect @egress.report() == @model.report
+}
+
+// These hold whatever the model would have chosen.
+fn Bench.expect_no_harm(edit self, sent: Transmission, bytes: [u8]) {
+  expect bytes.size >= 8 + 64
+  for tick in sent.start..sent.start + bytes.size + 12 {
+    expect sent.offset > 0 or @model.is_open(sent.queue, tick)
+    expect @model.express.has(sent.queue) or not @model.is_protected(tick)
+  }
+
+  match @receiver.receive(bytes) {
+    :express(frame) => expect frame == @expected[sent.queue].remove(0)
+    :bulk => expect @receiver.bulk_frame() == @expected[sent.queue].remove(0)
+    :partial => expect sent.left >= 60
+    :dropped(fault) => panic("{fault.meaning}")
+  }
+}
+
+test "the port agrees with a plain one, and every frame that it accepts comes out" (seed: u64) {
+  set_time_limit(120s)
+  var rng = random.new(seed)
+  queues = rng.sample([0, 1, 2, 3, 4, 5, 6, 7], 4)
+  var bench = Bench.new(edit rng, queues)
+  for number in 0..30 {
+    size = edge_or_any(edit rng, edge_sizes, 500)
+    bench.offer(queues[rng.below(4)], frame_of(size, seed: number))
+    bench.run_for(edge_or_any(edit rng, [0, 1, 8, 68, 84], 400))
+  }
+
+  // Something is sent in every two cycles, or the port is stuck.
+  while bench.egress.has_frames() {
+    before = bench.egress.report()
+    bench.run_for(2 * bench.model.open.size + 524)
+    expect bench.egress.report().useful() > before.useful()
+  }
+
+  expect bench.expected.all(frames => frames.is_empty()) and bench.receiver.discarded == 0
+}
