@@ -191,3 +191,14 @@ test "frames that are still queued count toward the worst waits" {
   expect egress.report().queues[0] == QueueReport { worst_wait: 900, worst_delay: 900 }
   expect egress.report().queues[7] == QueueReport { worst_wait: 800, worst_delay: 900 }
 }
+
+test "no frame that's accepted gets stuck, however short the time between protected windows" {
+  for ticks in 83..146 {
+    for size in 60..260 {
+      var egress = port_with([window(ticks, [0]), window(1, [])], Limits { queue_bytes: 260 })
+      egress.offer(0, frame_of(size)) catch _ { continue }
+      _ = egress.run(until: 1000)
+      expect not egress.has_frames()
+    }
+  }
+}
