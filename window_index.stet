@@ -42,9 +42,10 @@ fn add_node(edit entries: List<Entry>, ends: [Int], start: Int, level: Level) ->
   node = entries.size
   entries.grow_by(node_size, :window(0))
   span = 1 << (level * node_bits)
+  var window = ends.partition_point(end => end <= start)
   for part in 0..node_size {
     part_start = start + part * span
-    window = ends.partition_point(end => end <= part_start)
+    while window < ends.size and ends[window] <= part_start { window += 1 }
     if window == ends.size { break }
 
     entry: Entry = if level == 0 or part_start + span <= ends[window] {
