@@ -3,7 +3,6 @@
 // The port has no clock of its own. Its caller moves time forward with `next`, and offers frames in
 // between. Time jumps from one event to the next, and isn't stepped through tick by tick.
 
-import arrays
 import crc
 import ./cuts { earliest_cut, header_size, largest_piece, min_piece, overhead }
 import ./frame_queue { FrameQueue }
@@ -65,7 +64,7 @@ pub fn Port.new(take timetable: Timetable, limits: Limits = Limits {}) -> Port {
   Port {
     timetable,
     max_frame,
-    queues: arrays.filled_by(_ => FrameQueue.new(limits.queue_bytes)),
+    queues: [FrameQueue.new(limits.queue_bytes); queue_count],
     packet_buffer: List.filled(max_frame + framing_size, u8(0)),
   }
 }

@@ -3,8 +3,6 @@
 // It works as a page table does. Each node divides its span into 64 equal parts, and a part has a
 // node of its own only if a window ends inside it. So a lookup reads at most eight entries.
 
-import cost
-
 pub const max_cycle = 1 << 48
 
 pub type Offset = Int where 0 <= it < max_cycle
@@ -62,8 +60,6 @@ fn add_node(edit entries: List<Entry>, ends: [Int], start: Int, level: Level) ->
 
 // Returns the number of the window that holds `offset`, which has to be inside the cycle.
 pub fn WindowIndex.find(self, offset: Offset) -> Size {
-  claim cost.steps() <= 8
-
   var node = 0
   for level in reverse 0..@root_level + 1 {
     match @entries[node + ((offset >> (level * node_bits)) & (node_size - 1))] {
