@@ -22,6 +22,16 @@ pub type GateSet = u16 where it < 1 << gate_count
 
 pub fn gate_bit(gate: Gate) -> GateSet { u16(1) << gate }
 
+pub fn has_gate(set: GateSet, gate: Gate) -> Bool { set & gate_bit(gate) != 0 }
+
+pub fn with_gate(set: GateSet, gate: Gate) -> GateSet {
+  claim every other in 0..9 {
+    has_gate(result, other) == (other == gate or has_gate(set, other))
+  }
+
+  set | gate_bit(gate)
+}
+
 // Stands for the offset at which a gate changes, if it never does. It's later than any tick.
 const no_change = 1 << 62
 
@@ -49,7 +59,7 @@ data Row {
   changes: [Int; gate_count] = [no_change; gate_count],
 }
 
-fn Row.is_open(self, gate: Gate) -> Bool { @open & gate_bit(gate) != 0 }
+fn Row.is_open(self, gate: Gate) -> Bool { has_gate(@open, gate) }
 
 pub type Timetable {
   pub readonly cycle: Int,
@@ -63,29 +73,46 @@ pub type Timetable {
   // The same, but only counting the times when a protected window is what closes it.
   longest_until_protected: [Int; gate_count],
 } where 0 < cycle <= max_cycle
+  claim tiles(@rows, @cycle)
+  claim every gate in 0..gate_count { closes_in_time(@rows, gate, @cycle) }
 
 // Makes a timetable whose first window starts at tick 0. The queues in `express` carry express
 // frames, and the rest carry bulk ones.
 pub fn Timetable.new(windows: [Window], express: [Queue]) -> Timetable fails BadTimetable {
+  claim succeeds
+    == (windows.size > 0
+      and windows.all(window => window.ticks > 0)
+      and windows.sum(window => window.ticks) <= max_cycle)
+  claim if succeeds { describes(result.rows, windows, express) }
+  claim if succeeds {
+    every queue: Queue { result.is_express(queue) == express.has(queue) }
+  }
+
   if windows.is_empty() { fail :no_windows }
 
-  express_set = set_of(express)
   var rows = List<Row>(), cycle = 0
   for position, window in windows {
+    invariant cycle == windows[..position].sum(earlier => earlier.ticks)
+    invariant tiles(rows, cycle) and describes(rows, windows[..position], express)
+
     if window.ticks <= 0 { fail :empty_window(position) }
     if window.ticks > max_cycle - cycle { fail :cycle_too_long }
 
-    var open = set_of(window.open)
-    if open & ~express_set != 0 { open |= gate_bit(bulk_gate) }
+    open = open_gates(window.open, express)
     rows.push(Row { start: cycle, end: cycle + window.ticks, open })
     cycle += window.ticks
   }
 
-  for gate in 0..gate_count { find_changes(edit rows, gate, cycle) }
+  for gate in 0..gate_count {
+    invariant tiles(rows, cycle) and describes(rows, windows, express)
+    invariant every done in 0..gate { closes_in_time(rows, done, cycle) }
+
+    find_changes(edit rows, gate, cycle)
+  }
 
   Timetable {
     cycle,
-    express: express_set,
+    express: set_of(express),
     index: WindowIndex.new(rows.map(row => row.end)),
     longest_open: longest_openings(rows, (_, _) => true),
     longest_until_protected: longest_openings(
@@ -111,19 +138,51 @@ fn longest_openings(rows: [Row], counts: fn(Row, Int) -> Bool) -> [Int; gate_cou
 }
 
 fn set_of(queues: [Queue]) -> GateSet {
+  claim every queue: Queue { has_gate(result, queue) == queues.has(queue) }
+  claim not has_gate(result, bulk_gate)
+
   var set: GateSet = 0
-  for queue in queues { set |= gate_bit(queue) }
+  for done, queue in queues {
+    invariant every other: Queue { has_gate(set, other) == queues[..done].has(other) }
+    invariant not has_gate(set, bulk_gate)
+
+    set = with_gate(set, queue)
+  }
+
   set
+}
+
+fn open_gates(open: [Queue], express: [Queue]) -> GateSet {
+  claim opens(result, open, express)
+
+  if open.all(queue => express.has(queue)) {
+    set_of(open)
+  } else {
+    with_gate(set_of(open), bulk_gate)
+  }
 }
 
 // Fills in when `gate` next changes, from the last window back to the first.
 fn find_changes(edit rows: [Row], gate: Gate, cycle: Int) {
+  proved require rows.size > 0 and tiles(rows, cycle)
+  claim closes_in_time(rows, gate, cycle)
+  claim same_but_for(gate, old rows, rows)
+
   var is_open = rows[rows.size - 1].is_open(gate), change = no_change
   if rows.find_where(row => row.is_open(gate) != is_open) is some(first) {
     change = cycle + rows[first].start
   }
 
   for i in reverse 0..rows.size {
+    invariant same_but_for(gate, old rows, rows)
+    invariant is_open == rows[min(i, rows.size - 1)].is_open(gate)
+    invariant if is_open { is_before_closed(change, rows, i, gate, cycle) }
+    invariant every done in i..rows.size {
+      if rows[done].is_open(gate) {
+        is_before_closed(rows[done].changes[gate], rows, done, gate, cycle)
+      }
+    }
+
     if rows[i].is_open(gate) != is_open {
       is_open = not is_open
       change = rows[i].end
@@ -139,8 +198,14 @@ internal type Gates { row: read Row, cycle_start: Int }
 internal fn Timetable.gates_at(self, tick: Int) -> Gates {
   require tick >= 0
 
+  claim every gate: Gate {
+    if result.is_open(gate) { @stays_open(gate, tick, result.changes_at(gate)) }
+  }
+
   offset = tick % @cycle
-  Gates { row: @rows[@index.find(offset)], cycle_start: tick - offset }
+  row = @rows[@index.find(offset)]
+  if not (row.start <= offset < row.end) { panic("the index found the wrong window") }
+  Gates { row, cycle_start: tick - offset }
 }
 
 internal fn Gates.open(self) -> GateSet { @row.open }
@@ -154,7 +219,7 @@ internal fn Gates.changes_at(self, gate: Gate) -> Int { @cycle_start + @row.chan
 internal fn Gates.first_change(self, among: GateSet) -> Int {
   var first = no_change
   for gate in 0..gate_count {
-    if among & gate_bit(gate) != 0 { first = min(first, @row.changes[gate]) }
+    if has_gate(among, gate) { first = min(first, @row.changes[gate]) }
   }
 
   @cycle_start + first
@@ -172,7 +237,7 @@ pub fn Timetable.is_protected(self, tick: Int) -> Bool {
   not @gates_at(tick).is_open(bulk_gate)
 }
 
-pub fn Timetable.is_express(self, queue: Queue) -> Bool { @express & gate_bit(queue) != 0 }
+pub fn Timetable.is_express(self, queue: Queue) -> Bool { has_gate(@express, queue) }
 
 // Whether a frame of this size would ever be sent, if it had the wire to itself.
 pub fn Timetable.can_carry(self, queue: Queue, size: Size) -> Bool {
@@ -183,4 +248,62 @@ pub fn Timetable.can_carry(self, queue: Queue, size: Size) -> Bool {
   // cut.
   largest_piece(size, @longest_until_protected[queue]) is not none
     and @longest_open[bulk_gate] >= longest_uncuttable
+}
+
+// The claims above are written in terms of these definitions, which are never compiled.
+
+// No window that closes the gate comes round at any tick in `from..to`.
+internal spec fn Timetable.stays_open(self, gate: Gate, from: Int, to: Int) -> Bool {
+  every tick in from..to {
+    every row in @rows {
+      if row.start <= tick % @cycle < row.end { row.is_open(gate) }
+    }
+  }
+}
+
+// The rows are the windows that the caller gave, one after another.
+spec fn describes(rows: [Row], windows: [Window], express: [Queue]) -> Bool {
+  rows.size == windows.size and every i, row in rows {
+    row.end - row.start == windows[i].ticks and opens(row.open, windows[i].open, express)
+  }
+}
+
+spec fn opens(gates: GateSet, open: [Queue], express: [Queue]) -> Bool {
+  (every queue: Queue { has_gate(gates, queue) == open.has(queue) })
+    and has_gate(gates, bulk_gate) == any queue in open { not express.has(queue) }
+}
+
+// The rows cover the cycle in order, with no gap or overlap.
+spec fn tiles(rows: [Row], cycle: Int) -> Bool {
+  cycle == (if rows.size == 0 { 0 } else { rows[rows.size - 1].end })
+    and (every i, row in rows {
+      row.start == (if i == 0 { 0 } else { rows[i - 1].end }) and 0 <= row.start < row.end <= cycle
+    })
+    and every i, row in rows {
+      every j in 0..i { rows[j].end <= row.start }
+    }
+}
+
+spec fn closes_in_time(rows: [Row], gate: Gate, cycle: Int) -> Bool {
+  every i, row in rows {
+    if row.is_open(gate) { is_before_closed(row.changes[gate], rows, i, gate, cycle) }
+  }
+}
+
+// Counting from row `first`, no row that closes the gate starts before `offset`.
+spec fn is_before_closed(offset: Int, rows: [Row], first: Int, gate: Gate, cycle: Int) -> Bool {
+  every i, row in rows {
+    row.is_open(gate) or offset <= row.start + if i < first { cycle } else { 0 }
+  }
+}
+
+spec fn same_but_for(gate: Gate, before: [Row], after: [Row]) -> Bool {
+  after.size == before.size and every i, row in after {
+    row.start == before[i].start
+      and row.end == before[i].end
+      and row.open == before[i].open
+      and every other: Gate {
+        other == gate or row.changes[other] == before[i].changes[other]
+      }
+  }
 }
