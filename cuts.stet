@@ -5,6 +5,8 @@
 // The fewest bytes of a frame that a piece may carry. With the checksum, that's Ethernet's 64.
 pub const min_piece = 60
 
+pub type PieceSize = Size where it >= min_piece
+
 pub const header_size = 8
 pub const checksum_size = 4
 
@@ -20,7 +22,7 @@ pub const longest_uncuttable = 2 * min_piece - 1 + overhead
 // Returns how many of a frame's `unsent` bytes to send, if the wire has to be free again within
 // `room` ticks. Returns none if no legal piece fits.
 pub fn largest_piece(unsent: Size, room: Int) -> Size? {
-  require unsent >= min_piece
+  proved require unsent >= min_piece
 
   claim if result is some(size) { is_legal_piece(size, unsent) and size + 24 <= room }
   claim every size: Int {

@@ -1,8 +1,8 @@
 // A first-in, first-out queue of frames, in memory that's allocated once.
 
-import ./cuts { min_piece }
+import ./cuts { PieceSize, min_piece }
 
-pub data Waiting { size: Size, offered_at: Int }
+pub data Waiting { size: PieceSize, offered_at: Int }
 
 // Both lists are rings. Frames are packed end to end, so one may wrap around the end of `bytes`.
 pub type FrameQueue {

@@ -4,7 +4,7 @@
 // between. Time jumps from one event to the next, and isn't stepped through tick by tick.
 
 import crc
-import ./cuts { earliest_cut, header_size, largest_piece, min_piece, overhead }
+import ./cuts { PieceSize, earliest_cut, header_size, largest_piece, min_piece, overhead }
 import ./frame_queue { FrameQueue }
 import ./packet { Count, Header, checksum, framing_size, next_count }
 import ./receiver { default_max_frame }
@@ -38,8 +38,8 @@ pub data Transmission { queue: Queue, start: Tick, offset: Size, size: Size, lef
 // Returns the tick at which the wire is free again, after the packet and the gap that follows it.
 pub fn Transmission.end(self) -> Int { @start + @size + overhead }
 
-// A bulk frame that has been cut: how much of it has gone, the CRC-32 of that, and its next piece.
-data Suspended { queue: Queue, sent: Size, sum: u32, next_piece: Count }
+// A bulk frame that has been cut. `sum` is the CRC-32 of the `sent` bytes that have gone.
+data Suspended { queue: Queue, sent: PieceSize, left: PieceSize, sum: u32, next_piece: Count }
 
 pub type Port {
   pub readonly timetable: Timetable,
@@ -56,6 +56,8 @@ pub type Port {
   packet_size: Size = 0,
   totals: Report = Report {},
 }
+  claim if @on_wire is some(sending) { is_allowed(sending, @timetable) }
+  claim if @suspended is some(frame) { not @timetable.is_express(frame.queue) }
 
 // Makes a port whose clock is at tick 0. It never allocates after this.
 pub fn Port.new(take timetable: Timetable, limits: Limits = Limits {}) -> Port {
@@ -107,8 +109,15 @@ fn Port.refusal(self, queue: Queue, size: Size) -> Refusal? {
 pub fn Port.next(edit self, until: Tick) -> Transmission? {
   require until >= @now
   claim never allocates
+  claim terminates
+  claim identical(@timetable, old @timetable)
+  claim if result is some(sent) {
+    is_allowed(sent, @timetable) and @packet().size == 8 + sent.size + 4
+  }
 
   while @on_wire is none and @now < until {
+    decreases until - @now
+
     gates = @timetable.gates_at(@now)
     if @pick(gates) is some(picked) {
       @start(picked)
@@ -148,6 +157,8 @@ pub fn Port.report(self) -> Report {
 }
 
 fn Port.start(edit self, picked: Transmission) {
+  proved require is_allowed(picked, @timetable)
+
   @on_wire = @make_way(picked)
   if picked.offset == 0 {
     edit line = @totals.queues[picked.queue]
@@ -177,13 +188,22 @@ fn Port.awaited_gates(self) -> GateSet {
 // Chooses what to send now: an express frame, or else the suspended one, or else a new bulk frame.
 // Higher queues go before lower ones.
 fn Port.pick(self, gates: Gates) -> Transmission? {
-  if @ready_express(gates, @now) is some(queue) { return @piece(queue, 0, @first_size(queue)) }
+  proved require @timetable.agrees_with(gates, @now)
+  claim if result is some(picked) { is_allowed(picked, @timetable) }
+
+  if @ready_express(gates, @now) is some(queue) { return @first_piece(queue, @first_size(queue)) }
   if not gates.is_open(bulk_gate) { return none }
 
   protected_at = gates.changes_at(bulk_gate)
   if @suspended is some(frame) {
-    size = try largest_piece(@first_size(frame.queue) - frame.sent, protected_at - @now)
-    return @piece(frame.queue, frame.sent, size)
+    size = try largest_piece(frame.left, protected_at - @now)
+    return Transmission {
+      queue: frame.queue,
+      start: @now,
+      offset: frame.sent,
+      size,
+      left: frame.left - size,
+    }
   }
 
   candidates = @waiting & gates.open() & ~@timetable.express
@@ -194,7 +214,7 @@ fn Port.pick(self, gates: Gates) -> Transmission? {
     // time. So it has to fit whole, unless it's a protected window that closes the gate.
     closes_at = gates.changes_at(queue)
     size = largest_piece(@first_size(queue), closes_at - @now) else continue
-    if size == @first_size(queue) or closes_at == protected_at { return @piece(queue, 0, size) }
+    if size == @first_size(queue) or closes_at == protected_at { return @first_piece(queue, size) }
   }
 
   none
@@ -203,6 +223,12 @@ fn Port.pick(self, gates: Gates) -> Transmission? {
 // Returns the highest express queue whose first frame could start at `tick`, and end before its
 // gate closes. `gates` are those of that tick.
 fn Port.ready_express(self, gates: Gates, tick: Int) -> Queue? {
+  claim if result is some(queue) {
+    @timetable.is_express(queue)
+      and gates.is_open(queue)
+      and tick + @first_size(queue) + 24 <= gates.changes_at(queue)
+  }
+
   candidates = @waiting & gates.open() & @timetable.express
   for queue in reverse 0..queue_count {
     if candidates & gate_bit(queue) == 0 { continue }
@@ -216,12 +242,18 @@ fn Port.ready_express(self, gates: Gates, tick: Int) -> Queue? {
 // start. If there's no such cut, it's left as it is, since any other would waste wire time for
 // nothing.
 fn Port.make_way(self, sending: Transmission) -> Transmission {
+  proved require is_allowed(sending, @timetable)
+  claim is_allowed(result, @timetable)
+
   urgent = @waiting & @timetable.express
   if urgent == 0 or @timetable.is_express(sending.queue) { return sending }
 
   unsent = sending.size + sending.left
   var size: Int = earliest_cut(unsent, @now - sending.start - header_size) else return sending
   while size < sending.size and size <= unsent - min_piece {
+    invariant size >= min_piece
+    decreases sending.size - size
+
     free_at = sending.start + size + overhead
     gates = @timetable.gates_at(free_at)
     if @ready_express(gates, free_at) is not none {
@@ -236,8 +268,8 @@ fn Port.make_way(self, sending: Transmission) -> Transmission {
 
 fn Port.first_size(self, queue: Queue) -> Size { @queues[queue].first().size }
 
-fn Port.piece(self, queue: Queue, offset: Size, size: Size) -> Transmission {
-  Transmission { queue, start: @now, offset, size, left: @first_size(queue) - offset - size }
+fn Port.first_piece(self, queue: Queue, size: Size) -> Transmission {
+  Transmission { queue, start: @now, offset: 0, size, left: @first_size(queue) - size }
 }
 
 // Builds the packet of a transmission that has ended, and suspends its frame or is done with it.
@@ -252,7 +284,13 @@ fn Port.finish(edit self, sent: Transmission) {
       @suspended = none
       @bulk_frame_number = next_count(@bulk_frame_number)
     } else {
-      @suspended = Suspended { queue: sent.queue, sent: sent.offset + sent.size, sum, next_piece }
+      @suspended = Suspended {
+        queue: sent.queue,
+        sent: sent.offset + sent.size,
+        left: sent.left,
+        sum,
+        next_piece,
+      }
     }
   }
 
@@ -282,4 +320,19 @@ fn Port.build_packet(edit self, sent: Transmission, header: Header, sum_so_far: 
   sum = crc.crc32(sum_so_far, body)
   packet.seal(edit @packet_buffer[..@packet_size], header, checksum(sum, is_last: sent.left == 0))
   sum
+}
+
+// What every transmission has to satisfy. It's never compiled.
+spec fn is_allowed(sent: Transmission, timetable: Timetable) -> Bool {
+  end = sent.start + 8 + sent.size + 4 + 12
+
+  // Both sides of a cut are long enough, and a frame's first transmission is inside its own gate.
+  sent.size >= 60
+    and (sent.left == 0 or sent.left >= 60)
+    and (sent.offset > 0 or timetable.stays_open(sent.queue, sent.start, end))
+    and if timetable.is_express(sent.queue) {
+      sent.left == 0
+    } else {
+      timetable.stays_open(bulk_gate, sent.start, end)
+    }
 }

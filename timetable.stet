@@ -74,6 +74,11 @@ pub type Timetable {
   longest_until_protected: [Int; gate_count],
 } where 0 < cycle <= max_cycle
   claim tiles(@rows, @cycle)
+  claim every row in @rows {
+    every queue: Queue {
+      if row.is_open(queue) { has_gate(@express, queue) or row.is_open(bulk_gate) }
+    }
+  }
   claim every gate in 0..gate_count { closes_in_time(@rows, gate, @cycle) }
 
 // Makes a timetable whose first window starts at tick 0. The queues in `express` carry express
@@ -164,7 +169,7 @@ fn open_gates(open: [Queue], express: [Queue]) -> GateSet {
 
 // Fills in when `gate` next changes, from the last window back to the first.
 fn find_changes(edit rows: [Row], gate: Gate, cycle: Int) {
-  proved require rows.size > 0 and tiles(rows, cycle)
+  proved require rows.size > 0 and cycle <= max_cycle and tiles(rows, cycle)
   claim closes_in_time(rows, gate, cycle)
   claim same_but_for(gate, old rows, rows)
 
@@ -176,6 +181,8 @@ fn find_changes(edit rows: [Row], gate: Gate, cycle: Int) {
   for i in reverse 0..rows.size {
     invariant same_but_for(gate, old rows, rows)
     invariant is_open == rows[min(i, rows.size - 1)].is_open(gate)
+    invariant change >= rows[min(i, rows.size - 1)].end
+    invariant every done in i..rows.size { rows[done].changes[gate] >= rows[done].end }
     invariant if is_open { is_before_closed(change, rows, i, gate, cycle) }
     invariant every done in i..rows.size {
       if rows[done].is_open(gate) {
@@ -198,9 +205,7 @@ internal type Gates { row: read Row, cycle_start: Int }
 internal fn Timetable.gates_at(self, tick: Int) -> Gates {
   require tick >= 0
 
-  claim every gate: Gate {
-    if result.is_open(gate) { @stays_open(gate, tick, result.changes_at(gate)) }
-  }
+  claim @agrees_with(result, tick) and result.lasts_past(tick)
 
   offset = tick % @cycle
   row = @rows[@index.find(offset)]
@@ -217,6 +222,10 @@ internal fn Gates.changes_at(self, gate: Gate) -> Int { @cycle_start + @row.chan
 
 // Returns the first tick at which any of these gates changes.
 internal fn Gates.first_change(self, among: GateSet) -> Int {
+  claim every tick: Int {
+    if @lasts_past(tick) { result > tick }
+  }
+
   var first = no_change
   for gate in 0..gate_count {
     if has_gate(among, gate) { first = min(first, @row.changes[gate]) }
@@ -261,6 +270,22 @@ internal spec fn Timetable.stays_open(self, gate: Gate, from: Int, to: Int) -> B
   }
 }
 
+// Each gate that `gates` shows as open stays so from `tick` until it says, and no bulk queue's gate
+// is open in a protected window.
+internal spec fn Timetable.agrees_with(self, gates: Gates, tick: Int) -> Bool {
+  every gate: Gate {
+    if gates.is_open(gate) {
+      end = gates.cycle_start + gates.row.changes[gate]
+      @stays_open(gate, tick, end)
+        and (gate == bulk_gate or @is_express(gate) or @stays_open(bulk_gate, tick, end))
+    }
+  }
+}
+
+internal spec fn Gates.lasts_past(self, tick: Int) -> Bool {
+  tick < @cycle_start + no_change and @row.changes.all(change => tick < @cycle_start + change)
+}
+
 // The rows are the windows that the caller gave, one after another.
 spec fn describes(rows: [Row], windows: [Window], express: [Queue]) -> Bool {
   rows.size == windows.size and every i, row in rows {
@@ -286,7 +311,8 @@ spec fn tiles(rows: [Row], cycle: Int) -> Bool {
 
 spec fn closes_in_time(rows: [Row], gate: Gate, cycle: Int) -> Bool {
   every i, row in rows {
-    if row.is_open(gate) { is_before_closed(row.changes[gate], rows, i, gate, cycle) }
+    row.changes[gate] >= row.end
+      and if row.is_open(gate) { is_before_closed(row.changes[gate], rows, i, gate, cycle) }
   }
 }
 
