@@ -2,7 +2,7 @@
 // lets express frames past without touching that buffer.
 
 import crc
-import ./packet { Count, Parts, checksum, next_count }
+import ./packet { Count, Header, Parts, checksum, next_count }
 
 // The largest Ethernet frame with a VLAN tag, not counting its checksum.
 pub const default_max_frame = 1518
@@ -30,11 +30,15 @@ pub type Receiver {
   // How many frames were begun and then thrown away, as a later piece was missing or was dropped.
   pub readonly discarded: Size = 0,
 } where size <= buffer.size
+  claim if @awaited is some(awaited) { awaited.sum == crc.crc32_of(0, @buffer[..@size]) }
 
 // Makes a receiver for bulk frames of up to `max_frame` bytes. It never allocates after this.
 pub fn Receiver.new(max_frame: Size = default_max_frame) -> Receiver {
   Receiver { buffer: List.filled(max_frame, u8(0)) }
 }
+
+// The size of the buffer, and so of the largest bulk frame.
+pub fn Receiver.max_frame(self) -> Size { @buffer.size }
 
 // Returns the bulk frame that was last completed. It's empty once another bulk packet has arrived,
 // so half a frame is never shown.
@@ -50,6 +54,22 @@ pub fn Receiver.is_stitching(self) -> Bool { @awaited is not none }
 pub fn Receiver.receive(edit self, bytes: [u8]) -> Arrival {
   from bytes
   claim never allocates
+  claim @max_frame() == old @max_frame()
+  claim match packet.parse(bytes) {
+    none => result == :dropped(:unreadable) and identical(self, old self)
+    some(parts) => if parts.header is :express {
+      identical(self, old self)
+        and if parts.check == crc.crc32_of(0, parts.body) {
+          result is :express(frame) and frame == parts.body
+        } else {
+          result == :dropped(:damaged)
+        }
+    } else if (old self).kept_for(parts.header) is some(kept) {
+      @has_stitched(kept, parts, result)
+    } else {
+      result == :dropped(:out_of_sequence) and @is_empty()
+    }
+  }
 
   parts = packet.parse(bytes) else return :dropped(:unreadable)
   match parts.header {
@@ -84,6 +104,14 @@ fn Receiver.stitch(
   sum_so_far: u32,
 ) -> Arrival {
   from parts
+  proved require sum_so_far == crc.crc32_of(0, @buffer[..@size])
+  proved require (parts.header == :first(frame) and next_piece == 0)
+    or (parts.header is :later(number, piece) and number == frame and next_piece == (piece + 1) % 4)
+  claim @max_frame() == old @max_frame()
+  claim @has_stitched((old @buffer)[..old @size], parts, result)
+
+  spec kept = @buffer[..@size]
+  proof crc.crc32_of_concatenation(0, kept, parts.body)
 
   size = @size + parts.body.size
   if size > @buffer.size {
@@ -100,6 +128,7 @@ fn Receiver.stitch(
   }
 
   @buffer[@size..size].copy_from(parts.body)
+  prove @buffer[..size] == kept + parts.body
   @size = size
   @awaited = if is_last { none } else { Awaited { frame, piece: next_piece, sum } }
   if is_last { :bulk } else { :partial }
@@ -109,4 +138,33 @@ fn Receiver.clear(edit self) {
   if @is_stitching() { @discarded += 1 }
   @awaited = none
   @size = 0
+}
+
+// The claims above are written in terms of these definitions, which are never compiled.
+
+// The bytes that a piece with this header would be added to, or none if it isn't the awaited one.
+internal spec fn Receiver.kept_for(self, header: Header) -> [u8]? {
+  if header is :first(_) { return some(@buffer[..0]) }
+  awaited = try @awaited
+  if header == :later(awaited.frame, awaited.piece) { some(@buffer[..@size]) } else { none }
+}
+
+spec fn Receiver.is_empty(self) -> Bool { @size == 0 and @awaited is none }
+
+// A piece is added to what was kept only if its checksum matches all of the frame so far.
+spec fn Receiver.has_stitched(self, kept: [u8], parts: Parts, arrival: Arrival) -> Bool {
+  frame = kept + parts.body
+  sum = crc.crc32_of(0, frame)
+  if frame.size > @buffer.size { return arrival == :dropped(:too_long) and @is_empty() }
+  if parts.check == sum { return arrival == :bulk and @bulk_frame() == frame }
+  if parts.check != sum ^ 0xffff { return arrival == :dropped(:damaged) and @is_empty() }
+
+  arrival == :partial
+    and @buffer[..@size] == frame
+    and @awaited is some(next)
+    and match parts.header {
+      :first(number) => next.frame == number and next.piece == 0
+      :later(number, piece) => next.frame == number and next.piece == (piece + 1) % 4
+      :express => false
+    }
 }
