@@ -7,6 +7,8 @@
 // A piece's checksum is the CRC-32 of the whole frame up to the end of that piece. Half of it is
 // inverted if more pieces follow. A bulk frame that's never cut is just a first piece.
 
+must only panic explicitly
+
 import ./cuts { checksum_size, header_size, min_piece }
 
 // Bulk frames are numbered in turn, and so are the later pieces of each. Both counts wrap around.

@@ -1,6 +1,9 @@
 // The far end of the cable. It stitches one bulk frame at a time together in a single buffer, and
 // lets express frames past without touching that buffer.
 
+// It reads bytes from outside, so none of them may make it panic.
+must only panic explicitly
+
 import crc
 import ./packet { Count, Header, Parts, checksum, next_count }
 
