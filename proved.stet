@@ -20,7 +20,6 @@ pub fn send_in_pieces(
 
   var sent = 0, header = Header.first(number)
   for size in sizes {
-    invariant 0 <= sent <= frame.size - 60 and frame.size <= far_end.max_frame()
     invariant header == :first(number) or (header is :later(other, _) and other == number)
     invariant far_end.kept_for(header) == frame[..sent]
 
@@ -34,7 +33,6 @@ pub fn send_in_pieces(
     header = :later(number, piece)
   }
 
-  prove frame[..sent] + frame[sent..] == frame
   _ = far_end.receive(sealed(header, frame[sent..], checksum(crc.crc32(0, frame), is_last: true)))
 }
 

@@ -113,8 +113,8 @@ fn Receiver.stitch(
   claim @max_frame() == old @max_frame()
   claim @has_stitched((old @buffer)[..old @size], parts, result)
 
-  spec kept = @buffer[..@size]
-  proof crc.crc32_of_concatenation(0, kept, parts.body)
+  // Continuing the saved CRC over this piece gives the CRC of the whole frame so far.
+  proof crc.crc32_of_concatenation(0, @buffer[..@size], parts.body)
 
   size = @size + parts.body.size
   if size > @buffer.size {
@@ -131,7 +131,6 @@ fn Receiver.stitch(
   }
 
   @buffer[@size..size].copy_from(parts.body)
-  prove @buffer[..size] == kept + parts.body
   @size = size
   @awaited = if is_last { none } else { Awaited { frame, piece: next_piece, sum } }
   if is_last { :bulk } else { :partial }

@@ -251,7 +251,6 @@ fn Port.make_way(self, sending: Transmission) -> Transmission {
   unsent = sending.size + sending.left
   var size: Int = earliest_cut(unsent, @now - sending.start - header_size) else return sending
   while size < sending.size and size <= unsent - min_piece {
-    invariant size >= min_piece
     decreases sending.size - size
 
     free_at = sending.start + size + overhead

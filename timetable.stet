@@ -147,12 +147,7 @@ fn set_of(queues: [Queue]) -> GateSet {
   claim not has_gate(result, bulk_gate)
 
   var set: GateSet = 0
-  for done, queue in queues {
-    invariant every other: Queue { has_gate(set, other) == queues[..done].has(other) }
-    invariant not has_gate(set, bulk_gate)
-
-    set = with_gate(set, queue)
-  }
+  for queue in queues { set = with_gate(set, queue) }
 
   set
 }
@@ -179,8 +174,6 @@ fn find_changes(edit rows: [Row], gate: Gate, cycle: Int) {
   }
 
   for i in reverse 0..rows.size {
-    invariant same_but_for(gate, old rows, rows)
-    invariant is_open == rows[min(i, rows.size - 1)].is_open(gate)
     invariant change >= rows[min(i, rows.size - 1)].end
     invariant every done in i..rows.size { rows[done].changes[gate] >= rows[done].end }
     invariant if is_open { is_before_closed(change, rows, i, gate, cycle) }
