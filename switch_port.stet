@@ -61,6 +61,8 @@ pub type Port {
 
 // Makes a port whose clock is at tick 0. It never allocates after this.
 pub fn Port.new(take timetable: Timetable, limits: Limits = Limits {}) -> Port {
+  claim identical(result.timetable, old timetable)
+
   max_frame = min(limits.max_frame, limits.queue_bytes)
 
   Port {
@@ -80,6 +82,7 @@ pub fn Port.packet(self) -> [u8] { @packet_buffer[..@packet_size] }
 // Copies a frame, without its checksum, into a queue at the present tick.
 pub fn Port.offer(edit self, queue: Queue, frame: [u8]) fails Refusal {
   claim never allocates
+  claim identical(@timetable, old @timetable)
 
   if @refusal(queue, frame.size) is some(reason) {
     @totals.queues[queue].refused += 1
