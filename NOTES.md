@@ -4,6 +4,7 @@
 - **What is a protected window?** Here it's any window that opens no bulk queue, so there's no flag to forget.
 - **What is the minimum length?** Here it's Ethernet's: 60 bytes of the frame, and a checksum of 4. The pieces are laid out as in IEEE 802.3br.
 - **May a suspended frame resume after its own gate has closed?** Here it may, in any window that isn't protected. It holds the receiver's only buffer, so leaving it there would block every other bulk queue.
+- **Is Ethernet's check for a missing piece enough?** Its counts wrap at four, so a loss of exactly four pieces is left to the CRC-32. Here that's accepted, to keep the standard layout.
 - **What counts as wasted wire time?** Here it's the extra framing that cuts add, and all the time that the wire is silent while a frame waits. The report gives the parts separately.
 
 ## Rules that must always hold
@@ -11,6 +12,18 @@
 2. A frame is cut only where both pieces meet the minimum length.
 3. A resumed frame comes out byte for byte.
 4. A frame with a missing piece is discarded.
-5. A command whose gate is open waits for at most 143 ticks of bulk traffic, and for none in a protected window.
+5. A command whose gate stays open waits for at most 143 ticks of bulk traffic, and for none in a protected window.
 6. A frame that the port accepts is sent once, in its queue's order, and starts only while its gate is open.
-7. Picking a transmission takes the same time however long the queues and the timetable are.
+7. Picking a transmission takes constant time, however long the queues and the timetable are.
+
+## Other rules
+- A frame that doesn't fit before its gate closes lets a lower queue's frame go, but never a later one from its own queue.
+- A bulk frame is cut for a protected window as late as it can be. If its gate closes just to hand over to another bulk queue, it starts only if it fits whole.
+- A bulk frame is cut for an express frame at the first legal byte after which that frame can start, which may be just as its gate opens. It isn't cut for one that would miss its gate anyway.
+- Only a protected window keeps the wire clear. In any other, bulk traffic that can't be cut may make a command miss a short opening.
+- Priority is strict, so a busy queue can starve a lower one. The worst waits include frames that are still queued.
+- A short frame is refused and not padded, since it then wouldn't come out byte for byte.
+- A bulk frame that would have to be cut is refused unless the timetable has 143 unprotected ticks in a row, since its last 119 bytes might never fit.
+- A frame takes up room in its queue until its last piece has been sent.
+- The receiver has no clock. It discards a frame whose last piece was lost when the next bulk packet arrives.
+- A cycle lasts at most 2^48 ticks, and the clock stops at 2^61.
