@@ -2,9 +2,9 @@
 
 ## Open questions about the spec
 - **What is a protected window?** Here it's any window that opens no bulk queue, so there's no flag to forget.
-- **What is the minimum length?** Here it's Ethernet's: 60 bytes of the frame, and a checksum of 4. The pieces are laid out as in IEEE 802.3br.
+- **What is the minimum length?** Here it's Ethernet's: 60 bytes of the frame, and a checksum of 4. That's as in IEEE 802.3br.
 - **May a suspended frame resume after its own gate has closed?** Here it may, in any window that isn't protected. It holds the receiver's only buffer, so leaving it there would block every other bulk queue.
-- **Is Ethernet's check for a missing piece enough?** Its counts wrap at four, so a loss of exactly four pieces is left to the CRC-32. Here that's accepted, to keep the standard layout.
+- **May the packets depart from 802.3br, to show every missing piece?** Here they do. The standard's counts wrap at four, and some frames that lose four pieces leave exactly the packets of a shorter frame, so no receiver could keep rule 4. Each bulk packet therefore has a 48-bit serial number in place of six bytes of preamble. Sizes and timing are the same, but bulk packets no longer suit real 802.3br hardware, and the receiver discards a frame that such hardware has cut.
 - **What counts as wasted wire time?** Here it's the extra framing that cuts add, and all the time that the wire is silent while a frame waits. The report gives the parts separately.
 
 ## Rules that must always hold

@@ -1,7 +1,7 @@
 # express
 A switch port, as a Stet package, for a cable that carries both urgent commands and bulky pictures. It opens and closes eight queues on a repeating timetable, and cuts a bulk frame partway to let an express frame through. A simulated receiver stitches the pieces together in one buffer, and the port reports its worst waits and wasted wire time.
 
-It's modeled on Ethernet's timed gates (IEEE 802.1Qbv) and frame preemption (802.3br). It has no link handshake, and hasn't been tried against real hardware.
+It's modeled on Ethernet's timed gates (IEEE 802.1Qbv) and frame preemption (802.3br). It isn't compatible with real hardware: it has no link handshake, and each bulk packet has a serial number in place of six bytes of preamble, since the standard's own counts can miss a lost piece.
 
 ## Using it
 Add it with `stet add DIR airport/express`, where DIR is this folder. Time is counted in *ticks*. A tick is the time that one byte takes on the wire: 80 ns at 100 Mb/s, or 8 ns at 1 Gb/s. A transmission takes 24 ticks more than the bytes that it carries, for its header, checksum and gap.
@@ -81,8 +81,6 @@ Picking a transmission looks at one frame in each of the eight queues, and at on
 - A piece that isn't the next in sequence, or whose checksum doesn't match all of its frame so far, empties the buffer and delivers nothing.
 - No packet can make the receiver read or write out of bounds.
 - `next` always ends, and `offer`, `next` and `receive` never allocate.
-
-Pieces and frames are numbered modulo 4, as in 802.3br. So a loss that lines up with those numbers, such as of exactly four pieces in a row, is caught by the CRC-32 alone. That misses about one in four billion, and doesn't stop contents that were crafted to fool it.
 
 **Checked on every call:** the row that the timetable's index finds is the one for the present tick, and the port stays inside its own buffers.
 

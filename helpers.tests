@@ -14,7 +14,14 @@ pub fn express_packet(frame: [u8]) -> List<u8> {
 }
 
 // The packet that carries `frame[from..to]`, as piece number `piece` of bulk frame number `number`.
-pub fn piece_packet(frame: [u8], from: Size, to: Size, number: Size, piece: Size) -> List<u8> {
+pub fn piece_packet(
+  frame: [u8],
+  from: Size,
+  to: Size,
+  number: Size,
+  piece: Size,
+  serial: Size,
+) -> List<u8> {
   starts: [u8; 4] = [0xe6, 0x4c, 0x7f, 0xb3]
   resumes: [u8; 4] = [0x61, 0x52, 0x9e, 0x2a]
   codes: [u8; 2] = if piece == 0 {
@@ -25,13 +32,20 @@ pub fn piece_packet(frame: [u8], from: Size, to: Size, number: Size, piece: Size
 
   sum = crc.crc32(0, frame[..to])
   check = if to == frame.size { sum } else { sum ^ 0xffff }
-  concat([[u8(0x55); 6], codes, frame[from..to], check.le_bytes()])
+  concat([u64(serial).be_bytes()[2..], codes, frame[from..to], check.le_bytes()])
 }
 
 // The packets of a frame that's cut at each of the given positions.
-pub fn cut_at(frame: [u8], positions: [Int], number: Size = 0) -> List<List<u8>> {
+pub fn cut_at(
+  frame: [u8],
+  positions: [Int],
+  number: Size = 0,
+  first_serial: Size = 0,
+) -> List<List<u8>> {
   var edges: List<Int> = [0]
   edges.extend(positions)
   edges.push(frame.size)
-  List.filled_by(edges.size - 1, i => piece_packet(frame, edges[i], edges[i + 1], number, i))
+  List.filled_by(edges.size - 1, i => {
+    piece_packet(frame, edges[i], edges[i + 1], number, i, first_serial + i)
+  })
 }

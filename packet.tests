@@ -17,14 +17,19 @@ test "an express packet is an ordinary Ethernet one" {
 
 test "pieces have the codes of 802.3br" {
   counts: List<Count> = [0, 1, 2, 3]
-  expect counts.flat_map(n => last_two_of(:first(n)))
+  expect counts.flat_map(n => last_two_of(:first(0, n)))
     == [0x55, 0xe6, 0x55, 0x4c, 0x55, 0x7f, 0x55, 0xb3]
-  expect counts.flat_map(n => last_two_of(:later(n, 3 - n)))
+  expect counts.flat_map(n => last_two_of(:later(0, n, 3 - n)))
     == [0x61, 0xb3, 0x52, 0x7f, 0x9e, 0x4c, 0x2a, 0xe6]
 }
 
+test "a bulk packet starts with its serial number, high byte first" {
+  header = each(Header.first(0x0102_0304_0506, 0), :later(0x0102_0304_0506, 0, 0))
+  expect sealed(header, [], 0)[..6] == [1, 2, 3, 4, 5, 6]
+}
+
 test "a checksum's first two bytes are inverted when more follows" {
-  expect sealed(:first(0), [], checksum(0x0412_8908, is_last: false))[8..]
+  expect sealed(:first(0, 0), [], checksum(0x0412_8908, is_last: false))[8..]
     == [0xf7, 0x76, 0x12, 0x04]
 }
 
@@ -43,7 +48,7 @@ test "only 21 headers are known" {
   var known = 0
   for first in 0..256 {
     for second in 0..256 {
-      known += Int(parse_header(u8(first), u8(second)) is not none)
+      known += Int(parse_header(0, u8(first), u8(second)) is not none)
     }
   }
 

@@ -2,7 +2,7 @@
 
 import crc
 import ./cuts { PieceSize, header_size }
-import ./packet { Count, Header, checksum, framing_size, next_count }
+import ./packet { Count, Header, Serial, checksum, framing_size, next_count, next_serial }
 import ./receiver { Receiver }
 
 // Sends a frame in pieces of any sizes, with any express packet after each, to a receiver in any
@@ -10,6 +10,7 @@ import ./receiver { Receiver }
 pub fn send_in_pieces(
   edit far_end: Receiver,
   frame: [u8],
+  first_serial: Serial,
   number: Count,
   sizes: [PieceSize],
   command: [u8],
@@ -18,19 +19,21 @@ pub fn send_in_pieces(
 
   claim far_end.bulk_frame() == frame
 
-  var sent = 0, header = Header.first(number)
+  var sent = 0, serial: Serial = first_serial, header = Header.first(first_serial, number)
   for size in sizes {
-    invariant header == :first(number) or (header is :later(other, _) and other == number)
+    invariant header == :first(serial, number)
+      or (header is :later(_, _, count) and header == :later(serial, number, count))
     invariant far_end.kept_for(header) == frame[..sent]
 
     if frame.size - sent - size < 60 { break }
     prove frame[..sent] + frame[sent..sent + size] == frame[..sent + size]
     check = checksum(crc.crc32(0, frame[..sent + size]), is_last: false)
-    piece = if header is :later(_, count) { next_count(count) } else { 0 }
+    piece = if header is :later(_, _, count) { next_count(count) } else { 0 }
     _ = far_end.receive(sealed(header, frame[sent..sent + size], check))
     _ = far_end.receive(sealed(:express, command, crc.crc32(0, command)))
     sent += size
-    header = :later(number, piece)
+    serial = next_serial(serial)
+    header = :later(serial, number, piece)
   }
 
   _ = far_end.receive(sealed(header, frame[sent..], checksum(crc.crc32(0, frame), is_last: true)))

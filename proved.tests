@@ -6,6 +6,7 @@ test "a frame can be sent in pieces" {
   send_in_pieces(
     edit far_end,
     frame_of(1518),
+    (1 << 48) - 2,
     3,
     [60, 61, 200, 60, 60, 900, 700],
     frame_of(60, seed: 2),

@@ -5,7 +5,7 @@
 must only panic explicitly
 
 import crc
-import ./packet { Count, Header, Parts, checksum, next_count }
+import ./packet { Header, Parts, checksum, next_count, next_serial }
 
 // The largest Ethernet frame with a VLAN tag, not counting its checksum.
 pub const default_max_frame = 1518
@@ -22,7 +22,7 @@ pub table Fault   | meaning: Str {
 }
 
 // Which piece a half-stitched frame needs, and the CRC-32 of what it has so far.
-data Awaited { frame: Count, piece: Count, sum: u32 }
+data Awaited { header: Header, sum: u32 }
 
 // The first `size` bytes of the buffer are a frame, which is whole unless a piece is awaited.
 pub type Receiver {
@@ -83,13 +83,13 @@ pub fn Receiver.receive(edit self, bytes: [u8]) -> Arrival {
         :dropped(:damaged)
       }
     }
-    :first(frame) => {
+    :first(serial, frame) => {
       @clear()
-      @stitch(parts, frame, next_piece: 0, sum_so_far: 0)
+      @stitch(parts, next: :later(next_serial(serial), frame, 0), sum_so_far: 0)
     }
-    :later(frame, piece) => {
-      if @awaited is some(awaited) and awaited.frame == frame and awaited.piece == piece {
-        return @stitch(parts, frame, next_count(piece), awaited.sum)
+    :later(serial, frame, piece) => {
+      if @awaited is some(awaited) and awaited.header == parts.header {
+        return @stitch(parts, :later(next_serial(serial), frame, next_count(piece)), awaited.sum)
       }
 
       @clear()
@@ -99,17 +99,10 @@ pub fn Receiver.receive(edit self, bytes: [u8]) -> Arrival {
 }
 
 // Adds a piece to the buffer, or gives the frame up if the piece is bad.
-fn Receiver.stitch(
-  edit self,
-  parts: Parts,
-  frame: Count,
-  next_piece: Count,
-  sum_so_far: u32,
-) -> Arrival {
+fn Receiver.stitch(edit self, parts: Parts, next: Header, sum_so_far: u32) -> Arrival {
   from parts
   proved require sum_so_far == crc.crc32_of(0, @buffer[..@size])
-  proved require (parts.header == :first(frame) and next_piece == 0)
-    or (parts.header is :later(number, piece) and number == frame and next_piece == (piece + 1) % 4)
+  proved require packet.follows(next, parts.header)
   claim @max_frame() == old @max_frame()
   claim @has_stitched((old @buffer)[..old @size], parts, result)
 
@@ -122,7 +115,6 @@ fn Receiver.stitch(
     return :dropped(:too_long)
   }
 
-  // The counts can't show that exactly four pieces were lost, but the checksum covers them all.
   sum = crc.crc32(sum_so_far, parts.body)
   is_last = parts.check == checksum(sum, is_last: true)
   if not is_last and parts.check != checksum(sum, is_last: false) {
@@ -132,7 +124,7 @@ fn Receiver.stitch(
 
   @buffer[@size..size].copy_from(parts.body)
   @size = size
-  @awaited = if is_last { none } else { Awaited { frame, piece: next_piece, sum } }
+  @awaited = if is_last { none } else { Awaited { header: next, sum } }
   if is_last { :bulk } else { :partial }
 }
 
@@ -146,9 +138,9 @@ fn Receiver.clear(edit self) {
 
 // The bytes that a piece with this header would be added to, or none if it isn't the awaited one.
 internal spec fn Receiver.kept_for(self, header: Header) -> [u8]? {
-  if header is :first(_) { return some(@buffer[..0]) }
+  if header is :first(_, _) { return some(@buffer[..0]) }
   awaited = try @awaited
-  if header == :later(awaited.frame, awaited.piece) { some(@buffer[..@size]) } else { none }
+  if header == awaited.header { some(@buffer[..@size]) } else { none }
 }
 
 spec fn Receiver.is_empty(self) -> Bool { @size == 0 and @awaited is none }
@@ -164,9 +156,5 @@ spec fn Receiver.has_stitched(self, kept: [u8], parts: Parts, arrival: Arrival) 
   arrival == :partial
     and @buffer[..@size] == frame
     and @awaited is some(next)
-    and match parts.header {
-      :first(number) => next.frame == number and next.piece == 0
-      :later(number, piece) => next.frame == number and next.piece == (piece + 1) % 4
-      :express => false
-    }
+    and packet.follows(next.header, parts.header)
 }

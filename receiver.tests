@@ -44,8 +44,9 @@ test "a frame comes out only if none of its pieces is lost" {
   second = frame_of(240, seed: 2)
 
   // With four frames lost in between, the second has the same number as the first.
-  packets =
-    cut_at(first, [60, 120, 180, 240, 300, 360]) + cut_at(second, [60, 120, 180], each(1, 4))
+  number = each(1, 4)
+  packets = cut_at(first, [60, 120, 180, 240, 300, 360])
+    + cut_at(second, [60, 120, 180], number, first_serial: 6 + number)
   for lost in 0..1 << 11 {
     var receiver = Receiver.new(), kept = List<List<u8>>(), expected = List<List<u8>>()
     for i, bytes in packets {
@@ -55,6 +56,19 @@ test "a frame comes out only if none of its pieces is lost" {
     if lost & 0x7f == 0 { expected.push(first) }
     if lost >> 7 == 0 { expected.push(second) }
     expect receiver.bulk_from(kept) == expected
+  }
+}
+
+test "a piece is refused if its serial number is off in any bit, and the numbers wrap around" {
+  frame = frame_of(120)
+  pieces = cut_at(frame, [60], first_serial: each(0, (1 << 32) - 1, (1 << 48) - 1))
+  var receiver = Receiver.new()
+  expect receiver.bulk_from(pieces) == [frame]
+  for bit in 0..48 {
+    var wrong = copy pieces[1]
+    wrong[bit / 8] ^= u8(1 << (bit % 8))
+    expect receiver.receive(pieces[0]) == :partial
+    expect receiver.receive(wrong) == :dropped(:out_of_sequence)
   }
 }
 
@@ -80,10 +94,10 @@ test "a piece that arrives twice isn't stitched in twice" {
   expect receiver.bulk_from([pieces[0], pieces[1], pieces[1], pieces[2]]).is_empty()
 }
 
-test "any one flipped bit after the preamble loses the frame" {
+test "any one flipped bit loses the frame" {
   pieces = cut_at(frame_of(180), [60, 120])
   victim = each(0..3)
-  for bit in 6 * 8..72 * 8 {
+  for bit in 0..72 * 8 {
     var receiver = Receiver.new(), packets = copy pieces
     packets[victim][bit / 8] ^= u8(1 << (bit % 8))
     expect receiver.bulk_from(packets).is_empty()

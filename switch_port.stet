@@ -6,7 +6,7 @@
 import crc
 import ./cuts { PieceSize, earliest_cut, header_size, largest_piece, min_piece, overhead }
 import ./frame_queue { FrameQueue }
-import ./packet { Count, Header, checksum, framing_size, next_count }
+import ./packet { Count, Header, Serial, checksum, framing_size, next_count, next_serial }
 import ./receiver { default_max_frame }
 import ./report { Report }
 import ./timetable { GateSet, Gates, Queue, Timetable, bulk_gate, gate_bit, queue_count }
@@ -52,6 +52,7 @@ pub type Port {
   on_wire: Transmission? = none,
   suspended: Suspended? = none,
   bulk_frame_number: Count = 0,
+  serial: Serial = 0,
   packet_buffer: List<u8>,
   packet_size: Size = 0,
   totals: Report = Report {},
@@ -282,6 +283,7 @@ fn Port.finish(edit self, sent: Transmission) {
   } else {
     (header, sum_so_far, next_piece) = @bulk_header()
     sum = @build_packet(sent, header, sum_so_far)
+    @serial = next_serial(@serial)
     if is_last {
       @suspended = none
       @bulk_frame_number = next_count(@bulk_frame_number)
@@ -310,8 +312,8 @@ fn Port.remove_first(edit self, queue: Queue) {
 
 // Returns the next bulk piece's header, its frame's CRC-32 so far, and the count that follows it.
 fn Port.bulk_header(self) -> (Header, u32, Count) {
-  frame = @suspended else return (:first(@bulk_frame_number), 0, 0)
-  (:later(@bulk_frame_number, frame.next_piece), frame.sum, next_count(frame.next_piece))
+  frame = @suspended else return (:first(@serial, @bulk_frame_number), 0, 0)
+  (:later(@serial, @bulk_frame_number, frame.next_piece), frame.sum, next_count(frame.next_piece))
 }
 
 // Returns the CRC-32 of the frame up to the end of this packet.

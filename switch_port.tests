@@ -32,7 +32,7 @@ test "a transmission is returned when it ends, with its packet" {
   expect egress.next(83) is none and egress.now == 83
   expect egress.next(84) is not none and egress.packet() == express_packet(frame_of(60))
   expect egress.next(500) is not none and egress.now == 178
-  expect egress.packet() == piece_packet(frame_of(70), 0, 70, number: 0, piece: 0)
+  expect egress.packet() == piece_packet(frame_of(70), 0, 70, number: 0, piece: 0, serial: 0)
 }
 
 test "a frame waits for its gate, and has to end before that closes" {
@@ -111,7 +111,12 @@ test "pieces and frames are numbered in turn" {
   frame = frame_of(7 * 119)
   for number in 0..5 {
     egress.offer(0, frame)
-    for expected in cut_at(frame, [119, 238, 357, 476, 595, 714], number) {
+    for expected in cut_at(
+      frame,
+      [119, 238, 357, 476, 595, 714],
+      number,
+      first_serial: 7 * number,
+    ) {
       expect egress.next(last_tick) is not none and egress.packet() == expected
     }
   }

@@ -14,6 +14,7 @@ type Model {
   queues: List<List<Frame>> = List.filled(8, List<Frame>()),
   on_wire: Transmission? = none,
   bulk_frames: Int = 0,
+  bulk_packets: Int = 0,
   report: Report = Report {},
 }
 
@@ -129,11 +130,13 @@ fn Model.finish(edit self, sent: Transmission) -> List<u8> {
   bytes = if is_express {
     express_packet(frame.bytes)
   } else {
-    piece_packet(frame.bytes, frame.sent, frame.sent + sent.size, @bulk_frames, frame.pieces)
+    end = frame.sent + sent.size
+    piece_packet(frame.bytes, frame.sent, end, @bulk_frames, frame.pieces, @bulk_packets)
   }
 
   frame.sent += sent.size
   frame.pieces += 1
+  if not is_express { @bulk_packets += 1 }
   if frame.sent < frame.bytes.size {
     @report.cuts += 1
   } else {

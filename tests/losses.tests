@@ -1,0 +1,55 @@
+// Loses pieces between a real port and a real receiver. The frames are the hardest kind to check: a
+// CRC-32 is the same for `ff ff ff ff` and any number of zeros, so it can't show that some are
+// gone.
+
+import express { Port, Receiver, Timetable, Window, last_tick }
+
+// Returns the packets that carry these frames, in pieces of 200 bytes.
+fn packets_of(frames: [List<u8>]) -> List<List<u8>> {
+  windows = [Window { ticks: 224, open: [0] }, Window { ticks: 100, open: [] }]
+  var egress = Port.new(Timetable.new(windows, express: [])), packets = List<List<u8>>()
+  for frame in frames { egress.offer(0, frame) }
+  while egress.next(last_tick) is not none { packets.push(copy egress.packet()) }
+  packets
+}
+
+// Returns the frames that come out, when the packets at some positions are lost.
+fn delivered(packets: [List<u8>], is_lost: fn(Int) -> Bool) -> List<List<u8>> {
+  var receiver = Receiver.new(), frames = List<List<u8>>()
+  for position, bytes in packets {
+    if not is_lost(position) and receiver.receive(bytes) is :bulk {
+      frames.push(copy receiver.bulk_frame())
+    }
+  }
+
+  frames
+}
+
+fn blank_frame(size: Size) -> List<u8> {
+  List.filled_by(size, i => if i < 4 { u8(0xff) } else { u8(0) })
+}
+
+test "a blank frame is discarded, whichever of its seven pieces are lost" {
+  packets = packets_of([blank_frame(1400)])
+  expect packets.size == 7 and delivered(packets, _ => false) == [blank_frame(1400)]
+  for lost in 1..1 << 7 {
+    expect delivered(packets, position => (lost >> position) & 1 == 1).is_empty()
+  }
+}
+
+// The first and the fifth have the same count, and their first pieces have the same checksum.
+test "the start of one frame is never joined to the end of another" {
+  frames = List.filled_by(5, number => {
+    var frame = blank_frame(600)
+    frame[599] = u8(number)
+    frame
+  })
+
+  packets = packets_of(frames)
+  for from in 0..packets.size {
+    for to in from + 1..=packets.size {
+      untouched = frames[..from / 3] + frames[to.ceil_div(3)..]
+      expect delivered(packets, position => from <= position < to) == untouched
+    }
+  }
+}
