@@ -4,6 +4,8 @@
 // much room a frame has without looking ahead.
 
 import ./cuts { largest_piece, longest_uncuttable, min_piece, overhead }
+import ./open_time { OpenTime, Span }
+import ./room_index { RoomIndex }
 import ./window_index { WindowIndex, max_cycle }
 
 pub const queue_count = 8
@@ -61,6 +63,16 @@ data Row {
 
 fn Row.is_open(self, gate: Gate) -> Bool { has_gate(@open, gate) }
 
+// How many ticks a gate stays open for, from the start of this window.
+fn Row.room(self, gate: Gate) -> Int {
+  if @is_open(gate) { @changes[gate] - @start } else { 0 }
+}
+
+// The same, but only if a protected window is what closes it.
+fn Row.room_until_protected(self, gate: Gate) -> Int {
+  if @changes[gate] == @changes[bulk_gate] { @room(gate) } else { 0 }
+}
+
 pub type Timetable {
   pub readonly cycle: Int,
   internal readonly express: GateSet,
@@ -72,6 +84,11 @@ pub type Timetable {
 
   // The same, but only counting the times when a protected window is what closes it.
   longest_until_protected: [Int; gate_count],
+
+  // How long each gate stays open from the start of each window, counted in the same two ways.
+  rooms: List<RoomIndex>,
+  rooms_until_protected: List<RoomIndex>,
+  open_time: OpenTime,
 } where 0 < cycle <= max_cycle
   claim tiles(@rows, @cycle)
   claim every row in @rows {
@@ -119,24 +136,22 @@ pub fn Timetable.new(windows: [Window], express: [Queue]) -> Timetable fails Bad
     cycle,
     express: set_of(express),
     index: WindowIndex.new(rows.map(row => row.end)),
-    longest_open: longest_openings(rows, (_, _) => true),
-    longest_until_protected: longest_openings(
-      rows,
-      (row, closes) => closes == row.changes[bulk_gate],
-    ),
+    longest_open: longest_openings(rows, (row, gate) => row.room(gate)),
+    longest_until_protected: longest_openings(rows, (row, gate) => row.room_until_protected(gate)),
+    rooms: List.filled_by(gate_count, gate => RoomIndex.new(rows.map(row => row.room(gate)))),
+    rooms_until_protected: List.filled_by(queue_count, queue => {
+      RoomIndex.new(rows.map(row => row.room_until_protected(queue)))
+    }),
+    open_time: OpenTime.new(rows.map(row => Span { ticks: row.end - row.start, open: row.open })),
     rows,
   }
 }
 
-// Returns each gate's longest opening, among those that `counts` accepts given when they close.
-fn longest_openings(rows: [Row], counts: fn(Row, Int) -> Bool) -> [Int; gate_count] {
+// Returns the most room that each gate ever has.
+fn longest_openings(rows: [Row], room: fn(Row, Gate) -> Int) -> [Int; gate_count] {
   var longest = [0; gate_count]
   for row in rows {
-    for gate, closes in row.changes {
-      if row.is_open(gate) and counts(row, closes) {
-        longest[gate] = max(longest[gate], closes - row.start)
-      }
-    }
+    for gate in 0..gate_count { longest[gate] = max(longest[gate], room(row, gate)) }
   }
 
   longest
@@ -193,7 +208,7 @@ fn find_changes(edit rows: [Row], gate: Gate, cycle: Int) {
 }
 
 // The gates as they are at one tick.
-internal type Gates { row: read Row, cycle_start: Int }
+internal type Gates { row: read Row, position: Size, cycle_start: Int }
 
 internal fn Timetable.gates_at(self, tick: Int) -> Gates {
   require tick >= 0
@@ -201,9 +216,10 @@ internal fn Timetable.gates_at(self, tick: Int) -> Gates {
   claim @agrees_with(result, tick) and result.lasts_past(tick)
 
   offset = tick % @cycle
-  row = @rows[@index.find(offset)]
+  position = @index.find(offset)
+  row = @rows[position]
   if not (row.start <= offset < row.end) { panic("the index found the wrong window") }
-  Gates { row, cycle_start: tick - offset }
+  Gates { row, position, cycle_start: tick - offset }
 }
 
 internal fn Gates.open(self) -> GateSet { @row.open }
@@ -225,6 +241,45 @@ internal fn Gates.first_change(self, among: GateSet) -> Int {
   }
 
   @cycle_start + first
+}
+
+// Returns the start of the first window after that of `gates` from which a gate stays open for
+// `ticks` ticks. If there's none, it returns `no_change`.
+internal fn Timetable.next_room(self, gates: Gates, gate: Gate, ticks: Int) -> Int {
+  @next_among(@rooms[gate], gates, ticks)
+}
+
+// The same, but only counting the openings that a protected window ends.
+internal fn Timetable.next_room_until_protected(
+  self,
+  gates: Gates,
+  queue: Queue,
+  ticks: Int,
+) -> Int {
+  @next_among(@rooms_until_protected[queue], gates, ticks)
+}
+
+fn Timetable.next_among(self, rooms: RoomIndex, gates: Gates, ticks: Int) -> Int {
+  if rooms.find(gates.position + 1, ticks) is some(later) {
+    return gates.cycle_start + @rows[later].start
+  }
+
+  in_next_cycle = rooms.find(0, ticks) else return no_change
+  gates.cycle_start + @cycle + @rows[in_next_cycle].start
+}
+
+// Counts the ticks in `from..to` at which any of these gates is open.
+internal fn Timetable.open_ticks(self, among: GateSet, from: Int, to: Int) -> Int {
+  cycles = to / @cycle - from / @cycle
+  whole = if cycles == 0 { 0 } else { cycles * @open_time.in_cycle(among) }
+  whole + @open_ticks_in_cycle(among, to) - @open_ticks_in_cycle(among, from)
+}
+
+// The same, from the start of the cycle that `tick` is in.
+fn Timetable.open_ticks_in_cycle(self, among: GateSet, tick: Int) -> Int {
+  gates = @gates_at(tick)
+  in_window = if gates.open() & among != 0 { tick - gates.cycle_start - gates.row.start } else { 0 }
+  @open_time.in_first(gates.position, among) + in_window
 }
 
 pub fn Timetable.is_open(self, queue: Queue, tick: Int) -> Bool {

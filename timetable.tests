@@ -50,3 +50,34 @@ test "every gate agrees with a timetable that's written out tick by tick" (
     }
   }
 }
+
+test "the searches and counts that skip windows agree with a walk through every tick" (
+  plan: Plan,
+  express: Queues,
+  queue: Queue,
+  needed: Brief,
+  among: GateSet,
+) {
+  timetable = Timetable.new(plan.map(((ticks, open)) => window(ticks, open)), express)
+  cycle = timetable.cycle
+  var open_ticks = 0
+  for tick in cycle / 2..3 * cycle {
+    gates = timetable.gates_at(tick)
+    expect timetable.open_ticks(among, cycle / 2, tick) == open_ticks
+    if gates.open() & among != 0 { open_ticks += 1 }
+
+    var with_room = no_change, until_protected = no_change
+    window_end = gates.cycle_start + gates.row.end
+    for start in reverse window_end..window_end + cycle {
+      var end = start
+      while end < start + cycle + needed and timetable.is_open(queue, end) { end += 1 }
+      if end - start < needed { continue }
+      with_room = start
+      then = timetable.gates_at(start)
+      if then.changes_at(queue) == then.changes_at(bulk_gate) { until_protected = start }
+    }
+
+    expect timetable.next_room(gates, queue, needed) == with_room
+    expect timetable.next_room_until_protected(gates, queue, needed) == until_protected
+  }
+}
