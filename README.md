@@ -70,7 +70,7 @@ gates and cuts         0.0       11.5     3250.6        987      0.20%  7787/778
 ```
 
 ## Speed
-Picking a transmission looks at one frame in each of the eight queues, and at one precomputed row of the timetable, which it finds in at most eight reads. So its work doesn't grow with the queues or the timetable. The port picks again whenever the gate of a waiting queue opens or closes, so a frame that passes up many openings that are too short for it costs two picks for each.
+Picking a transmission looks at one frame in each of the eight queues, and at one precomputed row of the timetable, which it finds in at most eight reads. If nothing can go, the port tries the next two changes of the gates, and then skips straight to the first opening that's long enough. So `next` picks at most four times, however long the queues and the timetable are.
 
 `stet build bench/main.stet -o tmp/bench && tmp/bench` times offering, sending and receiving together. On one core of a shared machine, a short frame took 90 to 200 ns depending on the run, and a full-size one twice that. A thousand windows, or a million frames in each queue, made little difference. A million windows added about half.
 

@@ -34,6 +34,15 @@ pub fn largest_piece(unsent: Size, room: Int) -> Size? {
   min(room - overhead, unsent - min_piece)
 }
 
+// Returns the least room in which some of a frame's `unsent` bytes can be sent.
+pub fn least_room(unsent: Size) -> Int {
+  claim every room: Int {
+    (room >= result) == (room >= unsent + 24 or (room >= 84 and unsent >= 120))
+  }
+
+  overhead + if unsent < 2 * min_piece { unsent } else { min_piece }
+}
+
 // Returns the size of the shortest piece that a transmission can be cut down to, when `gone` of the
 // frame's `unsent` bytes are already on the wire. Returns none if it's too late to cut.
 pub fn earliest_cut(unsent: Size, gone: Int) -> Size? {

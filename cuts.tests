@@ -19,6 +19,12 @@ test "nothing is sent if either piece would be too short" {
   expect largest_piece(60, Int.min_value()) is none
 }
 
+test "the least room is just enough for a piece" {
+  unsent = each(60, 61, 119, 120, 1500)
+  expect largest_piece(unsent, least_room(unsent)) is not none
+  expect largest_piece(unsent, least_room(unsent) - 1) is none
+}
+
 test "a transmission can be cut from its 60th byte until 60 are left" {
   expect earliest_cut(1500, -8) == 60
   expect earliest_cut(1500, 700) == 700

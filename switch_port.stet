@@ -4,17 +4,23 @@
 // between. Time jumps from one event to the next, and isn't stepped through tick by tick.
 
 import crc
-import ./cuts { PieceSize, earliest_cut, header_size, largest_piece, min_piece, overhead }
+import ./cuts {
+  PieceSize, earliest_cut, header_size, largest_piece, least_room, min_piece, overhead,
+}
 import ./frame_queue { FrameQueue }
 import ./packet { Count, Header, Serial, checksum, framing_size, next_count, next_serial }
 import ./receiver { default_max_frame }
 import ./report { Report }
-import ./timetable { GateSet, Gates, Queue, Timetable, bulk_gate, gate_bit, queue_count }
+import ./timetable { GateSet, Gates, Queue, Timetable, bulk_gate, gate_bit, has_gate, queue_count }
 
 // At 10 Gb/s, that's 58 years.
 pub const last_tick = 1 << 61
 
 pub type Tick = Int where 0 <= it <= last_tick
+
+// Most silences end once a gate has closed and opened again. So the port follows that many changes
+// of the gates, which is cheap, before it searches the timetable.
+const short_steps = 2
 
 // The size of the largest frame, and how many bytes of frames each queue can hold.
 pub data Limits { max_frame: Size = default_max_frame, queue_bytes: Size = 65_536 }
@@ -119,17 +125,8 @@ pub fn Port.next(edit self, until: Tick) -> Transmission? {
     is_allowed(sent, @timetable) and @packet().size == 8 + sent.size + 4
   }
 
-  while @on_wire is none and @now < until {
-    decreases until - @now
-
-    gates = @timetable.gates_at(@now)
-    if @pick(gates) is some(picked) {
-      @start(picked)
-      break
-    }
-
-    awaited = @awaited_gates()
-    @stay_silent(min(gates.first_change(awaited), until), any_open: awaited & gates.open() != 0)
+  if @on_wire is none and @now < until {
+    if @pick_by(until) is some(picked) { @start(picked) }
   }
 
   sent = try @on_wire
@@ -170,14 +167,64 @@ fn Port.start(edit self, picked: Transmission) {
   }
 }
 
-fn Port.stay_silent(edit self, until: Tick, any_open: Bool) {
+// Moves the clock to the first tick at which something can be sent, and chooses that. If there's
+// none before `until`, it moves the clock there.
+fn Port.pick_by(edit self, until: Tick) -> Transmission? {
+  for steps in 0..short_steps + 2 {
+    gates = @timetable.gates_at(@now)
+    if @pick(gates) is some(picked) { return picked }
+
+    awaited = @awaited_gates()
+    if steps < short_steps {
+      end = min(gates.first_change(awaited), until)
+      @stay_silent(end, open_ticks: if awaited & gates.open() != 0 { end - @now } else { 0 })
+    } else {
+      end = min(@next_chance(gates), until)
+      @stay_silent(end, @timetable.open_ticks(awaited, @now, end))
+    }
+
+    if @now == until { return none }
+  }
+
+  panic("the timetable found a window without enough room")
+}
+
+// Returns the start of the first later window in which `pick` will find something to send.
+fn Port.next_chance(self, gates: Gates) -> Int {
+  var first = @next_express_chance(gates)
+  if @suspended is some(frame) {
+    return min(first, @timetable.next_room(gates, bulk_gate, least_room(frame.left)))
+  }
+
+  for queue in 0..queue_count {
+    if not has_gate(@waiting & ~@timetable.express, queue) { continue }
+    size = @first_size(queue)
+    first = min(first, @timetable.next_room(gates, queue, size + overhead))
+    first = min(first, @timetable.next_room_until_protected(gates, queue, least_room(size)))
+  }
+
+  first
+}
+
+// The same, but only for express frames. If there's no such window, it's past `last_tick`.
+fn Port.next_express_chance(self, gates: Gates) -> Int {
+  var first = Int.max_value()
+  for queue in 0..queue_count {
+    if not has_gate(@waiting & @timetable.express, queue) { continue }
+    first = min(first, @timetable.next_room(gates, queue, @first_size(queue) + overhead))
+  }
+
+  first
+}
+
+// `open_ticks` of the ticks up to `until` have an awaited gate open.
+fn Port.stay_silent(edit self, until: Tick, open_ticks: Int) {
   ticks = until - @now
   if @waiting == 0 {
     @totals.idle += ticks
-  } else if any_open {
-    @totals.guard += ticks
   } else {
-    @totals.gated += ticks
+    @totals.guard += open_ticks
+    @totals.gated += ticks - open_ticks
   }
 
   @now = until
@@ -253,20 +300,14 @@ fn Port.make_way(self, sending: Transmission) -> Transmission {
   if urgent == 0 or @timetable.is_express(sending.queue) { return sending }
 
   unsent = sending.size + sending.left
-  var size: Int = earliest_cut(unsent, @now - sending.start - header_size) else return sending
-  while size < sending.size and size <= unsent - min_piece {
-    decreases sending.size - size
+  shortest = earliest_cut(unsent, @now - sending.start - header_size) else return sending
+  var free_at = sending.start + shortest + overhead
+  gates = @timetable.gates_at(free_at)
+  if @ready_express(gates, free_at) is none { free_at = @next_express_chance(gates) }
 
-    free_at = sending.start + size + overhead
-    gates = @timetable.gates_at(free_at)
-    if @ready_express(gates, free_at) is not none {
-      return Transmission { ..sending, size, left: unsent - size }
-    }
-
-    size += gates.first_change(urgent) - free_at
-  }
-
-  sending
+  size = free_at - sending.start - overhead
+  if size >= sending.size or size > unsent - min_piece { return sending }
+  Transmission { ..sending, size, left: unsent - size }
 }
 
 fn Port.first_size(self, queue: Queue) -> Size { @queues[queue].first().size }

@@ -41,6 +41,22 @@ test "a frame waits for its gate, and has to end before that closes" {
   expect egress.run() == [(7, 500, 60), (7, 584, 60), (7, 1168, 60)]
 }
 
+test "a frame passes up any number of short openings, and they count as guard time" {
+  pairs = each(1, 2, 200)
+  var egress = port_with(List.filled_by(2 * pairs, i => {
+    if i % 2 == 1 {
+      window(1000, [0])
+    } else {
+      window(if i == 0 { 300 } else { 84 }, [7])
+    }
+  }))
+
+  for _ in 0..2 { egress.offer(7, frame_of(200)) }
+  cycle = 216 + 1084 * pairs
+  expect egress.run(until: 2 * cycle) == [(7, 0, 200), (7, cycle, 200)]
+  expect (egress.report().guard, egress.report().gated) == (76 + 84 * (pairs - 1), 1000 * pairs)
+}
+
 test "a lower queue uses the room that a higher one's frame doesn't fit in" {
   var egress = port_with([window(300, [6, 7]), window(100, [])])
   _ = egress.run(until: 200)

@@ -15,6 +15,16 @@ fn timetable_of(window_count: Size, bulk_ticks: Int) -> Timetable {
   Timetable.new(windows, express: [6, 7])
 }
 
+// Only the first of queue 0's openings is long enough for a 200-byte frame.
+fn one_long_opening(window_count: Size) -> Timetable {
+  windows = List.filled_by(window_count, i => {
+    if i % 2 == 1 { return Window { ticks: 1000, open: [1] } }
+    Window { ticks: if i == 0 { 300 } else { 84 }, open: [0] }
+  })
+
+  Timetable.new(windows, express: [0])
+}
+
 // Keeps `depth` frames in each of the queues, by replacing each frame as it comes out.
 fn time(
   name: Str,
@@ -54,6 +64,13 @@ fn main() {
       60,
     )
     time("one rare gate, {windows.with_commas()} windows", timetable_of(windows, 200), [6], 16, 60)
+    time(
+      "one long opening, {windows.with_commas()} windows",
+      one_long_opening(windows),
+      [0],
+      16,
+      200,
+    )
   }
 
   time("short frames, 1,000,000 in each queue", timetable_of(2, 200), [0, 1, 7], 1_000_000, 60)

@@ -174,17 +174,10 @@ type Bench {
   expected: List<List<List<u8>>> = List.filled(8, List<List<u8>>()),
 }
 
-fn Bench.new(edit rng: random.Rng, queues: [Int]) -> Bench {
-  express_queues = some_of(edit rng, queues, 0.45)
-  var windows = List<Window>(), open = List<List<Int>>()
-  for _ in 0..rng.between(1, 6) {
-    window = Window {
-      ticks: edge_or_any(edit rng, edge_lengths, 500),
-      open: some_of(edit rng, queues, 0.65),
-    }
-
+fn Bench.new(windows: [Window], express_queues: [express.Queue]) -> Bench {
+  var open = List<List<Int>>()
+  for window in windows {
     open.grow_by(window.ticks, window.open.map(queue => Int(queue)))
-    windows.push(window)
   }
 
   Bench {
@@ -243,23 +236,57 @@ fn Bench.expect_no_harm(edit self, sent: Transmission, bytes: [u8]) {
   }
 }
 
+// Runs until every frame has come out. Something is sent in every two cycles, or the port is stuck.
+fn Bench.drain(edit self) {
+  while @egress.has_frames() {
+    before = @egress.report()
+    @run_for(2 * @model.open.size + 524)
+    expect @egress.report().useful() > before.useful()
+  }
+
+  expect @expected.all(frames => frames.is_empty()) and @receiver.discarded == 0
+}
+
 test "the port agrees with a plain one, and every frame that it accepts comes out" (seed: u64) {
   set_time_limit(120s)
   var rng = random.new(seed)
   queues = rng.sample([0, 1, 2, 3, 4, 5, 6, 7], 4)
-  var bench = Bench.new(edit rng, queues)
+  express_queues = some_of(edit rng, queues, 0.45)
+  var windows = List<Window>()
+  for _ in 0..rng.between(1, 6) {
+    ticks = edge_or_any(edit rng, edge_lengths, 500)
+    windows.push(Window { ticks, open: some_of(edit rng, queues, 0.65) })
+  }
+
+  var bench = Bench.new(windows, express_queues)
   for number in 0..30 {
     size = edge_or_any(edit rng, edge_sizes, 500)
     bench.offer(queues[rng.below(4)], frame_of(size, seed: number))
     bench.run_for(edge_or_any(edit rng, [0, 1, 8, 68, 84], 400))
   }
 
-  // Something is sent in every two cycles, or the port is stuck.
-  while bench.egress.has_frames() {
-    before = bench.egress.report()
-    bench.run_for(2 * bench.model.open.size + 524)
-    expect bench.egress.report().useful() > before.useful()
+  bench.drain()
+}
+
+test "it also agrees where most openings are too short, and are skipped" (seed: u64) {
+  set_time_limit(120s)
+  var rng = random.new(seed), windows = List<Window>()
+  for _ in 0..rng.between(8, 140) {
+    ticks = if rng.chance(0.1) {
+      edge_or_any(edit rng, [84, 85, 143, 144], 250)
+    } else {
+      rng.between(1, 12)
+    }
+
+    windows.push(Window { ticks, open: some_of(edit rng, [0, 1, 6, 7], 0.55) })
   }
 
-  expect bench.expected.all(frames => frames.is_empty()) and bench.receiver.discarded == 0
+  var bench = Bench.new(windows, express_queues: [6, 7])
+  for number in 0..8 {
+    size = edge_or_any(edit rng, edge_sizes, 250)
+    bench.offer([0, 1, 6, 7][rng.below(4)], frame_of(size, seed: number))
+    bench.run_for(rng.below(1500))
+  }
+
+  bench.drain()
 }

@@ -1,0 +1,85 @@
+// Fails if a transmission takes much longer with a long timetable or long queues than with short
+// ones. Each long case is thousands of times as long, so a walk over it can't hide in the noise.
+
+import express { Limits, Port, Queue, Timetable, Window, last_tick }
+
+const most_slowdown = 5
+
+// The port always holds `depth` frames of `size` bytes in `queue`.
+data Load { windows: List<Window>, queue: Queue, size: Size, depth: Size = 2 }
+
+// Only the first of the queue's openings is `long`. The rest are `short`.
+fn one_long_opening(
+  count: Size,
+  queue: Queue,
+  long: Int,
+  short: Int,
+  between: [Queue],
+) -> List<Window> {
+  List.filled_by(count, i => {
+    if i % 2 == 1 { return Window { ticks: 1000, open: between } }
+    Window { ticks: if i == 0 { long } else { short }, open: [queue] }
+  })
+}
+
+fn command_passes_up_openings(count: Size) -> Load {
+  Load { windows: one_long_opening(count, 7, 300, 84, between: [0]), queue: 7, size: 200 }
+}
+
+fn picture_passes_up_openings(count: Size) -> Load {
+  Load { windows: one_long_opening(count, 0, 300, 200, between: [1]), queue: 0, size: 200 }
+}
+
+fn pieces_pass_up_openings(count: Size) -> Load {
+  Load { windows: one_long_opening(count, 0, 143, 83, between: [7]), queue: 0, size: 238 }
+}
+
+fn gate_seldom_opens(count: Size) -> Load {
+  windows =
+    List.filled_by(count, i => Window { ticks: 84, open: if i == 0 { [7] } else { [i % 2] } })
+  Load { windows, queue: 7, size: 60 }
+}
+
+fn queue_is_long(depth: Size) -> Load {
+  Load { windows: one_long_opening(2, 0, 300, 300, between: [7]), queue: 0, size: 200, depth }
+}
+
+// Takes the best of many short rounds, since other programs can only slow a round down.
+fn nanoseconds_each(load: Load) -> Int {
+  timetable = Timetable.new(load.windows, express: [7])
+  var egress = Port.new(timetable, Limits { queue_bytes: load.depth * load.size })
+  frame = List.filled(load.size, u8(0))
+  for _ in 0..load.depth { egress.offer(load.queue, frame) }
+
+  var best = Int.max_value()
+  for _ in 0..20 {
+    started = Clock.monotonic()
+    for _ in 0..250 {
+      sent = egress.next(last_tick) else panic("the queue is never empty")
+      if sent.left == 0 { egress.offer(load.queue, frame) }
+    }
+
+    best = min(best, (Clock.monotonic() - started).micros() * 1000 / 250)
+  }
+
+  best
+}
+
+fn keeps_pace(name: Str, load_of: fn(Size) -> Load) -> Bool {
+  short = nanoseconds_each(load_of(8))
+  long = nanoseconds_each(load_of(20_000))
+  Console.print("{name}: {short} ns with 8, and {long} ns with 20,000")
+  long <= most_slowdown * short
+}
+
+fn main() -> u8 {
+  verdicts = [
+    keeps_pace("windows that a command passes up", command_passes_up_openings),
+    keeps_pace("windows that a picture passes up", picture_passes_up_openings),
+    keeps_pace("windows that a cut picture passes up", pieces_pass_up_openings),
+    keeps_pace("windows in which a gate is closed", gate_seldom_opens),
+    keeps_pace("frames in a queue", queue_is_long),
+  ]
+
+  if verdicts.has(false) { 1 } else { 0 }
+}
