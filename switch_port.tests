@@ -171,6 +171,30 @@ test "a command never waits more than 143 ticks for bulk traffic" {
   }
 }
 
+// Queue 7's gate is always open. The others come and go, and ticks 520 to 620 are protected.
+test "nor does a burst of commands, amid changing gates and pictures from two queues" {
+  windows = [window(150, [0, 7]), window(1, [0, 6, 7]), window(369, [0, 1, 7]), window(100, [6, 7])]
+  timetable = Timetable.new(windows, express: [6, 7])
+  picture = frame_of(each(119, 120, 179, 700))
+  command = frame_of(60)
+  for tick in 0..1240 by 3 {
+    var egress = Port.new(timetable, Limits { queue_bytes: 2800 })
+    for i in 0..8 { egress.offer(i % 2, picture) }
+    egress.offer(6, command)
+    _ = egress.run(until: tick)
+    for _ in 0..3 { egress.offer(7, command) }
+
+    var bulk_ticks = 0, commands = 0
+    while commands < 3 {
+      sent = try egress.next(last_tick)
+      if sent.queue == 7 { commands += 1 }
+      if sent.queue < 6 { bulk_ticks += sent.end() - max(sent.start, tick) }
+    }
+
+    expect bulk_ticks <= if timetable.is_protected(tick) { 0 } else { 143 }
+  }
+}
+
 test "a cut is timed to free the wire just as the command's gate opens" {
   var egress = port_with([window(400, [0]), window(84, [0, 7])])
   expect egress.interrupted_at(each(0, 10, 384)) == [(0, 0, 376), (7, 400, 60), (0, 484, 624)]

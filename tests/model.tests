@@ -171,7 +171,10 @@ type Bench {
   egress: Port,
   model: Model,
   receiver: Receiver = Receiver.new(),
-  expected: List<List<List<u8>>> = List.filled(8, List<List<u8>>()),
+  expected: List<List<Frame>> = List.filled(8, List<Frame>()),
+
+  // For each tick up to the end of the last transmission, whether bulk traffic had the wire.
+  was_bulk: List<Bool> = [],
 }
 
 fn Bench.new(windows: [Window], express_queues: [express.Queue]) -> Bench {
@@ -197,7 +200,7 @@ fn Bench.offer(edit self, queue: Int, frame: [u8]) {
 
   expect not is_full
   @model.queues[queue].push(Frame { bytes: frame, offered_at: @egress.now })
-  @expected[queue].push(frame)
+  @expected[queue].push(Frame { bytes: frame, offered_at: @egress.now })
 }
 
 fn Bench.expect_no_whole_fit(self, queue: Int, size: Int) {
@@ -220,17 +223,36 @@ fn Bench.run_for(edit self, ticks: Int) {
   expect @egress.report() == @model.report
 }
 
+// Counts the ticks of bulk traffic that a command waited for, since its gate last opened.
+fn Bench.bulk_ticks_before(self, command: Transmission, offered_at: Int) -> Int {
+  var from = Int(command.start)
+  while from > offered_at and @model.is_open(command.queue, from - 1) { from -= 1 }
+  @was_bulk[from..command.start].count(is_bulk => is_bulk)
+}
+
 // These hold whatever the model would have chosen.
 fn Bench.expect_no_harm(edit self, sent: Transmission, bytes: [u8]) {
   expect bytes.size >= 8 + 64
+
+  // It starts after the one before it and after its frame's arrival, and it has just ended.
+  oldest = copy @expected[sent.queue][0]
+  expect sent.start >= @was_bulk.size and sent.start >= oldest.offered_at
+  expect @egress.now == sent.start + bytes.size + 12
+  expect sent.offset + sent.size + sent.left == oldest.bytes.size
+
+  is_express = @model.express.has(sent.queue)
+  @was_bulk.grow_to(sent.start, false)
+  @was_bulk.grow_to(@egress.now, not is_express)
+  if is_express { expect @bulk_ticks_before(sent, oldest.offered_at) <= 143 }
+
   for tick in sent.start..sent.start + bytes.size + 12 {
     expect sent.offset > 0 or @model.is_open(sent.queue, tick)
-    expect @model.express.has(sent.queue) or not @model.is_protected(tick)
+    expect is_express or not @model.is_protected(tick)
   }
 
   match @receiver.receive(bytes) {
-    :express(frame) => expect frame == @expected[sent.queue].remove(0)
-    :bulk => expect @receiver.bulk_frame() == @expected[sent.queue].remove(0)
+    :express(frame) => expect frame == @expected[sent.queue].remove(0).bytes
+    :bulk => expect @receiver.bulk_frame() == @expected[sent.queue].remove(0).bytes
     :partial => expect sent.left >= 60
     :dropped(fault) => panic("{fault.meaning}")
   }
