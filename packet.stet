@@ -45,6 +45,12 @@ pub fn checksum(sum: u32, is_last: Bool) -> u32 {
 // Writes the header and the checksum around a body that's already in place.
 pub fn seal(edit packet: [u8], header: Header, check: u32) {
   require packet.size >= framing_size
+  claim if packet.size >= 8 + 60 + 4 {
+    parse(packet) is some(parts)
+      and parts.header == header
+      and parts.body == (old packet)[8..packet.size - 4]
+      and parts.check == check
+  }
 
   (lead, first, second) = match header {
     :express => (express_preamble, preamble, express_code)

@@ -8,6 +8,7 @@
 data Entry { room: Int, larger: u32, leap: u32 }
 
 pub type RoomIndex { entries: List<Entry> }
+  claim every at, entry in @entries { entry.larger > at and entry.leap > at }
 
 // `rooms` has the room in each window.
 pub fn RoomIndex.new(rooms: [Int]) -> RoomIndex {
@@ -38,6 +39,7 @@ pub fn RoomIndex.new(rooms: [Int]) -> RoomIndex {
 // Returns the first window, from position `from` on, that has at least this much room.
 pub fn RoomIndex.find(self, from: Size, needed: Int) -> Size? {
   require needed > 0
+  claim if result is some(found) { found >= from }
 
   at = search(@entries, from, needed)
   if at < @entries.size { at } else { none }

@@ -7,7 +7,7 @@ import crc
 import ./cuts {
   PieceSize, earliest_cut, header_size, largest_piece, least_room, min_piece, overhead,
 }
-import ./frame_queue { FrameQueue }
+import ./frame_queue { FrameQueue, Queued }
 import ./packet { Count, Header, Serial, checksum, framing_size, next_count, next_serial }
 import ./receiver { default_max_frame }
 import ./report { Report }
@@ -63,12 +63,24 @@ pub type Port {
   packet_size: Size = 0,
   totals: Report = Report {},
 }
-  claim if @on_wire is some(sending) { is_allowed(sending, @timetable) }
-  claim if @suspended is some(frame) { not @timetable.is_express(frame.queue) }
+  claim @packet_size <= @packet_buffer.size
+  claim every queue: Queue { has_gate(@waiting, queue) == (@queued(queue).size > 0) }
+  claim every queue: Queue {
+    every frame in @queued(queue) { frame.offered_at <= @now }
+  }
+  claim if @suspended is some(frame) {
+    not @timetable.is_express(frame.queue)
+      and @queued(frame.queue).size > 0
+      and frame.sent + frame.left == @first_frame(frame.queue).size
+      and frame.sum == crc.crc32_of(0, @first_frame(frame.queue)[..frame.sent])
+  }
+  claim if @on_wire is some(sending) { @may_send(sending) and sending.start < @now < sending.end() }
 
 // Makes a port whose clock is at tick 0. It never allocates after this.
 pub fn Port.new(take timetable: Timetable, limits: Limits = Limits {}) -> Port {
   claim identical(result.timetable, old timetable)
+  claim every queue: Queue { result.queued(queue).size == 0 }
+  claim result.free_since() == 0 and result.next_bulk_header() == :first(0, 0)
 
   max_frame = min(limits.max_frame, limits.queue_bytes)
 
@@ -90,6 +102,19 @@ pub fn Port.packet(self) -> [u8] { @packet_buffer[..@packet_size] }
 pub fn Port.offer(edit self, queue: Queue, frame: [u8]) fails Refusal {
   claim never allocates
   claim identical(@timetable, old @timetable)
+
+  // The frame joins the end of its queue, unless it's refused. No other frame is touched.
+  claim @queued(queue)
+    == (old self).queued(queue)
+      + if succeeds { [Queued { bytes: frame, offered_at: @now }] } else { [] }
+  claim every other: Queue { other == queue or @queued(other) == (old self).queued(other) }
+  claim @has_same_bulk_progress(old self)
+
+  // A cut can't take back bytes that are already on the wire.
+  claim @now == old @now and @free_since() == (old self).free_since()
+  claim if @on_wire is some(sending) {
+    @on_wire == old @on_wire or sending.start + 8 + sending.size >= @now
+  }
 
   if @refusal(queue, frame.size) is some(reason) {
     @totals.queues[queue].refused += 1
@@ -121,22 +146,30 @@ pub fn Port.next(edit self, until: Tick) -> Transmission? {
   claim never allocates
   claim terminates
   claim identical(@timetable, old @timetable)
-  claim if result is some(sent) {
-    is_allowed(sent, @timetable) and @packet().size == 8 + sent.size + 4
+
+  // Time only moves forward, and the wire carries one transmission at a time.
+  claim old @now <= @now <= until
+  claim match result {
+    some(sent) =>
+      sent.start >= (old self).free_since() and sent.end() == @now and @free_since() == @now
+    none => @now == until and @free_since() >= (old self).free_since()
   }
 
-  if @on_wire is none and @now < until {
-    if @pick_by(until) is some(picked) { @start(picked) }
+  // A transmission is the next part of its queue's oldest frame, and nothing else leaves a queue.
+  claim match result {
+    some(sent) => (old self).may_send(sent) and @has_sent(old self, sent)
+    none => @has_same_frames(old self)
   }
 
-  sent = try @on_wire
+  if @now == until { return none }
+  sent = @on_wire.take() else @start(try @pick_by(until))
   if sent.end() > until {
+    @on_wire = sent
     @now = until
     return none
   }
 
   @now = sent.end()
-  @on_wire = none
   @finish(sent)
   sent
 }
@@ -157,20 +190,32 @@ pub fn Port.report(self) -> Report {
   totals
 }
 
-fn Port.start(edit self, picked: Transmission) {
-  proved require is_allowed(picked, @timetable)
+// Counts a frame's wait as over, and returns its transmission, cut for any express frame.
+fn Port.start(edit self, picked: Transmission) -> Transmission {
+  proved require @may_send(picked)
 
-  @on_wire = @make_way(picked)
   if picked.offset == 0 {
     edit line = @totals.queues[picked.queue]
     line.worst_wait = max(line.worst_wait, @now - @queues[picked.queue].first().offered_at)
   }
+
+  @make_way(picked)
 }
 
 // Moves the clock to the first tick at which something can be sent, and chooses that. If there's
 // none before `until`, it moves the clock there.
 fn Port.pick_by(edit self, until: Tick) -> Transmission? {
+  proved require @on_wire is none and @now < until
+  claim identical(self, Port { ..old self, now: @now, totals: @totals }) and old @now <= @now
+  claim match result {
+    some(picked) => @may_send(picked) and picked.start == @now and @now < until
+    none => @now == until
+  }
+
   for steps in 0..short_steps + 2 {
+    invariant identical(self, Port { ..old self, now: @now, totals: @totals })
+      and old @now <= @now < until
+
     gates = @timetable.gates_at(@now)
     if @pick(gates) is some(picked) { return picked }
 
@@ -191,6 +236,9 @@ fn Port.pick_by(edit self, until: Tick) -> Transmission? {
 
 // Returns the start of the first later window in which `pick` will find something to send.
 fn Port.next_chance(self, gates: Gates) -> Int {
+  proved require @timetable.is_at(gates, @now)
+  claim result > @now
+
   var first = @next_express_chance(gates)
   if @suspended is some(frame) {
     return min(first, @timetable.next_room(gates, bulk_gate, least_room(frame.left)))
@@ -208,6 +256,10 @@ fn Port.next_chance(self, gates: Gates) -> Int {
 
 // The same, but only for express frames. If there's no such window, it's past `last_tick`.
 fn Port.next_express_chance(self, gates: Gates) -> Int {
+  claim every tick in 0..2 * last_tick {
+    if @timetable.is_at(gates, tick) { result > tick }
+  }
+
   var first = Int.max_value()
   for queue in 0..queue_count {
     if not has_gate(@waiting & @timetable.express, queue) { continue }
@@ -219,6 +271,8 @@ fn Port.next_express_chance(self, gates: Gates) -> Int {
 
 // `open_ticks` of the ticks up to `until` have an awaited gate open.
 fn Port.stay_silent(edit self, until: Tick, open_ticks: Int) {
+  proved require @on_wire is none and until >= @now
+
   ticks = until - @now
   if @waiting == 0 {
     @totals.idle += ticks
@@ -240,7 +294,7 @@ fn Port.awaited_gates(self) -> GateSet {
 // Higher queues go before lower ones.
 fn Port.pick(self, gates: Gates) -> Transmission? {
   proved require @timetable.agrees_with(gates, @now)
-  claim if result is some(picked) { is_allowed(picked, @timetable) }
+  claim if result is some(picked) { @may_send(picked) and picked.start == @now }
 
   if @ready_express(gates, @now) is some(queue) { return @first_piece(queue, @first_size(queue)) }
   if not gates.is_open(bulk_gate) { return none }
@@ -276,8 +330,9 @@ fn Port.pick(self, gates: Gates) -> Transmission? {
 fn Port.ready_express(self, gates: Gates, tick: Int) -> Queue? {
   claim if result is some(queue) {
     @timetable.is_express(queue)
+      and @queued(queue).size > 0
       and gates.is_open(queue)
-      and tick + @first_size(queue) + 24 <= gates.changes_at(queue)
+      and tick + @first_frame(queue).size + 24 <= gates.changes_at(queue)
   }
 
   candidates = @waiting & gates.open() & @timetable.express
@@ -293,8 +348,9 @@ fn Port.ready_express(self, gates: Gates, tick: Int) -> Queue? {
 // start. If there's no such cut, it's left as it is, since any other would waste wire time for
 // nothing.
 fn Port.make_way(self, sending: Transmission) -> Transmission {
-  proved require is_allowed(sending, @timetable)
-  claim is_allowed(result, @timetable)
+  proved require @may_send(sending)
+  claim @may_send(result) and result.start == sending.start and result.queue == sending.queue
+  claim result == sending or (result.size < sending.size and result.start + 8 + result.size >= @now)
 
   urgent = @waiting & @timetable.express
   if urgent == 0 or @timetable.is_express(sending.queue) { return sending }
@@ -318,6 +374,10 @@ fn Port.first_piece(self, queue: Queue, size: Size) -> Transmission {
 
 // Builds the packet of a transmission that has ended, and suspends its frame or is done with it.
 fn Port.finish(edit self, sent: Transmission) {
+  proved require @on_wire is none and @may_send(sent)
+  claim identical(@timetable, old @timetable) and @now == old @now and @on_wire is none
+  claim @has_sent(old self, sent)
+
   is_last = sent.left == 0
   if @timetable.is_express(sent.queue) {
     _ = @build_packet(sent, :express, 0)
@@ -343,6 +403,8 @@ fn Port.finish(edit self, sent: Transmission) {
 }
 
 fn Port.remove_first(edit self, queue: Queue) {
+  proved require @on_wire is none and @suspended?.queue != queue
+
   edit line = @totals.queues[queue]
   line.sent += 1
   line.worst_delay = max(line.worst_delay, @now - @queues[queue].first().offered_at)
@@ -359,6 +421,26 @@ fn Port.bulk_header(self) -> (Header, u32, Count) {
 
 // Returns the CRC-32 of the frame up to the end of this packet.
 fn Port.build_packet(edit self, sent: Transmission, header: Header, sum_so_far: u32) -> u32 {
+  proved require @may_send(sent)
+  proved require sum_so_far == crc.crc32_of(0, @first_frame(sent.queue)[..sent.offset])
+  claim identical(self, Port {
+    ..old self,
+    packet_buffer: @packet_buffer,
+    packet_size: @packet_size,
+  })
+
+  claim carries(@packet(), header, @first_frame(sent.queue), sent)
+  claim result == crc.crc32_of(0, @first_frame(sent.queue)[..sent.offset + sent.size])
+
+  spec frame = @first_frame(sent.queue)
+  proof crc.crc32_of_concatenation(
+    0,
+    frame[..sent.offset],
+    frame[sent.offset..sent.offset + sent.size],
+  )
+  prove frame[..sent.offset] + frame[sent.offset..sent.offset + sent.size]
+    == frame[..sent.offset + sent.size]
+
   @packet_size = sent.size + framing_size
   edit body = @packet_buffer[header_size..header_size + sent.size]
   @queues[sent.queue].read_first(sent.offset, edit body)
@@ -367,7 +449,89 @@ fn Port.build_packet(edit self, sent: Transmission, header: Header, sum_so_far: 
   sum
 }
 
-// What every transmission has to satisfy. It's never compiled.
+// The claims above are written in terms of these definitions, which are never compiled.
+
+// The frames that a queue has accepted and not yet finished sending, oldest first.
+internal spec fn Port.queued(self, queue: Queue) -> [Queued] { @queues[queue].queued }
+
+internal spec fn Port.first_frame(self, queue: Queue) -> [u8] {
+  if @queued(queue).size > 0 { @queued(queue)[0].bytes } else { [] }
+}
+
+// The earliest tick at which the next transmission to be returned may have started.
+internal spec fn Port.free_since(self) -> Int { @on_wire?.start else @now }
+
+// The bytes of the suspended frame that have gone, if there is one.
+internal spec fn Port.bulk_sent(self) -> [u8] {
+  frame = @suspended else return []
+  bytes = @first_frame(frame.queue)
+  bytes[..min(frame.sent, bytes.size)]
+}
+
+internal spec fn Port.next_bulk_header(self) -> Header {
+  frame = @suspended else return :first(@serial, @bulk_frame_number)
+  :later(@serial, @bulk_frame_number, frame.next_piece)
+}
+
+spec fn Port.has_same_bulk_progress(self, before: Port) -> Bool {
+  @suspended == before.suspended
+    and @bulk_sent() == before.bulk_sent()
+    and @next_bulk_header() == before.next_bulk_header()
+}
+
+spec fn Port.has_same_frames(self, before: Port) -> Bool {
+  @has_same_bulk_progress(before) and every queue: Queue { @queued(queue) == before.queued(queue) }
+}
+
+// `sent` takes up its queue's oldest frame where the last piece left off, and its three sizes add
+// up to that frame. No other bulk frame goes while one is suspended.
+spec fn Port.may_send(self, sent: Transmission) -> Bool {
+  is_allowed(sent, @timetable)
+    and @queued(sent.queue).size > 0
+    and @queued(sent.queue)[0].offered_at <= sent.start
+    and sent.offset + sent.size + sent.left == @first_frame(sent.queue).size
+    and if @suspended is some(frame) and not @timetable.is_express(sent.queue) {
+      sent.queue == frame.queue and sent.offset == frame.sent
+    } else {
+      sent.offset == 0
+    }
+}
+
+// How the port differs from `before`, once `sent` has gone. A frame leaves with its last byte.
+spec fn Port.has_sent(self, before: Port, sent: Transmission) -> Bool {
+  frame = before.first_frame(sent.queue)
+  header = before.next_bulk_header()
+
+  (every queue: Queue {
+    @queued(queue) == before.queued(queue)[Int(queue == sent.queue and sent.left == 0)..]
+  })
+    and if @timetable.is_express(sent.queue) {
+      carries(@packet(), :express, frame, sent) and @has_same_bulk_progress(before)
+    } else if sent.left > 0 {
+      carries(@packet(), header, frame, sent)
+        and @suspended?.queue == sent.queue
+        and @bulk_sent() == frame[..sent.offset + sent.size]
+        and packet.follows(@next_bulk_header(), header)
+    } else {
+      carries(@packet(), header, frame, sent)
+        and @next_bulk_header()
+          == :first((before.serial + 1) % (1 << 48), (before.bulk_frame_number + 1) % 4)
+    }
+}
+
+// The packet has this header, `sent`'s part of the frame, and the checksum of the frame so far.
+spec fn carries(bytes: [u8], header: Header, frame: [u8], sent: Transmission) -> Bool {
+  end = sent.offset + sent.size
+  sum = crc.crc32_of(0, frame[..end])
+
+  bytes.size == 8 + sent.size + 4
+    and packet.parse(bytes) is some(parts)
+    and parts.header == header
+    and parts.body == frame[sent.offset..end]
+    and parts.check == if end == frame.size { sum } else { sum ^ 0xffff }
+}
+
+// What the timetable and the minimum length ask of every transmission.
 spec fn is_allowed(sent: Transmission, timetable: Timetable) -> Bool {
   end = sent.start + 8 + sent.size + 4 + 12
 

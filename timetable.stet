@@ -213,7 +213,7 @@ internal type Gates { row: read Row, position: Size, cycle_start: Int }
 internal fn Timetable.gates_at(self, tick: Int) -> Gates {
   require tick >= 0
 
-  claim @agrees_with(result, tick) and result.lasts_past(tick)
+  claim @agrees_with(result, tick) and result.lasts_past(tick) and @is_at(result, tick)
 
   offset = tick % @cycle
   position = @index.find(offset)
@@ -328,6 +328,15 @@ internal spec fn Timetable.agrees_with(self, gates: Gates, tick: Int) -> Bool {
         and (gate == bulk_gate or @is_express(gate) or @stays_open(bulk_gate, tick, end))
     }
   }
+}
+
+// `gates` is the window that `tick` falls in.
+internal spec fn Timetable.is_at(self, gates: Gates, tick: Int) -> Bool {
+  gates.position < @rows.size
+    and gates.row == @rows[gates.position]
+    and tick >= 0
+    and gates.cycle_start == tick - tick % @cycle
+    and gates.row.start <= tick % @cycle < gates.row.end
 }
 
 internal spec fn Gates.lasts_past(self, tick: Int) -> Bool {
