@@ -4,6 +4,105 @@ import crc
 import ./cuts { PieceSize, header_size }
 import ./packet { Count, Header, Serial, checksum, framing_size, next_count, next_serial }
 import ./receiver { Receiver }
+import ./switch_port { Limits, Port, Refusal, Tick, Transmission }
+import ./timetable { Queue, Timetable }
+
+// A real port and a real receiver, on a cable that may lose any of the packets between them.
+pub type Cable {
+  egress: Port,
+  far_end: Receiver,
+
+  // Whether the cable has lost a piece of the bulk frame that's partly sent.
+  has_lost_piece: Bool = false,
+
+  // How many bulk packets it has lost since one last got through. The law stops where the serial
+  // numbers would come round again.
+  lost_in_a_row: Size = 0,
+} where lost_in_a_row < 1 << 48
+  claim every queue: Queue {
+    every frame in @egress.queued(queue) { frame.bytes.size <= @far_end.max_frame() }
+  }
+  claim if @has_lost_piece {
+    @egress.next_bulk_header() is :later(_, _, _)
+      and (@lost_in_a_row > 0 or not @far_end.is_stitching())
+  } else {
+    @far_end.kept_for(@egress.next_bulk_header()) == @egress.bulk_sent()
+  }
+  claim if @far_end.awaited_header() is some(header) {
+    (serial_of(header) + @lost_in_a_row) % (1 << 48) == serial_of(@egress.next_bulk_header())
+  }
+
+spec fn serial_of(header: Header) -> Int {
+  match header {
+    :express => 0
+    :first(serial, _) | :later(serial, _, _) => serial
+  }
+}
+
+pub fn Cable.new(take timetable: Timetable, limits: Limits) -> Cable {
+  Cable { egress: Port.new(timetable, limits), far_end: Receiver.new(limits.max_frame) }
+}
+
+pub fn Cable.offer(edit self, queue: Queue, frame: [u8]) fails Refusal {
+  require frame.size <= @far_end.max_frame()
+
+  @egress.offer(queue, frame)
+}
+
+// A transmission, and the frame that the receiver then delivered.
+pub data Crossing { sent: Transmission, delivered: List<u8>? }
+
+// Whatever the frames hold, each comes out byte for byte if none of its pieces was lost. Otherwise
+// nothing comes out.
+pub fn Cable.next(edit self, until: Tick, is_lost: Bool) -> Crossing? {
+  require until >= @egress.now
+  claim if result is some(crossing) {
+    sent = crossing.sent
+    is_whole = sent.left == 0 and not is_lost and (sent.offset == 0 or not old @has_lost_piece)
+    if is_whole {
+      crossing.delivered == (old @egress).first_frame(sent.queue)
+    } else {
+      crossing.delivered is none
+    }
+  }
+
+  spec before = @egress
+  sent = try @egress.next(until)
+  spec frame = before.first_frame(sent.queue)
+  prove frame.size <= @far_end.max_frame()
+  prove frame[..sent.offset] + frame[sent.offset..sent.offset + sent.size]
+    == frame[..sent.offset + sent.size]
+  if @egress.timetable.is_express(sent.queue) {
+    return Crossing {
+      sent,
+      delivered: if is_lost { none } else { delivery(edit @far_end, @egress.packet()) },
+    }
+  }
+
+  spec sum = crc.crc32_of(0, frame[..sent.offset + sent.size])
+  prove sum ^ 0xffff != sum by bits
+  prove before.bulk_sent() == frame[..sent.offset]
+  prove if @has_lost_piece {
+    sent.offset > 0 and @far_end.kept_for(before.next_bulk_header()) is none
+  }
+
+  @has_lost_piece = sent.left > 0 and (is_lost or @has_lost_piece)
+  if is_lost {
+    @lost_in_a_row += 1
+    return Crossing { sent, delivered: none }
+  }
+
+  @lost_in_a_row = 0
+  Crossing { sent, delivered: delivery(edit @far_end, @egress.packet()) }
+}
+
+fn delivery(edit far_end: Receiver, bytes: [u8]) -> List<u8>? {
+  match far_end.receive(bytes) {
+    :express(frame) => copy frame
+    :bulk => copy far_end.bulk_frame()
+    :partial | :dropped(_) => none
+  }
+}
 
 // Sends a frame in pieces of any sizes, with any express packet after each, to a receiver in any
 // state. The frame comes out byte for byte.

@@ -1,4 +1,5 @@
 import ./helpers { frame_of }
+import ./timetable { Window }
 
 // The law is about calls that return, so this checks that one does.
 test "a frame can be sent in pieces" {
@@ -12,4 +13,19 @@ test "a frame can be sent in pieces" {
     frame_of(60, seed: 2),
   )
   expect far_end.bulk_frame() == frame_of(1518)
+}
+
+test "a cable delivers the frames that lose no piece" {
+  windows = [Window { ticks: 224, open: [0] }, Window { ticks: 84, open: [7] }]
+  var cable = Cable.new(Timetable.new(windows, express: [7]), Limits {})
+  for seed in 0..2 { cable.offer(0, frame_of(600, seed)) }
+  cable.offer(7, frame_of(60))
+
+  var frames = List<List<u8>>()
+  for position in 0..7 {
+    crossing = try cable.next(10_000, is_lost: position == 2)
+    if crossing.delivered is some(frame) { frames.push(frame) }
+  }
+
+  expect frames == [frame_of(60), frame_of(600, seed: 1)]
 }

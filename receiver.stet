@@ -143,6 +143,8 @@ internal spec fn Receiver.kept_for(self, header: Header) -> [u8]? {
   if header == awaited.header { some(@buffer[..@size]) } else { none }
 }
 
+internal spec fn Receiver.awaited_header(self) -> Header? { @awaited?.header }
+
 spec fn Receiver.is_empty(self) -> Bool { @size == 0 and @awaited is none }
 
 // A piece is added to what was kept only if its checksum matches all of the frame so far.
