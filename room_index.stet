@@ -8,10 +8,13 @@
 data Entry { room: Int, larger: u32, leap: u32 }
 
 pub type RoomIndex { entries: List<Entry> }
-  claim every at, entry in @entries { entry.larger > at and entry.leap > at }
+  claim is_linked(@entries, 0)
 
 // `rooms` has the room in each window.
 pub fn RoomIndex.new(rooms: [Int]) -> RoomIndex {
+  claim every at, room in rooms { max(room, 0) == max(result.room_at(at), 0) }
+  claim result.entries.size <= rooms.size
+
   // A gate that never opens needs no memory.
   size = (rooms.find_last_where(room => room > 0) else -1) + 1
   var entries = List.filled_by(size, at => Entry { room: rooms[at], larger: 0, leap: 0 })
@@ -19,6 +22,9 @@ pub fn RoomIndex.new(rooms: [Int]) -> RoomIndex {
   // How many `larger` links lead from each position to the end.
   var depths = List.filled(size + 1, 0)
   for at in reverse 0..size {
+    invariant entries.size == size and is_linked(entries, at)
+    invariant every i, entry in entries { entry.room == rooms[i] }
+
     larger = search(entries, at + 1, rooms[at] + 1)
     depths[at] = depths[larger] + 1
 
@@ -39,19 +45,59 @@ pub fn RoomIndex.new(rooms: [Int]) -> RoomIndex {
 // Returns the first window, from position `from` on, that has at least this much room.
 pub fn RoomIndex.find(self, from: Size, needed: Int) -> Size? {
   require needed > 0
-  claim if result is some(found) { found >= from }
+  claim if result is some(found) { found >= from and @room_at(found) >= needed }
+  claim every at: Size {
+    if from <= at and @room_at(at) >= needed { result is some(found) and found <= at }
+  }
 
   at = search(@entries, from, needed)
   if at < @entries.size { at } else { none }
 }
 
 fn search(entries: [Entry], from: Size, needed: Int) -> Size {
+  proved require is_linked(entries, from)
+  claim from <= result <= max(from, entries.size)
+  claim result >= entries.size or entries[result].room >= needed
+  claim every passed in from..result { entries[passed].room < needed }
+
+  // Each hop reaches a window with more room, so the frame's size limits how many there are.
+  claim if from < entries.size { hop.calls.size <= max(needed - entries[from].room, 0) }
+
   var at = from
-  while at < entries.size and entries[at].room < needed { at = hop(entries, at, needed) }
+  while at < entries.size and entries[at].room < needed {
+    invariant from <= at <= max(from, entries.size)
+    invariant every passed in from..at { entries[passed].room < needed }
+    invariant if from < entries.size {
+      hop.calls.size <= max(needed - entries[from].room, 0)
+        and (at >= entries.size or hop.calls.size <= entries[at].room - entries[from].room)
+    }
+
+    at = hop(entries, at, needed)
+  }
+
   at
 }
 
 fn hop(entries: [Entry], at: Size, needed: Int) -> Size {
   entry = entries[at]
   if entries.get(entry.leap) is some(far) and far.room < needed { entry.leap } else { entry.larger }
+}
+
+// The claims above are written in terms of these definitions, which are never compiled.
+
+internal spec fn RoomIndex.room_at(self, at: Int) -> Int {
+  if 0 <= at < @entries.size { @entries[at].room } else { 0 }
+}
+
+// From position `from` on, each link leads to more room, and passes no window that has as much.
+spec fn is_linked(entries: [Entry], from: Int) -> Bool {
+  every at in max(from, 0)..entries.size {
+    entry = entries[at]
+    at < entry.larger <= entries.size
+      and at < entry.leap <= entries.size
+      and (every passed in at..entry.larger { entries[passed].room <= entry.room })
+      and (entry.larger == entries.size or entries[entry.larger].room > entry.room)
+      and (entry.leap == entries.size
+        or every passed in at..entry.leap { entries[passed].room < entries[entry.leap].room })
+  }
 }

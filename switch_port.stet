@@ -11,7 +11,9 @@ import ./frame_queue { FrameQueue, Queued }
 import ./packet { Count, Header, Serial, checksum, framing_size, next_count, next_serial }
 import ./receiver { default_max_frame }
 import ./report { Report }
-import ./timetable { GateSet, Gates, Queue, Timetable, bulk_gate, gate_bit, has_gate, queue_count }
+import ./timetable {
+  GateSet, Gates, Queue, Timetable, bulk_gate, gate_bit, gates_show_all_room, has_gate, queue_count,
+}
 
 // At 10 Gb/s, that's 58 years.
 pub const last_tick = 1 << 61
@@ -74,7 +76,9 @@ pub type Port {
       and frame.sent + frame.left == @first_frame(frame.queue).size
       and frame.sum == crc.crc32_of(0, @first_frame(frame.queue)[..frame.sent])
   }
-  claim if @on_wire is some(sending) { @may_send(sending) and sending.start < @now < sending.end() }
+  claim if @on_wire is some(sending) {
+    @may_send(sending) and @gives_way(sending) and sending.start < @now < sending.end()
+  }
 
 // Makes a port whose clock is at tick 0. It never allocates after this.
 pub fn Port.new(take timetable: Timetable, limits: Limits = Limits {}) -> Port {
@@ -124,7 +128,7 @@ pub fn Port.offer(edit self, queue: Queue, frame: [u8]) fails Refusal {
   is_first = @queues[queue].is_empty()
   @queues[queue].push(frame, @now)
   @waiting |= gate_bit(queue)
-  if is_first and @timetable.is_express(queue) and @on_wire is some(sending) {
+  if is_first and @timetable.is_express(queue) and @on_wire.take() is some(sending) {
     @on_wire = @make_way(sending)
   }
 }
@@ -161,12 +165,29 @@ pub fn Port.next(edit self, until: Tick) -> Transmission? {
     none => @has_same_frames(old self)
   }
 
+  // No bulk transmission starts while a command could, or holds one up for more than 143 ticks.
+  claim if result is some(sent) and not @timetable.is_express(sent.queue) {
+    every queue: Queue {
+      if @timetable.is_express(queue) and (old self).queued(queue).first() is some(command) {
+        spares(sent, command, queue, @timetable)
+      }
+    }
+  }
+
   if @now == until { return none }
   sent = @on_wire.take() else @start(try @pick_by(until))
   if sent.end() > until {
     @on_wire = sent
     @now = until
     return none
+  }
+
+  prove every queue: Queue {
+    if @has_command(queue) and not @timetable.is_express(sent.queue) {
+      spares(sent, @queued(queue)[0], queue, @timetable)
+    }
+  } by {
+    timely_cut_spares(sent, @queued(queue)[0], queue, @timetable)
   }
 
   @now = sent.end()
@@ -192,7 +213,9 @@ pub fn Port.report(self) -> Report {
 
 // Counts a frame's wait as over, and returns its transmission, cut for any express frame.
 fn Port.start(edit self, picked: Transmission) -> Transmission {
-  proved require @may_send(picked)
+  proved require @may_send(picked) and picked.start == @now and @starts_fairly(picked)
+  claim identical(self, Port { ..old self, totals: @totals })
+  claim @may_send(result) and @gives_way(result) and result.start == @now
 
   if picked.offset == 0 {
     edit line = @totals.queues[picked.queue]
@@ -208,7 +231,8 @@ fn Port.pick_by(edit self, until: Tick) -> Transmission? {
   proved require @on_wire is none and @now < until
   claim identical(self, Port { ..old self, now: @now, totals: @totals }) and old @now <= @now
   claim match result {
-    some(picked) => @may_send(picked) and picked.start == @now and @now < until
+    some(picked) =>
+      @may_send(picked) and @starts_fairly(picked) and picked.start == @now and @now < until
     none => @now == until
   }
 
@@ -236,7 +260,7 @@ fn Port.pick_by(edit self, until: Tick) -> Transmission? {
 
 // Returns the start of the first later window in which `pick` will find something to send.
 fn Port.next_chance(self, gates: Gates) -> Int {
-  proved require @timetable.is_at(gates, @now)
+  proved require @timetable.gave(gates) and gates.tick == @now
   claim result > @now
 
   var first = @next_express_chance(gates)
@@ -256,8 +280,13 @@ fn Port.next_chance(self, gates: Gates) -> Int {
 
 // The same, but only for express frames. If there's no such window, it's past `last_tick`.
 fn Port.next_express_chance(self, gates: Gates) -> Int {
-  claim every tick in 0..2 * last_tick {
-    if @timetable.is_at(gates, tick) { result > tick }
+  proved require @timetable.gave(gates) and gates.tick < 2 * last_tick
+  claim result > gates.tick
+  claim every queue: Queue {
+    ticks = @first_frame(queue).size + 24
+    if @has_command(queue) and not gates.has_room(queue, ticks) {
+      @timetable.lacks_room(queue, ticks, gates.tick, result)
+    }
   }
 
   var first = Int.max_value()
@@ -294,9 +323,13 @@ fn Port.awaited_gates(self) -> GateSet {
 // Higher queues go before lower ones.
 fn Port.pick(self, gates: Gates) -> Transmission? {
   proved require @timetable.agrees_with(gates, @now)
-  claim if result is some(picked) { @may_send(picked) and picked.start == @now }
+    and @timetable.gave(gates)
+    and gates.tick == @now
+  claim if result is some(picked) {
+    @may_send(picked) and @starts_fairly(picked) and picked.start == @now
+  }
 
-  if @ready_express(gates, @now) is some(queue) { return @first_piece(queue, @first_size(queue)) }
+  if @ready_express(gates) is some(queue) { return @first_piece(queue, @first_size(queue)) }
   if not gates.is_open(bulk_gate) { return none }
 
   protected_at = gates.changes_at(bulk_gate)
@@ -325,20 +358,33 @@ fn Port.pick(self, gates: Gates) -> Transmission? {
   none
 }
 
-// Returns the highest express queue whose first frame could start at `tick`, and end before its
-// gate closes. `gates` are those of that tick.
-fn Port.ready_express(self, gates: Gates, tick: Int) -> Queue? {
-  claim if result is some(queue) {
-    @timetable.is_express(queue)
-      and @queued(queue).size > 0
-      and gates.is_open(queue)
-      and tick + @first_frame(queue).size + 24 <= gates.changes_at(queue)
+// Returns the highest express queue whose first frame could start at the tick of `gates`, and end
+// before its gate closes.
+fn Port.ready_express(self, gates: Gates) -> Queue? {
+  proved require @timetable.gave(gates)
+  claim match result {
+    some(queue) => @has_command(queue) and gates.has_room(queue, @first_frame(queue).size + 24)
+    none => every queue: Queue {
+      if @has_command(queue) {
+        ticks = @first_frame(queue).size + 24
+        not gates.has_room(queue, ticks)
+          and not @timetable.stays_open(queue, gates.tick, gates.tick + ticks)
+      }
+    }
+  }
+
+  prove every queue: Queue {
+    if @has_command(queue) and not gates.has_room(queue, @first_frame(queue).size + 24) {
+      not @timetable.stays_open(queue, gates.tick, gates.tick + @first_frame(queue).size + 24)
+    }
+  } by {
+    gates_show_all_room(@timetable, gates, queue, @first_frame(queue).size + 24)
   }
 
   candidates = @waiting & gates.open() & @timetable.express
   for queue in reverse 0..queue_count {
     if candidates & gate_bit(queue) == 0 { continue }
-    if tick + @first_size(queue) + overhead <= gates.changes_at(queue) { return queue }
+    if gates.tick + @first_size(queue) + overhead <= gates.changes_at(queue) { return queue }
   }
 
   none
@@ -351,6 +397,12 @@ fn Port.make_way(self, sending: Transmission) -> Transmission {
   proved require @may_send(sending)
   claim @may_send(result) and result.start == sending.start and result.queue == sending.queue
   claim result == sending or (result.size < sending.size and result.start + 8 + result.size >= @now)
+  claim result.size + result.left == sending.size + sending.left
+  claim every queue: Queue {
+    if @has_command(queue) and not @timetable.is_express(sending.queue) {
+      is_cut_in_time(result, @first_frame(queue).size, queue, @now, @timetable)
+    }
+  }
 
   urgent = @waiting & @timetable.express
   if urgent == 0 or @timetable.is_express(sending.queue) { return sending }
@@ -359,7 +411,7 @@ fn Port.make_way(self, sending: Transmission) -> Transmission {
   shortest = earliest_cut(unsent, @now - sending.start - header_size) else return sending
   var free_at = sending.start + shortest + overhead
   gates = @timetable.gates_at(free_at)
-  if @ready_express(gates, free_at) is none { free_at = @next_express_chance(gates) }
+  if @ready_express(gates) is none { free_at = @next_express_chance(gates) }
 
   size = free_at - sending.start - overhead
   if size >= sending.size or size > unsent - min_piece { return sending }
@@ -495,6 +547,81 @@ spec fn Port.may_send(self, sent: Transmission) -> Bool {
     } else {
       sent.offset == 0
     }
+}
+
+spec fn Port.has_command(self, queue: Queue) -> Bool {
+  @timetable.is_express(queue) and @queued(queue).size > 0
+}
+
+// A bulk transmission doesn't start at a tick when a command that's waiting could.
+spec fn Port.starts_fairly(self, sent: Transmission) -> Bool {
+  @timetable.is_express(sent.queue) or every queue: Queue {
+    if @has_command(queue) and @queued(queue)[0].offered_at <= sent.start {
+      not @timetable.stays_open(queue, sent.start, sent.start + @first_frame(queue).size + 24)
+    }
+  }
+}
+
+spec fn Port.gives_way(self, sent: Transmission) -> Bool {
+  @starts_fairly(sent) and every queue: Queue {
+    if @has_command(queue) and not @timetable.is_express(sent.queue) {
+      is_cut_in_time(
+        sent,
+        @first_frame(queue).size,
+        queue,
+        @queued(queue)[0].offered_at,
+        @timetable,
+      )
+    }
+  }
+}
+
+// No earlier legal cut would have let a command of `size` bytes go, if that came at tick `since`.
+spec fn is_cut_in_time(
+  sent: Transmission,
+  size: Int,
+  queue: Queue,
+  since: Int,
+  timetable: Timetable,
+) -> Bool {
+  shortest = max(60, since - sent.start - 8)
+  longest = min(sent.size - 1, sent.size + sent.left - 60)
+  timetable.lacks_room(queue, size + 24, sent.start + shortest + 24, sent.start + longest + 24 + 1)
+}
+
+// What a bulk transmission owes a queue whose oldest frame is `command`. Counted from any tick at
+// which that queue has been waiting, it's over within 143 ticks, if the gate will still have room.
+spec fn spares(sent: Transmission, command: Queued, queue: Queue, timetable: Timetable) -> Bool {
+  ticks = command.bytes.size + 24
+  end = sent.start + 8 + sent.size + 4 + 12
+
+  (command.offered_at > sent.start
+      or not timetable.stays_open(queue, sent.start, sent.start + ticks))
+    and every tick in max(command.offered_at, sent.start)..end {
+      if timetable.stays_open(queue, tick, tick + 143 + ticks) { end - tick <= 143 }
+    }
+}
+
+proof fn timely_cut_spares(
+  sent: Transmission,
+  command: Queued,
+  queue: Queue,
+  timetable: Timetable,
+) {
+  require sent.left == 0 or sent.left >= 60
+  require command.offered_at > sent.start
+    or not timetable.stays_open(queue, sent.start, sent.start + command.bytes.size + 24)
+  require is_cut_in_time(sent, command.bytes.size, queue, command.offered_at, timetable)
+  claim spares(sent, command, queue, timetable)
+
+  ticks = command.bytes.size + 24
+  end = sent.start + sent.size + 24
+  prove every tick in max(command.offered_at, sent.start)..end {
+    if end - tick > 143 { not timetable.stays_open(queue, tick, tick + 143 + ticks) }
+  } by {
+    free_at = sent.start + max(60, tick - sent.start - 8) + 24
+    prove not timetable.stays_open(queue, free_at, free_at + ticks)
+  }
 }
 
 // How the port differs from `before`, once `sent` has gone. A frame leaves with its last byte.

@@ -96,7 +96,9 @@ pub type Timetable {
       if row.is_open(queue) { has_gate(@express, queue) or row.is_open(bulk_gate) }
     }
   }
-  claim every gate in 0..gate_count { closes_in_time(@rows, gate, @cycle) }
+  claim every gate in 0..gate_count { has_right_changes(@rows, gate, @cycle) }
+  claim @rooms.size == gate_count
+    and every gate in 0..gate_count { lists_rooms(@rooms[gate], @rows, gate) }
 
 // Makes a timetable whose first window starts at tick 0. The queues in `express` carry express
 // frames, and the rest carry bulk ones.
@@ -127,7 +129,7 @@ pub fn Timetable.new(windows: [Window], express: [Queue]) -> Timetable fails Bad
 
   for gate in 0..gate_count {
     invariant tiles(rows, cycle) and describes(rows, windows, express)
-    invariant every done in 0..gate { closes_in_time(rows, done, cycle) }
+    invariant every done in 0..gate { has_right_changes(rows, done, cycle) }
 
     find_changes(edit rows, gate, cycle)
   }
@@ -180,7 +182,7 @@ fn open_gates(open: [Queue], express: [Queue]) -> GateSet {
 // Fills in when `gate` next changes, from the last window back to the first.
 fn find_changes(edit rows: [Row], gate: Gate, cycle: Int) {
   proved require rows.size > 0 and cycle <= max_cycle and tiles(rows, cycle)
-  claim closes_in_time(rows, gate, cycle)
+  claim has_right_changes(rows, gate, cycle)
   claim same_but_for(gate, old rows, rows)
 
   var is_open = rows[rows.size - 1].is_open(gate), change = no_change
@@ -191,11 +193,10 @@ fn find_changes(edit rows: [Row], gate: Gate, cycle: Int) {
   for i in reverse 0..rows.size {
     invariant change >= rows[min(i, rows.size - 1)].end
     invariant every done in i..rows.size { rows[done].changes[gate] >= rows[done].end }
-    invariant if is_open { is_before_closed(change, rows, i, gate, cycle) }
+    invariant is_open == rows[min(i, rows.size - 1)].is_open(gate)
+    invariant is_next_change(change, rows, i, gate, is_open, cycle)
     invariant every done in i..rows.size {
-      if rows[done].is_open(gate) {
-        is_before_closed(rows[done].changes[gate], rows, done, gate, cycle)
-      }
+      is_next_change(rows[done].changes[gate], rows, done, gate, rows[done].is_open(gate), cycle)
     }
 
     if rows[i].is_open(gate) != is_open {
@@ -208,18 +209,19 @@ fn find_changes(edit rows: [Row], gate: Gate, cycle: Int) {
 }
 
 // The gates as they are at one tick.
-internal type Gates { row: read Row, position: Size, cycle_start: Int }
+internal type Gates { internal readonly tick: Int, row: read Row, position: Size, cycle_start: Int }
 
 internal fn Timetable.gates_at(self, tick: Int) -> Gates {
   require tick >= 0
 
-  claim @agrees_with(result, tick) and result.lasts_past(tick) and @is_at(result, tick)
+  claim result.tick == tick and @gave(result)
+  claim @agrees_with(result, tick) and result.lasts_past(tick)
 
   offset = tick % @cycle
   position = @index.find(offset)
   row = @rows[position]
   if not (row.start <= offset < row.end) { panic("the index found the wrong window") }
-  Gates { row, position, cycle_start: tick - offset }
+  Gates { tick, row, position, cycle_start: tick - offset }
 }
 
 internal fn Gates.open(self) -> GateSet { @row.open }
@@ -246,7 +248,20 @@ internal fn Gates.first_change(self, among: GateSet) -> Int {
 // Returns the start of the first window after that of `gates` from which a gate stays open for
 // `ticks` ticks. If there's none, it returns `no_change`.
 internal fn Timetable.next_room(self, gates: Gates, gate: Gate, ticks: Int) -> Int {
-  @next_among(@rooms[gate], gates, ticks)
+  proved require @gave(gates) and gates.tick < no_change and 0 < ticks <= 1 << 57
+  claim result > gates.tick
+  claim if not gates.has_room(gate, ticks) { @lacks_room(gate, ticks, gates.tick, result) }
+
+  start = @next_among(@rooms[gate], gates, ticks)
+  prove every tick in gates.tick..start {
+    if not gates.has_room(gate, ticks) { not @stays_open(gate, tick, tick + ticks) }
+  } by {
+    spec position = position_of(@rows, @cycle, tick % @cycle)
+    room_is_listed(self, gate, tick, ticks, position)
+    offset_from(gates.cycle_start, @cycle, tick)
+  }
+
+  start
 }
 
 // The same, but only counting the openings that a protected window ends.
@@ -330,13 +345,99 @@ internal spec fn Timetable.agrees_with(self, gates: Gates, tick: Int) -> Bool {
   }
 }
 
-// `gates` is the window that `tick` falls in.
-internal spec fn Timetable.is_at(self, gates: Gates, tick: Int) -> Bool {
+// `gates` has the window that its tick falls in.
+internal spec fn Timetable.gave(self, gates: Gates) -> Bool {
   gates.position < @rows.size
     and gates.row == @rows[gates.position]
-    and tick >= 0
-    and gates.cycle_start == tick - tick % @cycle
-    and gates.row.start <= tick % @cycle < gates.row.end
+    and gates.tick >= 0
+    and gates.cycle_start == gates.tick - gates.tick % @cycle
+    and gates.row.start <= gates.tick % @cycle < gates.row.end
+}
+
+// The gate doesn't stay open for `ticks` ticks from any tick in `from..to`.
+internal spec fn Timetable.lacks_room(self, gate: Gate, ticks: Int, from: Int, to: Int) -> Bool {
+  every tick in from..to { not @stays_open(gate, tick, tick + ticks) }
+}
+
+internal spec fn Gates.has_room(self, gate: Gate, ticks: Int) -> Bool {
+  @is_open(gate) and @tick + ticks <= @cycle_start + @row.changes[gate]
+}
+
+spec fn lists_rooms(rooms: RoomIndex, rows: [Row], gate: Gate) -> Bool {
+  every i, row in rows {
+    if row.is_open(gate) { rooms.room_at(i) == row.changes[gate] - row.start }
+  }
+}
+
+// The row that holds an offset.
+spec fn position_of(rows: [Row], cycle: Int, offset: Int) -> Int {
+  claim if tiles(rows, cycle) and 0 <= offset < cycle {
+    0 <= result < rows.size and rows[result].start <= offset < rows[result].end
+  }
+
+  rows.find_where(row => offset < row.end) else 0
+}
+
+// A row shows all the room that a gate has.
+proof fn room_is_listed(timetable: Timetable, gate: Gate, tick: Int, ticks: Int, position: Int) {
+  require tick >= 0, 0 < ticks <= 1 << 57, 0 <= position < timetable.rows.size
+  require timetable.rows[position].start <= tick % timetable.cycle < timetable.rows[position].end
+  claim if timetable.stays_open(gate, tick, tick + ticks) {
+    timetable.rows[position].is_open(gate)
+      and tick % timetable.cycle + ticks <= timetable.rows[position].changes[gate]
+  }
+
+  row = timetable.rows[position]
+  cycle = timetable.cycle
+  cycle_start = tick - tick % cycle
+  prove if timetable.stays_open(gate, tick, tick + ticks) { row.is_open(gate) } by {
+    is_open_at(timetable, gate, tick, tick + ticks, tick, position)
+  }
+
+  prove is_next_change(row.changes[gate], timetable.rows, position, gate, row.is_open(gate), cycle)
+  prove every i, other in timetable.rows {
+    if not other.is_open(gate)
+        and (row.changes[gate] == other.start or row.changes[gate] == other.start + cycle)
+        and timetable.stays_open(gate, tick, tick + ticks) {
+      tick % cycle + ticks <= row.changes[gate]
+    }
+  } by {
+    closes_at = cycle_start + row.changes[gate]
+    offset_from(cycle_start, cycle, closes_at)
+    is_open_at(timetable, gate, tick, tick + ticks, closes_at, i)
+  }
+}
+
+proof fn is_open_at(
+  timetable: Timetable,
+  gate: Gate,
+  from: Int,
+  to: Int,
+  tick: Int,
+  position: Int,
+) {
+  require 0 <= position < timetable.rows.size
+  claim if timetable.stays_open(gate, from, to) and from <= tick < to {
+    row = timetable.rows[position]
+    if row.start <= tick % timetable.cycle < row.end { row.is_open(gate) }
+  }
+}
+
+internal proof fn gates_show_all_room(timetable: Timetable, gates: Gates, gate: Gate, ticks: Int) {
+  require timetable.gave(gates), 0 < ticks <= 1 << 57
+  claim if timetable.stays_open(gate, gates.tick, gates.tick + ticks) {
+    gates.has_room(gate, ticks)
+  }
+
+  room_is_listed(timetable, gate, gates.tick, ticks, gates.position)
+}
+
+proof fn offset_from(cycle_start: Int, cycle: Int, tick: Int) {
+  require cycle > 0, cycle_start >= 0, cycle_start % cycle == 0
+  claim if cycle_start <= tick < cycle_start + cycle { tick % cycle == tick - cycle_start }
+  claim if cycle_start + cycle <= tick < cycle_start + 2 * cycle {
+    tick % cycle == tick - cycle_start - cycle
+  }
 }
 
 internal spec fn Gates.lasts_past(self, tick: Int) -> Bool {
@@ -366,18 +467,29 @@ spec fn tiles(rows: [Row], cycle: Int) -> Bool {
     }
 }
 
-spec fn closes_in_time(rows: [Row], gate: Gate, cycle: Int) -> Bool {
+spec fn has_right_changes(rows: [Row], gate: Gate, cycle: Int) -> Bool {
   every i, row in rows {
     row.changes[gate] >= row.end
-      and if row.is_open(gate) { is_before_closed(row.changes[gate], rows, i, gate, cycle) }
+      and is_next_change(row.changes[gate], rows, i, gate, row.is_open(gate), cycle)
   }
 }
 
-// Counting from row `first`, no row that closes the gate starts before `offset`.
-spec fn is_before_closed(offset: Int, rows: [Row], first: Int, gate: Gate, cycle: Int) -> Bool {
-  every i, row in rows {
-    row.is_open(gate) or offset <= row.start + if i < first { cycle } else { 0 }
-  }
+// Counting from row `first`, `offset` is the start of the next row in which the gate differs from
+// `is_open`, or else `no_change`.
+spec fn is_next_change(
+  offset: Int,
+  rows: [Row],
+  first: Int,
+  gate: Gate,
+  is_open: Bool,
+  cycle: Int,
+) -> Bool {
+  (every i, row in rows {
+    row.is_open(gate) == is_open or offset <= row.start + if i < first { cycle } else { 0 }
+  })
+    and (offset == no_change or any row in rows {
+      row.is_open(gate) != is_open and (offset == row.start or offset == row.start + cycle)
+    })
 }
 
 spec fn same_but_for(gate: Gate, before: [Row], after: [Row]) -> Bool {
