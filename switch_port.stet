@@ -12,7 +12,8 @@ import ./packet { Count, Header, Serial, checksum, framing_size, next_count, nex
 import ./receiver { default_max_frame }
 import ./report { Report }
 import ./timetable {
-  GateSet, Gates, Queue, Timetable, bulk_gate, gate_bit, gates_show_all_room, has_gate, queue_count,
+  Gate, GateSet, Gates, Queue, Timetable, bulk_gate, gate_bit, gates_show_all_room, has_gate,
+  no_room_before_change, queue_count,
 }
 
 // At 10 Gb/s, that's 58 years.
@@ -44,7 +45,11 @@ pub Refusal is Shown {
 pub data Transmission { queue: Queue, start: Tick, offset: Size, size: Size, left: Size }
 
 // Returns the tick at which the wire is free again, after the packet and the gap that follows it.
-pub fn Transmission.end(self) -> Int { @start + @size + overhead }
+pub fn Transmission.end(self) -> Int {
+  claim result == @start + 8 + @size + 4 + 12
+
+  @start + @size + overhead
+}
 
 // A bulk frame that has been cut. `sum` is the CRC-32 of the `sent` bytes that have gone.
 data Suspended { queue: Queue, sent: PieceSize, left: PieceSize, sum: u32, next_piece: Count }
@@ -174,6 +179,12 @@ pub fn Port.next(edit self, until: Tick) -> Transmission? {
     }
   }
 
+  // The wire is never silent while a frame could go.
+  claim (old self).is_blocked((old self).free_since(), result?.start else @free_since())
+
+  // It never walks through the timetable.
+  claim Port.pick.calls.size <= 4 and Timetable.gates_at.calls.size <= 9
+
   if @now == until { return none }
   sent = @on_wire.take() else @start(try @pick_by(until))
   if sent.end() > until {
@@ -236,9 +247,15 @@ fn Port.pick_by(edit self, until: Tick) -> Transmission? {
     none => @now == until
   }
 
+  claim (old self).is_blocked(old @now, @now)
+  claim Port.pick.calls.size <= 4 and Timetable.gates_at.calls.size <= 8
+
   for steps in 0..short_steps + 2 {
     invariant identical(self, Port { ..old self, now: @now, totals: @totals })
       and old @now <= @now < until
+    invariant (old self).is_blocked(old @now, @now)
+    invariant Port.pick.calls.size == steps
+      and Timetable.gates_at.calls.size <= steps + 2 * max(steps - 2, 0)
 
     gates = @timetable.gates_at(@now)
     if @pick(gates) is some(picked) { return picked }
@@ -246,6 +263,13 @@ fn Port.pick_by(edit self, until: Tick) -> Transmission? {
     awaited = @awaited_gates()
     if steps < short_steps {
       end = min(gates.first_change(awaited), until)
+      prove every gate: Gate {
+        if @room_needed(gate) is some(ticks) { @timetable.lacks_room(gate, ticks, @now, end) }
+      } by {
+        prove has_gate(awaited, gate)
+        no_room_before_change(@timetable, gates, gate, @room_needed(gate) else 1)
+      }
+
       @stay_silent(end, open_ticks: if awaited & gates.open() != 0 { end - @now } else { 0 })
     } else {
       end = min(@next_chance(gates), until)
@@ -261,7 +285,8 @@ fn Port.pick_by(edit self, until: Tick) -> Transmission? {
 // Returns the start of the first later window in which `pick` will find something to send.
 fn Port.next_chance(self, gates: Gates) -> Int {
   proved require @timetable.gave(gates) and gates.tick == @now
-  claim result > @now
+  proved require @finds_no_room(gates)
+  claim result > @now and @is_blocked(@now, result)
 
   var first = @next_express_chance(gates)
   if @suspended is some(frame) {
@@ -328,6 +353,8 @@ fn Port.pick(self, gates: Gates) -> Transmission? {
   claim if result is some(picked) {
     @may_send(picked) and @starts_fairly(picked) and picked.start == @now
   }
+
+  claim if result is none { @finds_no_room(gates) }
 
   if @ready_express(gates) is some(queue) { return @first_piece(queue, @first_size(queue)) }
   if not gates.is_open(bulk_gate) { return none }
@@ -547,6 +574,34 @@ spec fn Port.may_send(self, sent: Transmission) -> Bool {
     } else {
       sent.offset == 0
     }
+}
+
+// How long a gate has to stay open for its queue's oldest frame to go whole, or for the suspended
+// frame to go on. It's none if no frame that may go next is waiting for that gate.
+spec fn Port.room_needed(self, gate: Gate) -> Int? {
+  if gate == bulk_gate {
+    frame = try @suspended
+    return 24 + if frame.left >= 120 { 60 } else { frame.left }
+  }
+
+  if @queued(gate).size == 0 or (@suspended is not none and not @timetable.is_express(gate)) {
+    return none
+  }
+
+  @first_frame(gate).size + 24
+}
+
+// No frame has that room at any tick in `from..to`.
+spec fn Port.is_blocked(self, from: Int, to: Int) -> Bool {
+  every gate: Gate {
+    if @room_needed(gate) is some(ticks) { @timetable.lacks_room(gate, ticks, from, to) }
+  }
+}
+
+spec fn Port.finds_no_room(self, gates: Gates) -> Bool {
+  every gate: Gate {
+    if @room_needed(gate) is some(ticks) { not gates.has_room(gate, ticks) }
+  }
 }
 
 spec fn Port.has_command(self, queue: Queue) -> Bool {

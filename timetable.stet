@@ -237,6 +237,10 @@ internal fn Gates.first_change(self, among: GateSet) -> Int {
     if @lasts_past(tick) { result > tick }
   }
 
+  claim every gate: Gate {
+    if has_gate(among, gate) { result <= @cycle_start + @row.changes[gate] }
+  }
+
   var first = no_change
   for gate in 0..gate_count {
     if has_gate(among, gate) { first = min(first, @row.changes[gate]) }
@@ -430,6 +434,35 @@ internal proof fn gates_show_all_room(timetable: Timetable, gates: Gates, gate: 
   }
 
   room_is_listed(timetable, gate, gates.tick, ticks, gates.position)
+}
+
+// A gate that lacks room goes on lacking it at least until it changes.
+internal proof fn no_room_before_change(
+  timetable: Timetable,
+  gates: Gates,
+  gate: Gate,
+  ticks: Int,
+) {
+  require timetable.gave(gates), timetable.agrees_with(gates, gates.tick)
+  require 0 < ticks <= 1 << 57, not gates.has_room(gate, ticks)
+  claim timetable.lacks_room(gate, ticks, gates.tick, gates.cycle_start + gates.row.changes[gate])
+
+  gates_show_all_room(timetable, gates, gate, ticks)
+  prove is_next_change(
+    gates.row.changes[gate],
+    timetable.rows,
+    gates.position,
+    gate,
+    gates.is_open(gate),
+    timetable.cycle,
+  )
+  prove every tick in gates.tick..gates.cycle_start + gates.row.changes[gate] {
+    if not gates.is_open(gate) { not timetable.stays_open(gate, tick, tick + ticks) }
+  } by {
+    position = position_of(timetable.rows, timetable.cycle, tick % timetable.cycle)
+    is_open_at(timetable, gate, tick, tick + ticks, tick, position)
+    offset_from(gates.cycle_start, timetable.cycle, tick)
+  }
 }
 
 proof fn offset_from(cycle_start: Int, cycle: Int, tick: Int) {
