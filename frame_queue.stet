@@ -95,7 +95,6 @@ pub fn FrameQueue.remove_first(edit self) {
   require not @is_empty()
   claim @queued == (old @queued)[1..]
 
-  proof first_comes_first(@queued)
   size = @first().size
   @first_byte = wrapped(@first_byte + size, @bytes.size)
   @byte_count -= size

@@ -22,9 +22,6 @@ pub fn RoomIndex.new(rooms: [Int]) -> RoomIndex {
   // How many `larger` links lead from each position to the end.
   var depths = List.filled(size + 1, 0)
   for at in reverse 0..size {
-    invariant entries.size == size and is_linked(entries, at)
-    invariant every i, entry in entries { entry.room == rooms[i] }
-
     larger = search(entries, at + 1, rooms[at] + 1)
     depths[at] = depths[larger] + 1
 
@@ -65,8 +62,6 @@ fn search(entries: [Entry], from: Size, needed: Int) -> Size {
 
   var at = from
   while at < entries.size and entries[at].room < needed {
-    invariant from <= at <= max(from, entries.size)
-    invariant every passed in from..at { entries[passed].room < needed }
     invariant if from < entries.size {
       hop.calls.size <= max(needed - entries[from].room, 0)
         and (at >= entries.size or hop.calls.size <= entries[at].room - entries[from].room)

@@ -511,15 +511,6 @@ fn Port.build_packet(edit self, sent: Transmission, header: Header, sum_so_far: 
   claim carries(@packet(), header, @first_frame(sent.queue), sent)
   claim result == crc.crc32_of(0, @first_frame(sent.queue)[..sent.offset + sent.size])
 
-  spec frame = @first_frame(sent.queue)
-  proof crc.crc32_of_concatenation(
-    0,
-    frame[..sent.offset],
-    frame[sent.offset..sent.offset + sent.size],
-  )
-  prove frame[..sent.offset] + frame[sent.offset..sent.offset + sent.size]
-    == frame[..sent.offset + sent.size]
-
   @packet_size = sent.size + framing_size
   edit body = @packet_buffer[header_size..header_size + sent.size]
   @queues[sent.queue].read_first(sent.offset, edit body)

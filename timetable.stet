@@ -394,11 +394,7 @@ proof fn room_is_listed(timetable: Timetable, gate: Gate, tick: Int, ticks: Int,
   row = timetable.rows[position]
   cycle = timetable.cycle
   cycle_start = tick - tick % cycle
-  prove if timetable.stays_open(gate, tick, tick + ticks) { row.is_open(gate) } by {
-    is_open_at(timetable, gate, tick, tick + ticks, tick, position)
-  }
 
-  prove is_next_change(row.changes[gate], timetable.rows, position, gate, row.is_open(gate), cycle)
   prove every i, other in timetable.rows {
     if not other.is_open(gate)
         and (row.changes[gate] == other.start or row.changes[gate] == other.start + cycle)
