@@ -3,6 +3,8 @@
 // The port has no clock of its own. Its caller moves time forward with `next`, and offers frames in
 // between. Time jumps from one event to the next, and isn't stepped through tick by tick.
 
+part switch_port_terms
+
 import crc
 import ./cuts {
   PieceSize, earliest_cut, header_size, largest_piece, least_room, min_piece, overhead,
@@ -517,204 +519,4 @@ fn Port.build_packet(edit self, sent: Transmission, header: Header, sum_so_far: 
   sum = crc.crc32(sum_so_far, body)
   packet.seal(edit @packet_buffer[..@packet_size], header, checksum(sum, is_last: sent.left == 0))
   sum
-}
-
-// The claims above are written in terms of these definitions, which are never compiled.
-
-// The frames that a queue has accepted and not yet finished sending, oldest first.
-internal spec fn Port.queued(self, queue: Queue) -> [Queued] { @queues[queue].queued }
-
-internal spec fn Port.first_frame(self, queue: Queue) -> [u8] {
-  if @queued(queue).size > 0 { @queued(queue)[0].bytes } else { [] }
-}
-
-// The earliest tick at which the next transmission to be returned may have started.
-internal spec fn Port.free_since(self) -> Int { @on_wire?.start else @now }
-
-// The bytes of the suspended frame that have gone, if there is one.
-internal spec fn Port.bulk_sent(self) -> [u8] {
-  frame = @suspended else return []
-  bytes = @first_frame(frame.queue)
-  bytes[..min(frame.sent, bytes.size)]
-}
-
-internal spec fn Port.next_bulk_header(self) -> Header {
-  frame = @suspended else return :first(@serial, @bulk_frame_number)
-  :later(@serial, @bulk_frame_number, frame.next_piece)
-}
-
-spec fn Port.has_same_bulk_progress(self, before: Port) -> Bool {
-  @suspended == before.suspended
-    and @bulk_sent() == before.bulk_sent()
-    and @next_bulk_header() == before.next_bulk_header()
-}
-
-spec fn Port.has_same_frames(self, before: Port) -> Bool {
-  @has_same_bulk_progress(before) and every queue: Queue { @queued(queue) == before.queued(queue) }
-}
-
-// `sent` takes up its queue's oldest frame where the last piece left off, and its three sizes add
-// up to that frame. No other bulk frame goes while one is suspended.
-spec fn Port.may_send(self, sent: Transmission) -> Bool {
-  is_allowed(sent, @timetable)
-    and @queued(sent.queue).size > 0
-    and @queued(sent.queue)[0].offered_at <= sent.start
-    and sent.offset + sent.size + sent.left == @first_frame(sent.queue).size
-    and if @suspended is some(frame) and not @timetable.is_express(sent.queue) {
-      sent.queue == frame.queue and sent.offset == frame.sent
-    } else {
-      sent.offset == 0
-    }
-}
-
-// How long a gate has to stay open for its queue's oldest frame to go whole, or for the suspended
-// frame to go on. It's none if no frame that may go next is waiting for that gate.
-spec fn Port.room_needed(self, gate: Gate) -> Int? {
-  if gate == bulk_gate {
-    frame = try @suspended
-    return 24 + if frame.left >= 120 { 60 } else { frame.left }
-  }
-
-  if @queued(gate).size == 0 or (@suspended is not none and not @timetable.is_express(gate)) {
-    return none
-  }
-
-  @first_frame(gate).size + 24
-}
-
-// No frame has that room at any tick in `from..to`.
-spec fn Port.is_blocked(self, from: Int, to: Int) -> Bool {
-  every gate: Gate {
-    if @room_needed(gate) is some(ticks) { @timetable.lacks_room(gate, ticks, from, to) }
-  }
-}
-
-spec fn Port.finds_no_room(self, gates: Gates) -> Bool {
-  every gate: Gate {
-    if @room_needed(gate) is some(ticks) { not gates.has_room(gate, ticks) }
-  }
-}
-
-spec fn Port.has_command(self, queue: Queue) -> Bool {
-  @timetable.is_express(queue) and @queued(queue).size > 0
-}
-
-// A bulk transmission doesn't start at a tick when a command that's waiting could.
-spec fn Port.starts_fairly(self, sent: Transmission) -> Bool {
-  @timetable.is_express(sent.queue) or every queue: Queue {
-    if @has_command(queue) and @queued(queue)[0].offered_at <= sent.start {
-      not @timetable.stays_open(queue, sent.start, sent.start + @first_frame(queue).size + 24)
-    }
-  }
-}
-
-spec fn Port.gives_way(self, sent: Transmission) -> Bool {
-  @starts_fairly(sent) and every queue: Queue {
-    if @has_command(queue) and not @timetable.is_express(sent.queue) {
-      is_cut_in_time(
-        sent,
-        @first_frame(queue).size,
-        queue,
-        @queued(queue)[0].offered_at,
-        @timetable,
-      )
-    }
-  }
-}
-
-// No earlier legal cut would have let a command of `size` bytes go, if that came at tick `since`.
-spec fn is_cut_in_time(
-  sent: Transmission,
-  size: Int,
-  queue: Queue,
-  since: Int,
-  timetable: Timetable,
-) -> Bool {
-  shortest = max(60, since - sent.start - 8)
-  longest = min(sent.size - 1, sent.size + sent.left - 60)
-  timetable.lacks_room(queue, size + 24, sent.start + shortest + 24, sent.start + longest + 24 + 1)
-}
-
-// What a bulk transmission owes a queue whose oldest frame is `command`. Counted from any tick at
-// which that queue has been waiting, it's over within 143 ticks, if the gate will still have room.
-spec fn spares(sent: Transmission, command: Queued, queue: Queue, timetable: Timetable) -> Bool {
-  ticks = command.bytes.size + 24
-  end = sent.start + 8 + sent.size + 4 + 12
-
-  (command.offered_at > sent.start
-      or not timetable.stays_open(queue, sent.start, sent.start + ticks))
-    and every tick in max(command.offered_at, sent.start)..end {
-      if timetable.stays_open(queue, tick, tick + 143 + ticks) { end - tick <= 143 }
-    }
-}
-
-proof fn timely_cut_spares(
-  sent: Transmission,
-  command: Queued,
-  queue: Queue,
-  timetable: Timetable,
-) {
-  require sent.left == 0 or sent.left >= 60
-  require command.offered_at > sent.start
-    or not timetable.stays_open(queue, sent.start, sent.start + command.bytes.size + 24)
-  require is_cut_in_time(sent, command.bytes.size, queue, command.offered_at, timetable)
-  claim spares(sent, command, queue, timetable)
-
-  ticks = command.bytes.size + 24
-  end = sent.start + sent.size + 24
-  prove every tick in max(command.offered_at, sent.start)..end {
-    if end - tick > 143 { not timetable.stays_open(queue, tick, tick + 143 + ticks) }
-  } by {
-    free_at = sent.start + max(60, tick - sent.start - 8) + 24
-    prove not timetable.stays_open(queue, free_at, free_at + ticks)
-  }
-}
-
-// How the port differs from `before`, once `sent` has gone. A frame leaves with its last byte.
-spec fn Port.has_sent(self, before: Port, sent: Transmission) -> Bool {
-  frame = before.first_frame(sent.queue)
-  header = before.next_bulk_header()
-
-  (every queue: Queue {
-    @queued(queue) == before.queued(queue)[Int(queue == sent.queue and sent.left == 0)..]
-  })
-    and if @timetable.is_express(sent.queue) {
-      carries(@packet(), :express, frame, sent) and @has_same_bulk_progress(before)
-    } else if sent.left > 0 {
-      carries(@packet(), header, frame, sent)
-        and @suspended?.queue == sent.queue
-        and @bulk_sent() == frame[..sent.offset + sent.size]
-        and packet.follows(@next_bulk_header(), header)
-    } else {
-      carries(@packet(), header, frame, sent)
-        and @next_bulk_header()
-          == :first((before.serial + 1) % (1 << 48), (before.bulk_frame_number + 1) % 4)
-    }
-}
-
-// The packet has this header, `sent`'s part of the frame, and the checksum of the frame so far.
-spec fn carries(bytes: [u8], header: Header, frame: [u8], sent: Transmission) -> Bool {
-  end = sent.offset + sent.size
-  sum = crc.crc32_of(0, frame[..end])
-
-  bytes.size == 8 + sent.size + 4
-    and packet.parse(bytes) is some(parts)
-    and parts.header == header
-    and parts.body == frame[sent.offset..end]
-    and parts.check == if end == frame.size { sum } else { sum ^ 0xffff }
-}
-
-// What the timetable and the minimum length ask of every transmission.
-spec fn is_allowed(sent: Transmission, timetable: Timetable) -> Bool {
-  end = sent.start + 8 + sent.size + 4 + 12
-
-  // Both sides of a cut are long enough, and a frame's first transmission is inside its own gate.
-  sent.size >= 60
-    and (sent.left == 0 or sent.left >= 60)
-    and (sent.offset > 0 or timetable.stays_open(sent.queue, sent.start, end))
-    and if timetable.is_express(sent.queue) {
-      sent.left == 0
-    } else {
-      timetable.stays_open(bulk_gate, sent.start, end)
-    }
 }
