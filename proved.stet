@@ -129,6 +129,10 @@ pub fn send_in_pieces(
     check = checksum(crc.crc32(0, frame[..sent + size]), is_last: false)
     piece = if header is :later(_, _, count) { next_count(count) } else { 0 }
     _ = far_end.receive(sealed(header, frame[sent..sent + size], check))
+
+    // The receiver can tell this from a last piece, and so awaits the next.
+    prove check != crc.crc32_of(0, frame[..sent + size])
+    prove far_end.kept_for(:later(next_serial(serial), number, piece)) == frame[..sent + size]
     _ = far_end.receive(sealed(:express, command, crc.crc32(0, command)))
     sent += size
     serial = next_serial(serial)

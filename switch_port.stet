@@ -160,6 +160,7 @@ pub fn Port.next(edit self, until: Tick) -> Transmission? {
 
   // Time only moves forward, and the wire carries one transmission at a time.
   claim old @now <= @now <= until
+  claim if old @on_wire is some(sending) { (result else @on_wire) == sending }
   claim match result {
     some(sent) =>
       sent.start >= (old self).free_since() and sent.end() == @now and @free_since() == @now

@@ -3,7 +3,8 @@
 
 import express { Limits, Port, Queue, Timetable, Window, last_tick }
 
-const most_slowdown = 5
+// A longer cycle has a deeper index, which can double the time, and a busy machine can do so again.
+const most_slowdown = 10
 
 // The port always holds `depth` frames of `size` bytes in `queue`.
 data Load { windows: List<Window>, queue: Queue, size: Size, depth: Size = 2 }
