@@ -5,6 +5,7 @@
 - **What is the minimum length?** Here it's Ethernet's: 60 bytes of the frame, and a checksum of 4. That's as in IEEE 802.3br.
 - **May a suspended frame resume after its own gate has closed?** Here it may, in any window that isn't protected. It holds the receiver's only buffer, so leaving it there would block every other bulk queue.
 - **May the packets depart from 802.3br, to show every missing piece?** Here they do. The standard's counts wrap at four, and some frames that lose four pieces leave exactly the packets of a shorter frame, so no receiver could keep rule 4. Each bulk packet therefore has a 48-bit serial number in place of six bytes of preamble. Sizes and timing are the same, but bulk packets no longer suit real 802.3br hardware, and the receiver discards a frame that such hardware has cut.
+- **Does constant time include the wait for an opening?** Here it does. One call of `next` does a bounded amount of work, however many openings it passes up. The bound depends on the frame's size, and not on the timetable or the queues.
 - **What counts as wasted wire time?** Here it's the extra framing that cuts add, and all the time that the wire is silent while a frame waits. The report gives the parts separately.
 
 ## Rules that must always hold
@@ -26,4 +27,5 @@
 - A bulk frame that would have to be cut is refused unless the timetable has 143 unprotected ticks in a row, since its last 119 bytes might never fit.
 - A frame takes up room in its queue until its last piece has been sent.
 - The receiver has no clock. It discards a frame whose last piece was lost when the next bulk packet arrives.
+- Each port starts its serial numbers at 0, so a new port needs a new receiver.
 - A cycle lasts at most 2^48 ticks, and the clock stops at 2^61.

@@ -72,16 +72,32 @@ gates and cuts         0.0       11.5     3250.6        987      0.20%  7787/778
 ## Speed
 Picking a transmission looks at one frame in each of the eight queues, and at one precomputed row of the timetable, which it finds in at most eight reads. If nothing can go, the port tries the next two changes of the gates, and then skips straight to the first opening that's long enough. So `next` picks at most four times, however long the queues and the timetable are.
 
-`stet build bench/main.stet -o tmp/bench && tmp/bench` times offering, sending and receiving together. On one core of a shared machine, a short frame took 90 to 200 ns depending on the run, and a full-size one twice that. A thousand windows, or a million frames in each queue, made little difference. A million windows added about half.
+That search takes two hops past any number of equally short openings. If every opening is a little longer than the last, it takes a few dozen, and it never takes more than the frame has ticks.
+
+`stet build bench/main.stet -o tmp/bench && tmp/bench` times offering, sending and receiving together. On one core of a shared machine, a short frame took 80 to 130 ns depending on the run, and a full-size one about 240. A thousand windows, or a million frames in each queue, made little difference, and a million windows at most doubled it. A frame that passes up every opening but one took about 150 ns with 2 windows, and 250 to 350 with a thousand or a million. The timetable pays for that in advance: a million windows take about a second to prepare, and the search needs up to 350 bytes for each.
 
 ## What's proved
-- No bulk transmission overlaps a protected window, even with the gap that follows it. A frame's first transmission is wholly inside its own gate's opening, and an express frame is never cut.
-- Every transmission carries at least 60 bytes of its frame, and a cut leaves at least 60 more.
-- A frame that fits the receiver's buffer comes out byte for byte, wherever it was legally cut, even with an express frame after each piece. That the port puts the right bytes, numbers and checksum in each piece is only tested.
-- A piece that isn't the next in sequence, or whose checksum doesn't match all of its frame so far, empties the buffer and delivers nothing.
-- No packet can make the receiver read or write out of bounds.
-- `next` always ends, and `offer`, `next` and `receive` never allocate.
+These hold for every timetable, and any order of calls. They're about the calls that return.
 
-**Checked on every call:** the row that the timetable's index finds is the one for the present tick, and the port stays inside its own buffers.
+- **Protected windows.** No bulk transmission overlaps one, even with the gap that follows it. A frame's first transmission is wholly inside its own gate's opening, and an express frame is never cut.
+- **Cuts.** Every transmission carries at least 60 bytes of its frame, and a cut leaves at least 60 more. Its `offset`, `size` and `left` add up to the frame.
+- **Packets.** Each of the port's packets holds the next bytes of its queue's oldest frame, with the right numbers and checksum. A frame leaves its queue with its last byte and in no other way, so none is repeated, reordered or dropped.
+- **Whole or not at all.** Between a port and a receiver whose buffer is big enough, a frame comes out byte for byte if none of its pieces was lost, and doesn't come out at all if any was. That's so whatever the frames hold, unless 2^48 bulk packets in a row are lost.
+- **The clock.** A transmission starts no earlier than its frame was offered or the one before it ended, and is returned just as it ends. A cut never takes back bytes that have gone.
+- **A command's wait.** No bulk transmission starts at a tick when an express frame could. One that's already on the wire ends within 143 ticks of any tick at which a command is waiting, if that command's gate stays open for those ticks and then for long enough to send its queue's oldest frame.
+- **No needless silence.** The wire is never silent while a frame that may go next fits whole in its gate's opening, or while a piece of the suspended frame fits before the next protected window.
+- **The receiver.** It stitches any legal cutting of a frame that fits, even with an express frame after each piece. A piece that isn't the next in sequence, or whose checksum doesn't match all of its frame so far, empties the buffer and delivers nothing. No packet can make it read or write out of bounds.
+- **Work.** `next` always ends, picks at most four times, and looks up at most nine ticks in the timetable. `offer`, `next` and `receive` never allocate.
 
-**Only tested:** which frame goes next and where it's cut, that every accepted frame is sent once and in order, the 143-tick limit on a command's wait, and the report. The port is compared with a plain one that steps through every tick (tests/model.tests). Constant time is measured, and isn't proved.
+The proofs read a packet with the receiver's own parser, so the header's exact bytes are only tested. They cover one port's packets being lost. Packets that are damaged on the way are left to the CRC-32, which misses about one in four billion, and doesn't stop a forgery.
+
+**Checked on every call:** the row that the timetable's index finds is the one for the present tick, the opening that the port skips to has room for a frame, and the port stays inside its own buffers.
+
+**Only tested:**
+- Which frames `offer` accepts, and that each of those gets out in the end.
+- The order among express queues and among bulk ones, and the exact byte at which a frame is cut.
+- That a frame which has to be cut for a protected window starts as soon as it can.
+- The report, and the receiver's count of discarded frames.
+- Constant time, beyond the counts above. test/constant_time.stet fails if 20,000 windows or queued frames make a transmission ten times as slow as 8 do.
+
+The port is compared with a plain one that steps through every tick (tests/model.tests).
