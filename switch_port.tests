@@ -200,6 +200,14 @@ test "a cut is timed to free the wire just as the command's gate opens" {
   expect egress.interrupted_at(each(0, 10, 384)) == [(0, 0, 376), (7, 400, 60), (0, 484, 624)]
 }
 
+// Each picture takes 1,250 ticks, and ends 40 ticks after the command's gate has opened.
+test "pictures can't keep a waiting command out of its opening" {
+  var egress = port_with([window(1210, [0]), window(84, [0, 7]), window(1206, [0])])
+  egress.offer(7, frame_of(60))
+  for _ in 0..50 { egress.offer(0, frame_of(1226)) }
+  expect egress.run().first_where(sent => sent.0 == 7) == (7, 1210, 60)
+}
+
 test "nothing is cut for a command that would miss its gate" {
   var egress = port_with([window(400, [0, 7]), window(1000, [0])])
   expect egress.interrupted_at(301) == [(0, 0, 1000), (7, 1400, 60)]
