@@ -182,6 +182,15 @@ pub fn Port.next(edit self, until: Tick) -> Transmission? {
     }
   }
 
+  // Nor does one take any of an opening that a command has been waiting for.
+  claim if result is some(sent) and not @timetable.is_express(sent.queue) {
+    every queue: Queue {
+      if @timetable.is_express(queue) and (old self).queued(queue).first() is some(command) {
+        leaves_opening(sent, command, queue, @timetable)
+      }
+    }
+  }
+
   // The wire is never silent while a frame could go.
   claim (old self).is_blocked((old self).free_since(), result?.start else @free_since())
 

@@ -130,6 +130,18 @@ spec fn spares(sent: Transmission, command: Queued, queue: Queue, timetable: Tim
     }
 }
 
+// A bulk transmission isn't on the wire at any tick at which `command` could start. If the command
+// came after the transmission began, that's so from 143 ticks later.
+spec fn leaves_opening(
+  sent: Transmission,
+  command: Queued,
+  queue: Queue,
+  timetable: Timetable,
+) -> Bool {
+  from = if command.offered_at <= sent.start { sent.start } else { command.offered_at + 143 }
+  timetable.lacks_room(queue, command.bytes.size + 24, from, sent.start + 8 + sent.size + 4 + 12)
+}
+
 proof fn timely_cut_spares(
   sent: Transmission,
   command: Queued,

@@ -230,6 +230,18 @@ fn Bench.bulk_ticks_before(self, command: Transmission, offered_at: Int) -> Int 
   @was_bulk[from..command.start].count(is_bulk => is_bulk)
 }
 
+// No command could have started during a bulk transmission, unless it had only just come.
+fn Bench.expect_no_opening_taken(self, sent: Transmission) {
+  for queue in @model.express {
+    command = @expected[queue].first() else continue
+    ticks = command.bytes.size + 24
+    from = if command.offered_at <= sent.start { sent.start } else { command.offered_at + 143 }
+    for tick in from..sent.end() {
+      expect run_length(tick, ticks, t => @model.is_open(queue, t)) < ticks
+    }
+  }
+}
+
 // These hold whatever the model would have chosen.
 fn Bench.expect_no_harm(edit self, sent: Transmission, bytes: [u8]) {
   expect bytes.size >= 8 + 64
@@ -243,7 +255,11 @@ fn Bench.expect_no_harm(edit self, sent: Transmission, bytes: [u8]) {
   is_express = @model.express.has(sent.queue)
   @was_bulk.grow_to(sent.start, false)
   @was_bulk.grow_to(@egress.now, not is_express)
-  if is_express { expect @bulk_ticks_before(sent, oldest.offered_at) <= 143 }
+  if is_express {
+    expect @bulk_ticks_before(sent, oldest.offered_at) <= 143
+  } else {
+    @expect_no_opening_taken(sent)
+  }
 
   for tick in sent.start..sent.start + bytes.size + 12 {
     expect sent.offset > 0 or @model.is_open(sent.queue, tick)
