@@ -2,6 +2,7 @@
 
 ## Open questions about the spec
 - **What is a protected window?** Here it's any window that opens no bulk queue, so there's no flag to forget.
+- **Should bulk traffic make room for a command's opening outside a protected window?** Here it does, once the command is waiting, at a cost of up to 142 silent ticks for each opening. Otherwise a steady stream of pictures can run over every short opening, and the command is never sent.
 - **What is the minimum length?** Here it's Ethernet's: 60 bytes of the frame, and a checksum of 4. That's as in IEEE 802.3br.
 - **May a suspended frame resume after its own gate has closed?** Here it may, in any window that isn't protected. It holds the receiver's only buffer, so leaving it there would block every other bulk queue.
 - **May the packets depart from 802.3br, to show every missing piece?** Here they do. The standard's counts wrap at four, and some frames that lose four pieces leave exactly the packets of a shorter frame, so no receiver could keep rule 4. Each bulk packet therefore has a 48-bit serial number in place of six bytes of preamble. Sizes and timing are the same, but bulk packets no longer suit real 802.3br hardware, and the receiver discards a frame that such hardware has cut.
@@ -14,14 +15,16 @@
 3. A resumed frame comes out byte for byte.
 4. A frame with a missing piece is discarded.
 5. A command whose gate stays open waits for at most 143 ticks of bulk traffic, and for none in a protected window.
-6. A frame that the port accepts is sent once, in its queue's order, and starts only while its gate is open.
-7. Picking a transmission takes constant time, however long the queues and the timetable are.
+6. Bulk traffic takes none of an opening from a command that has waited for 143 ticks.
+7. A frame that the port accepts is sent once, in its queue's order, and starts only while its gate is open.
+8. Picking a transmission takes constant time, however long the queues and the timetable are.
 
 ## Other rules
 - A frame that doesn't fit before its gate closes lets a lower queue's frame go, but never a later one from its own queue.
 - A bulk frame is cut for a protected window as late as it can be. If its gate closes just to hand over to another bulk queue, it starts only if it fits whole.
-- A bulk frame is cut for an express frame at the first legal byte after which that frame can start, which may be just as its gate opens. It isn't cut for one that would miss its gate anyway.
-- Only a protected window keeps the wire clear. In any other, bulk traffic that can't be cut may make a command miss a short opening.
+- A bulk frame is cut for an express frame at the first legal byte after which that frame can start. It isn't cut for one that would miss its gate anyway.
+- If a waiting command's gate has yet to open, a bulk frame is cut as late as it can be before that, and doesn't start if no piece would be over in time.
+- Only a protected window keeps the wire clear for a command that hasn't come yet. In any other, one that comes at the last moment may miss a short opening, and take the next.
 - Priority is strict, so a busy queue can starve a lower one. The worst waits include frames that are still queued.
 - A short frame is refused and not padded, since it then wouldn't come out byte for byte.
 - A bulk frame that would have to be cut is refused unless the timetable has 143 unprotected ticks in a row, since its last 119 bytes might never fit.

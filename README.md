@@ -70,7 +70,7 @@ gates and cuts         0.0       11.5     3250.6        987      0.20%  7787/778
 ```
 
 ## Speed
-Picking a transmission looks at one frame in each of the eight queues, and at one precomputed row of the timetable, which it finds in at most eight reads. If nothing can go, the port tries the next two changes of the gates, and then skips straight to the first opening that's long enough. So `next` picks at most four times, however long the queues and the timetable are.
+Picking a transmission looks at one frame in each of the eight queues, and at one precomputed row of the timetable, which it finds in at most eight reads. If nothing can go, the port tries the next two changes of the gates, and then skips straight to the first opening that's long enough. The same search tells it when a waiting command will need the wire. So `next` picks at most four times, however long the queues and the timetable are.
 
 That search takes two hops past any number of equally short openings. If every opening is a little longer than the last, it takes a few dozen, and it never takes more than the frame has ticks.
 
@@ -85,7 +85,8 @@ These hold for every timetable, and any order of calls. They're about the calls 
 - **Whole or not at all.** Between a port and a receiver whose buffer is big enough, a frame comes out byte for byte if none of its pieces was lost, and doesn't come out at all if any was. That's so whatever the frames hold, unless 2^48 bulk packets in a row are lost.
 - **The clock.** A transmission starts no earlier than its frame was offered or the one before it ended, and is returned just as it ends. A cut never takes back bytes that have gone.
 - **A command's wait.** No bulk transmission starts at a tick when an express frame could. One that's already on the wire ends within 143 ticks of any tick at which a command is waiting, if that command's gate stays open for those ticks and then for long enough to send its queue's oldest frame.
-- **No needless silence.** The wire is never silent while a frame that may go next fits whole in its gate's opening, or while a piece of the suspended frame fits before the next protected window.
+- **A command's opening.** No bulk transmission is on the wire at a tick when a queue's oldest command could start, if that command came before the transmission began, or at least 143 ticks before that tick.
+- **No needless silence.** The wire is never silent while a frame that may go next fits whole in its gate's opening, or while a piece of the suspended frame fits before the next protected window. The exception is a bulk frame whose shortest piece would run into a waiting command's opening.
 - **The receiver.** It stitches any legal cutting of a frame that fits, even with an express frame after each piece. A piece that isn't the next in sequence, or whose checksum doesn't match all of its frame so far, empties the buffer and delivers nothing. No packet can make it read or write out of bounds.
 - **Work.** `next` always ends, picks at most four times, and looks up at most nine ticks in the timetable. `offer`, `next` and `receive` never allocate.
 

@@ -191,7 +191,7 @@ pub fn Port.next(edit self, until: Tick) -> Transmission? {
     }
   }
 
-  // The wire is never silent while a frame could go.
+  // The wire is never silent while a frame could go, unless that would be in a command's way.
   claim (old self).is_blocked((old self).free_since(), result?.start else @free_since())
 
   // It never walks through the timetable.
@@ -234,18 +234,17 @@ pub fn Port.report(self) -> Report {
   totals
 }
 
-// Counts a frame's wait as over, and returns its transmission, cut for any express frame.
+// Counts a frame's wait as over, and returns its transmission.
 fn Port.start(edit self, picked: Transmission) -> Transmission {
-  proved require @may_send(picked) and picked.start == @now and @starts_fairly(picked)
-  claim identical(self, Port { ..old self, totals: @totals })
-  claim @may_send(result) and @gives_way(result) and result.start == @now
+  proved require @may_send(picked)
+  claim identical(self, Port { ..old self, totals: @totals }) and result == picked
 
   if picked.offset == 0 {
     edit line = @totals.queues[picked.queue]
     line.worst_wait = max(line.worst_wait, @now - @queues[picked.queue].first().offered_at)
   }
 
-  @make_way(picked)
+  picked
 }
 
 // Moves the clock to the first tick at which something can be sent, and chooses that. If there's
@@ -255,7 +254,7 @@ fn Port.pick_by(edit self, until: Tick) -> Transmission? {
   claim identical(self, Port { ..old self, now: @now, totals: @totals }) and old @now <= @now
   claim match result {
     some(picked) =>
-      @may_send(picked) and @starts_fairly(picked) and picked.start == @now and @now < until
+      @may_send(picked) and @gives_way(picked) and picked.start == @now and @now < until
     none => @now == until
   }
 
@@ -275,12 +274,7 @@ fn Port.pick_by(edit self, until: Tick) -> Transmission? {
     awaited = @awaited_gates()
     if steps < short_steps {
       end = min(gates.first_change(awaited), until)
-      prove every gate: Gate {
-        if @room_needed(gate) is some(ticks) { @timetable.lacks_room(gate, ticks, @now, end) }
-      } by {
-        prove has_gate(awaited, gate)
-        no_room_before_change(@timetable, gates, gate, @room_needed(gate) else 1)
-      }
+      proof blocked_until_change(self, gates, end)
 
       @stay_silent(end, open_ticks: if awaited & gates.open() != 0 { end - @now } else { 0 })
     } else {
@@ -298,18 +292,33 @@ fn Port.pick_by(edit self, until: Tick) -> Transmission? {
 fn Port.next_chance(self, gates: Gates) -> Int {
   proved require @timetable.gave(gates) and gates.tick == @now
   proved require @finds_no_room(gates)
-  claim result > @now and @is_blocked(@now, result)
+  claim result > @now and @is_blocked(@now, min(result, last_tick))
 
-  var first = @next_express_chance(gates)
+  // If a bulk frame's first chance comes too close to a command's, so do its later ones.
+  command_at = @next_express_chance(gates)
+  prove @is_clear(@now, command_at)
   if @suspended is some(frame) {
-    return min(first, @timetable.next_room(gates, bulk_gate, least_room(frame.left)))
+    start = @timetable.next_room(gates, bulk_gate, least_room(frame.left))
+    proof waits_for_room(self, gates, bulk_gate, least_room(frame.left), start, command_at)
+    return if start + least_room(frame.left) <= command_at { start } else { command_at }
   }
 
+  var first = command_at
   for queue in 0..queue_count {
+    invariant @now < first <= command_at
+    invariant every done in 0..queue {
+      if @room_needed(done) is some(ticks) { @cannot_use(done, ticks, @now, min(first, last_tick)) }
+    }
+
     if not has_gate(@waiting & ~@timetable.express, queue) { continue }
     size = @first_size(queue)
-    first = min(first, @timetable.next_room(gates, queue, size + overhead))
-    first = min(first, @timetable.next_room_until_protected(gates, queue, least_room(size)))
+    start = min(
+      @timetable.next_room(gates, queue, size + overhead),
+      @timetable.next_room_until_protected(gates, queue, least_room(size)),
+    )
+
+    proof waits_for_room(self, gates, queue, size + overhead, start, command_at)
+    if start + least_room(size) <= command_at { first = min(first, start) }
   }
 
   first
@@ -319,6 +328,7 @@ fn Port.next_chance(self, gates: Gates) -> Int {
 fn Port.next_express_chance(self, gates: Gates) -> Int {
   proved require @timetable.gave(gates) and gates.tick < 2 * last_tick
   claim result > gates.tick
+  claim result >= 2 * last_tick or not @is_clear(result, result + 1)
   claim every queue: Queue {
     ticks = @first_frame(queue).size + 24
     if @has_command(queue) and not gates.has_room(queue, ticks) {
@@ -363,7 +373,7 @@ fn Port.pick(self, gates: Gates) -> Transmission? {
     and @timetable.gave(gates)
     and gates.tick == @now
   claim if result is some(picked) {
-    @may_send(picked) and @starts_fairly(picked) and picked.start == @now
+    @may_send(picked) and @gives_way(picked) and picked.start == @now
   }
 
   claim if result is none { @finds_no_room(gates) }
@@ -371,9 +381,19 @@ fn Port.pick(self, gates: Gates) -> Transmission? {
   if @ready_express(gates) is some(queue) { return @first_piece(queue, @first_size(queue)) }
   if not gates.is_open(bulk_gate) { return none }
 
+  // The wire has to be free for a protected window, and for a waiting command's next opening.
   protected_at = gates.changes_at(bulk_gate)
+  command_at = @next_express_chance(gates)
+  prove every gate: Gate {
+    if @room_needed(gate) is some(ticks) and @is_bulk(gate) {
+      if command_at < @now + shortest_of(ticks) { @is_held(gate, ticks, @now) }
+    }
+  } by {
+    command_is_due(self, command_at, @now, @now + shortest_of(@room_needed(gate) else 0))
+  }
+
   if @suspended is some(frame) {
-    size = try largest_piece(frame.left, protected_at - @now)
+    size = try largest_piece(frame.left, min(protected_at, command_at) - @now)
     return Transmission {
       queue: frame.queue,
       start: @now,
@@ -385,13 +405,21 @@ fn Port.pick(self, gates: Gates) -> Transmission? {
 
   candidates = @waiting & gates.open() & ~@timetable.express
   for queue in reverse 0..queue_count {
+    invariant every passed in queue..queue_count {
+      ticks = @first_frame(passed).size + 24
+      if has_gate(candidates, passed) and gates.has_room(passed, ticks) {
+        command_at < @now + shortest_of(ticks)
+      }
+    }
+
     if candidates & gate_bit(queue) == 0 { continue }
 
     // Cutting a frame just because its gate closes would let it resume at once, in another queue's
     // time. So it has to fit whole, unless it's a protected window that closes the gate.
     closes_at = gates.changes_at(queue)
-    size = largest_piece(@first_size(queue), closes_at - @now) else continue
-    if size == @first_size(queue) or closes_at == protected_at { return @first_piece(queue, size) }
+    if @now + @first_size(queue) + overhead > closes_at and closes_at != protected_at { continue }
+    size = largest_piece(@first_size(queue), min(closes_at, command_at) - @now) else continue
+    return @first_piece(queue, size)
   }
 
   none
@@ -429,17 +457,18 @@ fn Port.ready_express(self, gates: Gates) -> Queue? {
   none
 }
 
-// Shortens a bulk transmission to the first legal cut after which a waiting express frame can
-// start. If there's no such cut, it's left as it is, since any other would waste wire time for
-// nothing.
+// Shortens a bulk transmission, so that the wire is free at the first tick at which a waiting
+// express frame could start after a legal cut. If it's over by then anyway, it's left as it is.
 fn Port.make_way(self, sending: Transmission) -> Transmission {
-  proved require @may_send(sending)
+  proved require @may_send(sending) and sending.start < @now
   claim @may_send(result) and result.start == sending.start and result.queue == sending.queue
   claim result == sending or (result.size < sending.size and result.start + 8 + result.size >= @now)
   claim result.size + result.left == sending.size + sending.left
   claim every queue: Queue {
     if @has_command(queue) and not @timetable.is_express(sending.queue) {
-      is_cut_in_time(result, @first_frame(queue).size, queue, @now, @timetable)
+      size = @first_frame(queue).size
+      is_cut_in_time(result, size, queue, @now, @timetable)
+        and @timetable.lacks_room(queue, size + 24, @now + 143, result.start + result.size + 24)
     }
   }
 
@@ -452,8 +481,8 @@ fn Port.make_way(self, sending: Transmission) -> Transmission {
   gates = @timetable.gates_at(free_at)
   if @ready_express(gates) is none { free_at = @next_express_chance(gates) }
 
-  size = free_at - sending.start - overhead
-  if size >= sending.size or size > unsent - min_piece { return sending }
+  if free_at >= sending.end() { return sending }
+  size = min(free_at - sending.start - overhead, unsent - min_piece)
   Transmission { ..sending, size, left: unsent - size }
 }
 

@@ -208,6 +208,36 @@ test "pictures can't keep a waiting command out of its opening" {
   expect egress.run().first_where(sent => sent.0 == 7) == (7, 1210, 60)
 }
 
+test "a frame is cut early, if the command's gate would open during its last 60 bytes" {
+  var egress = port_with([window(1000, [0]), window(84, [0, 7])])
+  expect egress.interrupted_at(each(0, 10, 948)) == [(0, 0, 940), (7, 1000, 60), (0, 1084, 60)]
+  expect egress.report().guard == 36
+}
+
+test "a frame is held back for a command's opening, unless it can be out of the way in time" {
+  var egress = port_with([window(142, [0, 1]), window(84, [0, 1, 7])])
+  egress.offer(7, frame_of(60))
+  egress.offer(1, frame_of(119))
+  egress.offer(0, frame_of(118))
+  expect egress.run() == [(0, 0, 118), (7, 142, 60), (1, 226, 119)]
+}
+
+// The first window takes a whole picture, or half of one. Then the port has to search.
+test "past short openings too, a piece goes only if it's over when the command's gate opens" {
+  short: List<Window> = [window(84, [0]), window(6, []), window(5, [0]), window(5, [])]
+  pictures = each(1, 2)
+  room = each(83, 84)
+  var egress = port_with(short + [window(room, [0]), window(500, [0, 7])])
+  egress.offer(7, frame_of(60))
+  for _ in 0..pictures { egress.offer(0, frame_of(120 / pictures)) }
+  expect egress.run()
+    == if room == 84 {
+      [(0, 0, 60), (0, 100, 60), (7, 184, 60)]
+    } else {
+      [(0, 0, 60), (7, 183, 60), (0, 267, 60)]
+    }
+}
+
 test "nothing is cut for a command that would miss its gate" {
   var egress = port_with([window(400, [0, 7]), window(1000, [0])])
   expect egress.interrupted_at(301) == [(0, 0, 1000), (7, 1400, 60)]

@@ -64,16 +64,112 @@ spec fn Port.room_needed(self, gate: Gate) -> Int? {
   @first_frame(gate).size + 24
 }
 
-// No frame has that room at any tick in `from..to`.
+// At each tick in `from..to`, every frame lacks that room or is held back for a command.
 spec fn Port.is_blocked(self, from: Int, to: Int) -> Bool {
   every gate: Gate {
-    if @room_needed(gate) is some(ticks) { @timetable.lacks_room(gate, ticks, from, to) }
+    if @room_needed(gate) is some(ticks) { @cannot_use(gate, ticks, from, to) }
+  }
+}
+
+spec fn Port.cannot_use(self, gate: Gate, ticks: Int, from: Int, to: Int) -> Bool {
+  every tick in from..to {
+    not @timetable.stays_open(gate, tick, tick + ticks) or @is_held(gate, ticks, tick)
+  }
+}
+
+// A bulk frame that needs `ticks` would be in a waiting command's way if it started at `tick`, even
+// if it were cut as short as it can be.
+spec fn Port.is_held(self, gate: Gate, ticks: Int, tick: Int) -> Bool {
+  @is_bulk(gate) and not @is_clear(tick, tick + shortest_of(ticks))
+}
+
+spec fn Port.is_bulk(self, gate: Gate) -> Bool {
+  gate == bulk_gate or not @timetable.is_express(gate)
+}
+
+// The fewest ticks that a transmission of `ticks` can be cut down to.
+spec fn shortest_of(ticks: Int) -> Int {
+  if ticks >= 120 + 24 { 60 + 24 } else { ticks }
+}
+
+// No waiting command could start at any tick in `from..to`.
+spec fn Port.is_clear(self, from: Int, to: Int) -> Bool {
+  every queue: Queue {
+    if @has_command(queue) {
+      @timetable.lacks_room(queue, @first_frame(queue).size + 24, from, to)
+    }
+  }
+}
+
+// A frame that's held back stays so until a command can start.
+proof fn stays_held(egress: Port, gate: Gate, ticks: Int, from: Int, to: Int) {
+  require egress.is_clear(from, to)
+  claim if egress.is_held(gate, ticks, from) {
+    every tick in from..to { egress.is_held(gate, ticks, tick) }
+  }
+}
+
+proof fn command_is_due(egress: Port, due: Int, from: Int, to: Int) {
+  claim if from <= due < to and not egress.is_clear(due, due + 1) { not egress.is_clear(from, to) }
+}
+
+// A bulk frame that has no room before `start` can't go before `due` either, unless a piece of it
+// would be over by then.
+proof fn waits_for_room(egress: Port, gates: Gates, gate: Gate, ticks: Int, start: Int, due: Int) {
+  require egress.is_bulk(gate)
+  require egress.is_clear(gates.tick, due),
+    due >= 2 * last_tick or not egress.is_clear(due, due + 1)
+  require ticks > 0, start > gates.tick
+  require egress.is_held(gate, ticks, gates.tick)
+    or egress.timetable.lacks_room(gate, ticks, gates.tick, start)
+
+  spec least = shortest_of(ticks)
+  claim egress.cannot_use(
+    gate,
+    ticks,
+    gates.tick,
+    min(if start + least <= due { start } else { due }, last_tick),
+  )
+
+  stays_held(egress, gate, ticks, gates.tick, due)
+  prove every tick in start..min(due, last_tick) {
+    if start + least > due { egress.is_held(gate, ticks, tick) }
+  } by {
+    command_is_due(egress, due, tick, tick + least)
+  }
+}
+
+// Frames that can't go now can't go until one of their gates changes.
+proof fn blocked_until_change(egress: Port, gates: Gates, end: Int) {
+  require egress.timetable.gave(gates), egress.timetable.agrees_with(gates, gates.tick)
+  require egress.finds_no_room(gates)
+  require every gate: Gate {
+    if egress.room_needed(gate) is not none { end <= gates.changes_at(gate) }
+  }
+
+  claim egress.is_blocked(gates.tick, end)
+
+  prove every gate: Gate {
+    if egress.room_needed(gate) is some(ticks) and not gates.has_room(gate, ticks) {
+      egress.timetable.lacks_room(gate, ticks, gates.tick, end)
+    }
+  } by {
+    no_room_before_change(egress.timetable, gates, gate, egress.room_needed(gate) else 1)
+  }
+
+  prove egress.is_clear(gates.tick, end)
+  prove every gate: Gate {
+    if egress.room_needed(gate) is some(ticks) { egress.cannot_use(gate, ticks, gates.tick, end) }
+  } by {
+    stays_held(egress, gate, egress.room_needed(gate) else 1, gates.tick, end)
   }
 }
 
 spec fn Port.finds_no_room(self, gates: Gates) -> Bool {
   every gate: Gate {
-    if @room_needed(gate) is some(ticks) { not gates.has_room(gate, ticks) }
+    if @room_needed(gate) is some(ticks) {
+      not gates.has_room(gate, ticks) or @is_held(gate, ticks, gates.tick)
+    }
   }
 }
 
@@ -81,25 +177,12 @@ spec fn Port.has_command(self, queue: Queue) -> Bool {
   @timetable.is_express(queue) and @queued(queue).size > 0
 }
 
-// A bulk transmission doesn't start at a tick when a command that's waiting could.
-spec fn Port.starts_fairly(self, sent: Transmission) -> Bool {
-  @timetable.is_express(sent.queue) or every queue: Queue {
-    if @has_command(queue) and @queued(queue)[0].offered_at <= sent.start {
-      not @timetable.stays_open(queue, sent.start, sent.start + @first_frame(queue).size + 24)
-    }
-  }
-}
-
 spec fn Port.gives_way(self, sent: Transmission) -> Bool {
-  @starts_fairly(sent) and every queue: Queue {
+  every queue: Queue {
     if @has_command(queue) and not @timetable.is_express(sent.queue) {
-      is_cut_in_time(
-        sent,
-        @first_frame(queue).size,
-        queue,
-        @queued(queue)[0].offered_at,
-        @timetable,
-      )
+      command = @queued(queue)[0]
+      leaves_opening(sent, command, queue, @timetable)
+        and is_cut_in_time(sent, command.bytes.size, queue, command.offered_at, @timetable)
     }
   }
 }
@@ -149,8 +232,7 @@ proof fn timely_cut_spares(
   timetable: Timetable,
 ) {
   require sent.left == 0 or sent.left >= 60
-  require command.offered_at > sent.start
-    or not timetable.stays_open(queue, sent.start, sent.start + command.bytes.size + 24)
+  require leaves_opening(sent, command, queue, timetable)
   require is_cut_in_time(sent, command.bytes.size, queue, command.offered_at, timetable)
   claim spares(sent, command, queue, timetable)
 

@@ -257,8 +257,19 @@ internal fn Timetable.next_room(self, gates: Gates, gate: Gate, ticks: Int) -> I
   proved require @gave(gates) and gates.tick < no_change and 0 < ticks <= 1 << 57
   claim result > gates.tick
   claim if not gates.has_room(gate, ticks) { @lacks_room(gate, ticks, gates.tick, result) }
+  claim result == no_change or @stays_open(gate, result, result + ticks)
 
   start = @next_among(@rooms[gate], gates, ticks)
+  prove every position, row in @rows {
+    if @rooms[gate].room_at(position) >= ticks
+        and (start == gates.cycle_start + row.start
+          or start == gates.cycle_start + @cycle + row.start) {
+      @stays_open(gate, start, start + ticks)
+    }
+  } by {
+    listed_room_is_real(self, gate, ticks, start - row.start, position)
+  }
+
   prove every tick in gates.tick..start {
     if not gates.has_room(gate, ticks) { not @stays_open(gate, tick, tick + ticks) }
   } by {

@@ -44,7 +44,7 @@ internal spec fn Gates.has_room(self, gate: Gate, ticks: Int) -> Bool {
 
 spec fn lists_rooms(rooms: RoomIndex, rows: [Row], gate: Gate) -> Bool {
   every i, row in rows {
-    if row.is_open(gate) { rooms.room_at(i) == row.changes[gate] - row.start }
+    max(rooms.room_at(i), 0) == if row.is_open(gate) { row.changes[gate] - row.start } else { 0 }
   }
 }
 
@@ -81,6 +81,32 @@ proof fn room_is_listed(timetable: Timetable, gate: Gate, tick: Int, ticks: Int,
     offset_from(cycle_start, cycle, closes_at)
     is_open_at(timetable, gate, tick, tick + ticks, closes_at, i)
   }
+}
+
+// And a gate has all the room that a row shows, in every cycle.
+proof fn listed_room_is_real(
+  timetable: Timetable,
+  gate: Gate,
+  ticks: Int,
+  cycle_start: Int,
+  position: Int,
+) {
+  require ticks > 0, cycle_start >= 0, cycle_start % timetable.cycle == 0
+  require 0 <= position < timetable.rows.size
+
+  spec row = timetable.rows[position]
+  claim if timetable.rooms[gate].room_at(position) >= ticks {
+    timetable.stays_open(gate, cycle_start + row.start, cycle_start + row.start + ticks)
+  }
+
+  prove is_next_change(
+    row.changes[gate],
+    timetable.rows,
+    position,
+    gate,
+    row.is_open(gate),
+    timetable.cycle,
+  )
 }
 
 proof fn is_open_at(

@@ -42,6 +42,10 @@ fn Model.ready_express(self, tick: Int) -> Int? {
   none
 }
 
+fn Model.has_express_due(self, from: Int, to: Int) -> Bool {
+  run_length(from, to - from, t => @ready_express(t) is none) < to - from
+}
+
 fn Model.suspended(self) -> Int? {
   @queues.find_where(frames => frames.first() is some(frame) and frame.sent > 0)
 }
@@ -67,6 +71,8 @@ fn Model.pick(self, now: Int) -> Transmission? {
 
     for size in reverse 60..=room - 24 {
       if size == unsent or (unsent - size >= 60 and @is_protected(now + room)) {
+        // It's held back if even the shortest piece would be in a command's way.
+        if @has_express_due(now, now + 24 + if unsent < 120 { unsent } else { 60 }) { break }
         return Transmission { queue, start: now, offset: frame.sent, size, left: unsent - size }
       }
     }
@@ -114,7 +120,10 @@ fn Model.step(edit self) -> (Transmission, List<u8>)? {
   gone = now - sending.start - 8
   left = sending.size + sending.left - gone
   can_cut = not @express.has(sending.queue) and 60 <= gone < sending.size and left >= 60
-  if can_cut and @ready_express(now + 4 + 12) is not none {
+
+  // The last legal cut also has to serve a command that could start during the last 60 bytes.
+  free_at = now + 4 + 12
+  if can_cut and @has_express_due(free_at, free_at + if left == 60 { 60 } else { 1 }) {
     sending = Transmission { ..sending, size: gone, left }
   }
 
