@@ -2,7 +2,11 @@ type Scale = Int where 0 <= it <= 32
 
 test "each window is found at both ends and in the middle" (lengths: List<(u8, Scale)>) {
   var ends: List<Int> = [1]
-  for (length, scale) in lengths { ends.push(ends[ends.size - 1] + (Int(length) << scale) + 1) }
+  for (length, scale) in lengths {
+    // A timetable refuses a longer cycle, so the last window is cut short there.
+    if ends[ends.size - 1] == max_cycle { break }
+    ends.push(min(ends[ends.size - 1] + (Int(length) << scale) + 1, max_cycle))
+  }
 
   index = WindowIndex.new(ends)
   var start = 0
