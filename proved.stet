@@ -104,6 +104,31 @@ fn delivery(edit far_end: Receiver, bytes: [u8]) -> List<u8>? {
   }
 }
 
+// A transmission, and what the receiver took it for.
+pub data Reading { sent: Transmission, as_command: Bool, as_picture: Bool }
+
+// Whatever becomes of its header on the way, the packet that starts a frame never comes out as the
+// other kind of frame, or as a whole one if it's only a piece.
+pub fn send_with_any_header(
+  edit egress: Port,
+  edit far_end: Receiver,
+  until: Tick,
+  header: [u8; header_size],
+) -> Reading? {
+  require until >= egress.now, not far_end.is_stitching()
+  claim if result is some(reading) and reading.sent.offset == 0 {
+    is_command = egress.timetable.is_express(reading.sent.queue)
+    (if reading.as_command { is_command })
+      and if reading.as_picture { not is_command and reading.sent.left == 0 }
+  }
+
+  sent = try egress.next(until)
+  var bytes = copy egress.packet()
+  bytes[..header_size].copy_from(header)
+  arrival = far_end.receive(bytes)
+  Reading { sent, as_command: arrival is :express(_), as_picture: arrival is :bulk }
+}
+
 // Sends a frame in pieces of any sizes, with any express packet after each, to a receiver in any
 // state. The frame comes out byte for byte.
 pub fn send_in_pieces(

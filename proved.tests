@@ -15,6 +15,17 @@ test "a frame can be sent in pieces" {
   expect far_end.bulk_frame() == frame_of(1518)
 }
 
+test "a packet whose header is unharmed comes out as what it is" {
+  var egress = Port.new(Timetable.new([Window { ticks: 1, open: [0, 7] }], express: [7]))
+  var far_end = Receiver.new()
+  for queue in [0, 7] { egress.offer(queue, frame_of(60)) }
+
+  express: [u8; 8] = [0x55, 0x55, 0x55, 0x55, 0x55, 0x55, 0x55, 0xd5]
+  first: [u8; 8] = [0, 0, 0, 0, 0, 0, 0x55, 0xe6]
+  expect (try send_with_any_header(edit egress, edit far_end, 1000, express)).as_command
+  expect (try send_with_any_header(edit egress, edit far_end, 1000, first)).as_picture
+}
+
 test "a cable delivers the frames that lose no piece" {
   windows = [Window { ticks: 224, open: [0] }, Window { ticks: 84, open: [7] }]
   var cable = Cable.new(Timetable.new(windows, express: [7]), Limits {})
