@@ -5,7 +5,9 @@
 - **Should bulk traffic make room for a command's opening outside a protected window?** Here it does, once the command is waiting, at a cost of up to 142 silent ticks for each opening. Otherwise a steady stream of pictures can run over every short opening, and the command is never sent.
 - **What is the minimum length?** Here it's Ethernet's: 60 bytes of the frame, and a checksum of 4. That's as in IEEE 802.3br.
 - **May a suspended frame resume after its own gate has closed?** Here it may, in any window that isn't protected. It holds the receiver's only buffer, so leaving it there would block every other bulk queue.
-- **May the packets depart from 802.3br, to show every missing piece?** Here they do. The standard's counts wrap at four, and some frames that lose four pieces leave exactly the packets of a shorter frame, so no receiver could keep rule 4. Each bulk packet therefore has a 48-bit serial number in place of six bytes of preamble. Sizes and timing are the same, but bulk packets no longer suit real 802.3br hardware, and the receiver discards a frame that such hardware has cut.
+- **May bulk packets depart from 802.3br?** Here they do, in two ways. Sizes and timing are the same, and express packets are ordinary Ethernet, but real 802.3br hardware and this package can't read each other's bulk frames.
+  - Each has a 48-bit serial number in place of six bytes of preamble. The standard's counts wrap at four, and some frames that lose four pieces leave exactly the packets of a shorter frame, so no receiver could keep rule 4.
+  - A last piece has half of its checksum inverted. With the standard's, one damaged byte of header can turn a picture into a command, and two of checksum can make a piece look like a whole frame.
 - **Does constant time include the wait for an opening?** Here it does. One call of `next` does a bounded amount of work, however many openings it passes up. The bound depends on the frame's size, and not on the timetable or the queues.
 - **What counts as wasted wire time?** Here it's the extra framing that cuts add, and all the time that the wire is silent while a frame waits. The report gives the parts separately.
 

@@ -1,7 +1,7 @@
 # express
 A switch port, as a Stet package, for a cable that carries both urgent commands and bulky pictures. It opens and closes eight queues on a repeating timetable, and cuts a bulk frame partway to let an express frame through. A simulated receiver stitches the pieces together in one buffer, and the port reports its worst waits and wasted wire time.
 
-It's modeled on Ethernet's timed gates (IEEE 802.1Qbv) and frame preemption (802.3br). It isn't compatible with real hardware: it has no link handshake, and each bulk packet has a serial number in place of six bytes of preamble, since the standard's own counts can miss a lost piece.
+It's modeled on Ethernet's timed gates (IEEE 802.1Qbv) and frame preemption (802.3br). It isn't compatible with real hardware: it has no link handshake, and its bulk packets have a serial number and a slightly different checksum, since the standard's can hide a lost piece or a damaged header.
 
 ## Using it
 Add it with `stet add DIR airport/express`, where DIR is this folder. Time is counted in *ticks*. A tick is the time that one byte takes on the wire: 80 ns at 100 Mb/s, or 8 ns at 1 Gb/s. A transmission takes 24 ticks more than the bytes that it carries, for its header, checksum and gap.
@@ -87,10 +87,11 @@ These hold for every timetable, and any order of calls. They're about the calls 
 - **A command's wait.** No bulk transmission starts at a tick when an express frame could. One that's already on the wire ends within 143 ticks of any tick at which a command is waiting, if that command's gate stays open for those ticks and then for long enough to send its queue's oldest frame.
 - **A command's opening.** No bulk transmission is on the wire at a tick when a queue's oldest command could start, if that command came before the transmission began, or at least 143 ticks before that tick.
 - **No needless silence.** The wire is never silent while a frame that may go next fits whole in its gate's opening, or while a piece of the suspended frame fits before the next protected window. The exception is a bulk frame whose shortest piece would run into a waiting command's opening.
+- **A damaged header.** Whatever happens to the header of a frame's first packet, a receiver with no frame half stitched never takes a picture for a command, a command for a picture, or a piece for a whole frame.
 - **The receiver.** It stitches any legal cutting of a frame that fits, even with an express frame after each piece. A piece that isn't the next in sequence, or whose checksum doesn't match all of its frame so far, empties the buffer and delivers nothing. No packet can make it read or write out of bounds.
 - **Work.** `next` always ends, picks at most four times, and looks up at most nine ticks in the timetable. `offer`, `next` and `receive` never allocate.
 
-The proofs read a packet with the receiver's own parser, so the header's exact bytes are only tested. They cover one port's packets being lost. Packets that are damaged on the way are left to the CRC-32, which misses about one in four billion, and doesn't stop a forgery.
+The proofs read a packet with the receiver's own parser, so the header's exact bytes are only tested. They cover one port's packets being lost. Any other damage is left to the CRC-32, which misses about one random change in four billion, and doesn't stop a forgery.
 
 **Checked on every call:** the row that the timetable's index finds is the one for the present tick, the opening that the port skips to has room for a frame, and the port stays inside its own buffers.
 

@@ -1,11 +1,14 @@
-// The bytes of one transmission, laid out as in IEEE 802.3br, but for the serial number.
+// The bytes of one transmission, laid out as in IEEE 802.3br, but for the serial number and
+// the last piece's checksum.
 //
 //     an express frame    55 55 55 55 55 55  55    d5     frame  checksum
 //     a first piece       SERIAL             55    FRAME  piece  checksum
 //     a later piece       SERIAL             FRAME PIECE  piece  checksum
 //
-// A piece's checksum is the CRC-32 of the whole frame up to the end of that piece. Half of it is
-// inverted if more pieces follow. A bulk frame that's never cut is just a first piece.
+// An express frame's checksum is its CRC-32. A piece's is the CRC-32 of the whole frame up to the
+// end of that piece, with its low half inverted if more pieces follow, and otherwise its high half.
+// No CRC covers the header, so that's what keeps a damaged one from passing a picture off as a
+// command. A bulk frame that's never cut is just a first piece.
 
 must only panic explicitly
 
@@ -32,14 +35,15 @@ const express_code: u8 = 0xd5
 const count_codes: [u8; 4] = [0xe6, 0x4c, 0x7f, 0xb3]
 const resume_codes: [u8; 4] = [0x61, 0x52, 0x9e, 0x2a]
 const more_follows: u32 = 0x0000_ffff
+const nothing_follows: u32 = 0xffff_0000
 
 pub fn next_count(count: Count) -> Count { (count + 1) % 4 }
 
 pub fn next_serial(serial: Serial) -> Serial { (serial + 1) % serial_count }
 
-// Returns the checksum that ends a packet, given the CRC-32 of its frame so far.
+// Returns the checksum that ends a bulk packet, given the CRC-32 of its frame so far.
 pub fn checksum(sum: u32, is_last: Bool) -> u32 {
-  if is_last { sum } else { sum ^ more_follows }
+  sum ^ if is_last { nothing_follows } else { more_follows }
 }
 
 // Writes the header and the checksum around a body that's already in place.

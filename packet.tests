@@ -10,7 +10,7 @@ fn last_two_of(header: Header) -> List<u8> { copy sealed(header, [], 0)[6..8] }
 
 test "an express packet is an ordinary Ethernet one" {
   zeros = [u8(0); 60]
-  packet = sealed(:express, zeros, checksum(crc.crc32(0, zeros), is_last: true))
+  packet = sealed(:express, zeros, crc.crc32(0, zeros))
   expect packet[..8] == [0x55, 0x55, 0x55, 0x55, 0x55, 0x55, 0x55, 0xd5]
   expect packet[68..] == [0x08, 0x89, 0x12, 0x04]
 }
@@ -28,7 +28,9 @@ test "a bulk packet starts with its serial number, high byte first" {
   expect sealed(header, [], 0)[..6] == [1, 2, 3, 4, 5, 6]
 }
 
-test "a checksum's first two bytes are inverted when more follows" {
+test "a checksum's first two bytes are inverted when more follows, and otherwise its last two" {
+  expect sealed(:first(0, 0), [], checksum(0x0412_8908, is_last: true))[8..]
+    == [0x08, 0x89, 0xed, 0xfb]
   expect sealed(:first(0, 0), [], checksum(0x0412_8908, is_last: false))[8..]
     == [0xf7, 0x76, 0x12, 0x04]
 }

@@ -80,7 +80,7 @@ pub fn Cable.next(edit self, until: Tick, is_lost: Bool) -> Crossing? {
   }
 
   spec sum = crc.crc32_of(0, frame[..sent.offset + sent.size])
-  prove sum ^ 0xffff != sum by bits
+  prove sum ^ 0xffff != sum ^ 0xffff_0000 by bits
   prove before.bulk_sent() == frame[..sent.offset]
   prove if @has_lost_piece {
     sent.offset > 0 and @far_end.kept_for(before.next_bulk_header()) is none
@@ -125,6 +125,10 @@ pub fn send_with_any_header(
   sent = try egress.next(until)
   var bytes = copy egress.packet()
   bytes[..header_size].copy_from(header)
+  spec sum = crc.crc32_of(0, bytes[8..bytes.size - 4])
+  prove sum != sum ^ 0xffff
+    and sum != sum ^ 0xffff_0000
+    and sum ^ 0xffff != sum ^ 0xffff_0000 by bits
   arrival = far_end.receive(bytes)
   Reading { sent, as_command: arrival is :express(_), as_picture: arrival is :bulk }
 }
@@ -156,7 +160,7 @@ pub fn send_in_pieces(
     _ = far_end.receive(sealed(header, frame[sent..sent + size], check))
 
     // The receiver can tell this from a last piece, and so awaits the next.
-    prove check != crc.crc32_of(0, frame[..sent + size])
+    prove check != crc.crc32_of(0, frame[..sent + size]) ^ 0xffff_0000
     prove far_end.kept_for(:later(next_serial(serial), number, piece)) == frame[..sent + size]
     _ = far_end.receive(sealed(:express, command, crc.crc32(0, command)))
     sent += size

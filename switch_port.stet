@@ -556,6 +556,7 @@ fn Port.build_packet(edit self, sent: Transmission, header: Header, sum_so_far: 
   edit body = @packet_buffer[header_size..header_size + sent.size]
   @queues[sent.queue].read_first(sent.offset, edit body)
   sum = crc.crc32(sum_so_far, body)
-  packet.seal(edit @packet_buffer[..@packet_size], header, checksum(sum, is_last: sent.left == 0))
+  check = if header is :express { sum } else { checksum(sum, is_last: sent.left == 0) }
+  packet.seal(edit @packet_buffer[..@packet_size], header, check)
   sum
 }

@@ -277,7 +277,8 @@ spec fn carries(bytes: [u8], header: Header, frame: [u8], sent: Transmission) ->
     and packet.parse(bytes) is some(parts)
     and parts.header == header
     and parts.body == frame[sent.offset..end]
-    and parts.check == if end == frame.size { sum } else { sum ^ 0xffff }
+    and parts.check
+      == sum ^ if header is :express { 0 } else if end == frame.size { 0xffff_0000 } else { 0xffff }
 }
 
 // What the timetable and the minimum length ask of every transmission.
