@@ -122,6 +122,16 @@ test "a frame that could start but might never finish is refused" {
   expect roomier.run() == [(0, 0, 119), (0, 243, 119)]
 }
 
+test "a frame is accepted if it's too short for any cut to leave a rest that doesn't fit" {
+  var egress = port_with([window(142, [0]), window(100, [])])
+  expect egress.offer(0, frame_of(179)) fails :never_fits
+
+  // It starts at the last moment, and so leaves the longest rest that it can.
+  _ = egress.run(until: 58)
+  egress.offer(0, frame_of(178))
+  expect egress.run() == [(0, 58, 60), (0, 242, 118)]
+}
+
 test "pieces and frames are numbered in turn" {
   var egress = port_with([window(143, [0]), window(100, [])])
   frame = frame_of(7 * 119)
