@@ -81,3 +81,26 @@ test "the searches and counts that skip windows agree with a walk through every 
     expect timetable.next_room_until_protected(gates, queue, needed) == until_protected
   }
 }
+
+// Whether a whole frame or a legal piece of it, with `unsent` bytes to go, fits in `ticks`.
+fn has_piece_for(ticks: Int, unsent: Int) -> Bool {
+  for size in 60..=min(unsent, ticks - 24) {
+    if size == unsent or unsent - size >= 60 { return true }
+  }
+
+  false
+}
+
+test "a picture can be carried just if it can start, and no cut could leave it stuck" {
+  for ticks in 80..150 {
+    timetable = Timetable.new([window(ticks, [0]), window(1, [])], express: [])
+    for size in 0..300 {
+      var always_goes = has_piece_for(ticks, size)
+      for rest in 60..=size - 60 {
+        if not has_piece_for(ticks, rest) { always_goes = false }
+      }
+
+      expect (ticks, size, timetable.can_carry(0, size)) == (ticks, size, always_goes)
+    }
+  }
+}
