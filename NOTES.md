@@ -29,7 +29,7 @@
 - Only a protected window keeps the wire clear for a command that hasn't come yet. In any other, one that comes at the last moment may miss a short opening, and take the next.
 - Priority is strict, so a busy queue can starve a lower one. The worst waits include frames that are still queued.
 - A short frame is refused and not padded, since it then wouldn't come out byte for byte.
-- A bulk frame that would have to be cut is refused unless the timetable has 143 unprotected ticks in a row, since its last 119 bytes might never fit.
+- A bulk frame that would have to be cut is refused unless some run of unprotected ticks has room for any rest that can't be cut again. That's 143 ticks, for a last 119 bytes, or fewer for a frame of under 179 bytes.
 - A frame takes up room in its queue until its last piece has been sent.
 - The receiver has no clock. It discards a frame whose last piece was lost when the next bulk packet arrives.
 - Each port starts its serial numbers at 0, so a new port needs a new receiver.

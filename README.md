@@ -48,7 +48,7 @@ the command waited 16, and 248 were wasted
 |-|-|
 | `Timetable.new(windows, express)` | Makes a cycle that starts at tick 0. The queues that aren't listed in `express` are bulk. |
 | `Port.new(timetable, limits)` | Makes a port. `Limits` sets the largest frame (1,518 bytes by default) and each queue's memory (64 KiB). |
-| `offer(queue, frame)` | Queues a frame at the present tick. It fails if the frame is under 60 bytes, is too long, could never get through its gate, or finds its queue full. |
+| `offer(queue, frame)` | Queues a frame at the present tick. It fails if the frame is under 60 bytes, is too long, might never get through its gate, or finds its queue full. |
 | `next(until)` | Runs the wire until a transmission ends, and returns it. If none ends by `until`, it stops there and returns none. Time can't go backward. |
 | `packet()` | Returns that transmission's bytes. |
 | `report()` | Returns each queue's worst waits, and how the wire's time was spent. |

@@ -328,13 +328,13 @@ pub fn Timetable.is_protected(self, tick: Int) -> Bool {
 
 pub fn Timetable.is_express(self, queue: Queue) -> Bool { has_gate(@express, queue) }
 
-// Whether a frame of this size would ever be sent, if it had the wire to itself.
+// Whether a frame of this size can get through its gate, however it's cut on the way.
 pub fn Timetable.can_carry(self, queue: Queue, size: Size) -> Bool {
+  if size < min_piece { return false }
   if size + overhead <= @longest_open[queue] { return true }
-  if @is_express(queue) or size < min_piece { return false }
+  if @is_express(queue) { return false }
 
-  // It has to be able to start, and express traffic may then leave it with a rest that can't be
-  // cut.
+  // It has to be able to start, and a cut may then leave it with a rest that can't be cut again.
   largest_piece(size, @longest_until_protected[queue]) is not none
-    and @longest_open[bulk_gate] >= longest_uncuttable
+    and @longest_open[bulk_gate] >= min(size - min_piece + overhead, longest_uncuttable)
 }
