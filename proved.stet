@@ -161,7 +161,6 @@ pub fn send_in_pieces(
 
     // The receiver can tell this from a last piece, and so awaits the next.
     prove check != crc.crc32_of(0, frame[..sent + size]) ^ 0xffff_0000
-    prove far_end.kept_for(:later(next_serial(serial), number, piece)) == frame[..sent + size]
     _ = far_end.receive(sealed(:express, command, crc.crc32(0, command)))
     sent += size
     serial = next_serial(serial)

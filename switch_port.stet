@@ -210,7 +210,7 @@ pub fn Port.next(edit self, until: Tick) -> Transmission? {
       spares(sent, @queued(queue)[0], queue, @timetable)
     }
   } by {
-    timely_cut_spares(sent, @queued(queue)[0], queue, @timetable)
+    clear_opening_spares(sent, @queued(queue)[0], queue, @timetable)
   }
 
   @now = sent.end()
@@ -264,6 +264,8 @@ fn Port.pick_by(edit self, until: Tick) -> Transmission? {
   for steps in 0..short_steps + 2 {
     invariant identical(self, Port { ..old self, now: @now, totals: @totals })
       and old @now <= @now < until
+
+    // Nothing could have gone so far. Each step picks once, and a search looks up two more ticks.
     invariant (old self).is_blocked(old @now, @now)
     invariant Port.pick.calls.size == steps
       and Timetable.gates_at.calls.size <= steps + 2 * max(steps - 2, 0)

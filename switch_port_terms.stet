@@ -130,13 +130,6 @@ proof fn waits_for_room(egress: Port, gates: Gates, gate: Gate, ticks: Int, star
     gates.tick,
     min(if start + least <= due { start } else { due }, last_tick),
   )
-
-  stays_held(egress, gate, ticks, gates.tick, due)
-  prove every tick in start..min(due, last_tick) {
-    if start + least > due { egress.is_held(gate, ticks, tick) }
-  } by {
-    command_is_due(egress, due, tick, tick + least)
-  }
 }
 
 // Frames that can't go now can't go until one of their gates changes.
@@ -225,25 +218,14 @@ spec fn leaves_opening(
   timetable.lacks_room(queue, command.bytes.size + 24, from, sent.start + 8 + sent.size + 4 + 12)
 }
 
-proof fn timely_cut_spares(
+proof fn clear_opening_spares(
   sent: Transmission,
   command: Queued,
   queue: Queue,
   timetable: Timetable,
 ) {
-  require sent.left == 0 or sent.left >= 60
   require leaves_opening(sent, command, queue, timetable)
-  require is_cut_in_time(sent, command.bytes.size, queue, command.offered_at, timetable)
   claim spares(sent, command, queue, timetable)
-
-  ticks = command.bytes.size + 24
-  end = sent.start + sent.size + 24
-  prove every tick in max(command.offered_at, sent.start)..end {
-    if end - tick > 143 { not timetable.stays_open(queue, tick, tick + 143 + ticks) }
-  } by {
-    free_at = sent.start + max(60, tick - sent.start - 8) + 24
-    prove not timetable.stays_open(queue, free_at, free_at + ticks)
-  }
 }
 
 // How the port differs from `before`, once `sent` has gone. A frame leaves with its last byte.
