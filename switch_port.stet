@@ -121,10 +121,12 @@ pub fn Port.offer(edit self, queue: Queue, frame: [u8]) fails Refusal {
   claim every other: Queue { other == queue or @queued(other) == (old self).queued(other) }
   claim @has_same_bulk_progress(old self)
 
-  // A cut can't take back bytes that are already on the wire.
+  // All that it can do to a transmission is cut it, and never behind the byte that's on the wire.
   claim @now == old @now and @free_since() == (old self).free_since()
   claim if @on_wire is some(sending) {
-    @on_wire == old @on_wire or sending.start + 8 + sending.size >= @now
+    old @on_wire is some(before)
+      and sending.queue == before.queue
+      and (sending == before or @now - sending.start - 8 <= sending.size < before.size)
   }
 
   if @refusal(queue, frame.size) is some(reason) {
