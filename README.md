@@ -74,7 +74,7 @@ Picking a transmission looks at one frame in each of the eight queues, and at on
 
 That search takes two hops past any number of equally short openings. If every opening is a little longer than the last, it takes a few dozen, and it never takes more than the frame has ticks.
 
-`stet build bench/main.stet -o tmp/bench && tmp/bench` times offering, sending and receiving together. On one core of a shared machine, a short frame took 80 to 130 ns depending on the run, and a full-size one about 240. A thousand windows, or a million frames in each queue, made little difference, and a million windows at most doubled it. A frame that passes up every opening but one took about 150 ns with 2 windows, and 250 to 350 with a thousand or a million. The timetable pays for that in advance: a million windows take about a second to prepare, and the search needs up to 350 bytes for each.
+`stet build bench/main.stet -o tmp/bench && tmp/bench` times offering, sending and receiving together. On one core of a shared machine, a short frame took 80 to 130 ns depending on the run, and a full-size one about 240. A thousand windows, or a million frames in each queue, made little difference, and a million windows at most doubled it. A frame that passes up every opening but one took about 150 ns with 2 windows, and 250 to 350 with a thousand or a million. The timetable pays for that in advance: a million windows take a second or two to prepare, and nearly 1 GB if each is 12,500 ticks long.
 
 ## What's proved
 These hold for every timetable, and any order of calls. They're about the calls that return.
@@ -96,7 +96,7 @@ The proofs read a packet with the receiver's own parser, so the header's exact b
 **Checked on every call:** the row that the timetable's index finds is the one for the present tick, the opening that the port skips to has room for a frame, and the port stays inside its own buffers.
 
 **Only tested:**
-- Which frames `offer` accepts, and that each of those gets out in the end.
+- Which frames `offer` accepts, and that each of those gets out once the other traffic stops. Until then it can be starved, in the ways that NOTES.md lists.
 - The order among express queues and among bulk ones, and the exact byte at which a frame is cut.
 - That a frame which has to be cut for a protected window starts as soon as it can.
 - The report, and the receiver's count of discarded frames.
