@@ -3,7 +3,7 @@
 ## Open questions about the spec
 - **What is a protected window?** Here it's any window that opens no bulk queue, so there's no flag to forget.
 - **Should bulk traffic make room for a command's opening outside a protected window?** Here it does, once the command is waiting, at a cost of up to 142 silent ticks for each opening. Otherwise a steady stream of pictures can run over every short opening, and the command is never sent.
-- **Should a lower express queue make room for a higher one's opening too?** Here it doesn't. An express frame is never cut, so holding one back could cost a whole frame of silence. A busy queue 6 can therefore run over every short opening of queue 7, unless the timetable closes queue 6 there.
+- **Should a lower express queue make room for a higher one's opening too?** Here it doesn't. An express frame is never cut, so holding one back could cost a whole frame of silence. A busy queue 6 can therefore run over every short opening of queue 7, unless the timetable closes queue 6 there. The same goes for two bulk queues.
 - **What is the minimum length?** Here it's Ethernet's: 60 bytes of the frame, and a checksum of 4. That's as in IEEE 802.3br.
 - **May a suspended frame resume after its own gate has closed?** Here it may, in any window that isn't protected. It holds the receiver's only buffer, so leaving it there would block every other bulk queue. But that can take all of another queue's window. With 200 ticks for queue 0, 100 protected and 900 for queue 1, a stream of 1,000-byte frames in queue 0 keeps queue 1 from ever sending. The alternative is to refuse, or not to start, a frame that can't finish inside its own gate's openings.
 - **May bulk packets depart from 802.3br?** Here they do, in two ways. Sizes and timing are the same, and express packets are ordinary Ethernet, but real 802.3br hardware and this package can't read each other's bulk frames.
