@@ -52,10 +52,12 @@ the command waited 16, and 248 were wasted
 | `next(until)` | Runs the wire until a transmission ends, and returns it. If none ends by `until`, it stops there and returns none. Time can't go backward. |
 | `packet()` | Returns that transmission's bytes. |
 | `report()` | Returns each queue's worst waits, and how the wire's time was spent. |
-| `Receiver.new(max_frame)` | Makes a receiver. If you raise the port's `max_frame`, raise this too. |
+| `Receiver.new(max_frame)` | Makes a receiver. If you raise the port's `max_frame`, raise this too. A new port needs a new receiver: each port numbers its packets from 0, so an old receiver could join two ports' pieces into one frame. |
 | `receive(packet)` | Returns an express frame, or says that `bulk_frame()` is ready, that more pieces are due, or why the packet was dropped. |
 
 Express frames go first, then a suspended frame, and then new bulk frames. Among express queues, and among bulk ones, the higher number goes first. NOTES.md has the finer rules.
+
+A lower queue doesn't make room for the opening of a higher one of its own class, express or bulk. So a busy queue 6 can run over every short opening of queue 7, and a busy queue 0 over those of queue 1. Close the lower queue in the windows that the higher one needs.
 
 ## The demo
 `stet build demo/main.stet -o tmp/demo && tmp/demo` sends one second of a baggage sorter's traffic down a 100 Mb/s cable, through four differently configured ports. Commands come on a schedule, and emergency stops at any time.
