@@ -184,6 +184,9 @@ type Bench {
 
   // For each tick up to the end of the last transmission, whether bulk traffic had the wire.
   was_bulk: List<Bool> = [],
+
+  // For each queue, whether a command has had any of its gate's time since its latest frame began.
+  was_held_up: [Bool; 8] = [false; 8],
 }
 
 fn Bench.new(windows: [Window], express_queues: [express.Queue]) -> Bench {
@@ -251,6 +254,19 @@ fn Bench.expect_no_opening_taken(self, sent: Transmission) {
   }
 }
 
+// A frame is on the wire only while its own gate is open, unless a command has held it up.
+fn Bench.expect_own_gate_open(edit self, sent: Transmission) {
+  if sent.offset == 0 { @was_held_up[sent.queue] = false }
+  for tick in sent.start..sent.end() {
+    expect @model.is_open(sent.queue, tick) or @was_held_up[sent.queue]
+  }
+
+  if not @model.express.has(sent.queue) { return }
+  for tick in sent.start..sent.end() {
+    for queue in @model.open[tick % @model.open.size] { @was_held_up[queue] = true }
+  }
+}
+
 // These hold whatever the model would have chosen.
 fn Bench.expect_no_harm(edit self, sent: Transmission, bytes: [u8]) {
   expect bytes.size >= 8 + 64
@@ -270,8 +286,8 @@ fn Bench.expect_no_harm(edit self, sent: Transmission, bytes: [u8]) {
     @expect_no_opening_taken(sent)
   }
 
+  @expect_own_gate_open(sent)
   for tick in sent.start..sent.start + bytes.size + 12 {
-    expect sent.offset > 0 or @model.is_open(sent.queue, tick)
     expect is_express or not @model.is_protected(tick)
   }
 
@@ -333,6 +349,30 @@ test "it also agrees where most openings are too short, and are skipped" (seed: 
     size = edge_or_any(edit rng, edge_sizes, 250)
     bench.offer([0, 1, 6, 7][rng.below(4)], frame_of(size, seed: number))
     bench.run_for(rng.below(1500))
+  }
+
+  bench.drain()
+}
+
+test "it also agrees where cameras take turns, and protected windows break those up" (seed: u64) {
+  set_time_limit(120s)
+  var rng = random.new(seed), windows = List<Window>()
+  for turn in 0..rng.between(2, 4) {
+    for _ in 0..rng.between(1, 5) {
+      ticks = edge_or_any(edit rng, edge_lengths, 300)
+      windows.push(Window { ticks, open: some_of(edit rng, [0, 1, 7], 0.1) + [turn % 2] })
+      if rng.chance(0.7) {
+        windows.push(Window { ticks: rng.between(1, 120), open: [7] })
+      }
+    }
+  }
+
+  var bench = Bench.new(windows, express_queues: [7])
+  for number in 0..16 {
+    queue = [0, 0, 1, 1, 7][rng.below(5)]
+    size = if queue == 7 { 60 } else { edge_or_any(edit rng, edge_sizes, 500) }
+    bench.offer(queue, frame_of(size, seed: number))
+    bench.run_for(rng.below(600))
   }
 
   bench.drain()
