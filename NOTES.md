@@ -1,7 +1,7 @@
 # Notes
 
 ## Open questions about the spec
-- **May a suspended frame resume after its own gate has closed?** Here it may, in any window that isn't protected. It holds the receiver's only buffer, so leaving it there would block every other bulk queue. But that can take all of another queue's window. With 200 ticks for queue 0, 100 protected and 900 for queue 1, a stream of 1,000-byte frames in queue 0 keeps queue 1 from ever sending. The alternative is to refuse, or not to start, a frame that can't finish inside its own gate's openings.
+None.
 
 ## Rules that must always hold
 1. A bulk transmission never runs into a protected window.
@@ -10,14 +10,19 @@
 4. A frame with a missing piece is discarded.
 5. A command whose gate stays open waits for at most 143 ticks of bulk traffic, and for none in a protected window.
 6. Bulk traffic takes none of an opening from a command that has waited for 143 ticks.
-7. A frame that the port accepts is sent once, in its queue's order, unless other traffic starves it. It starts only while its gate is open.
-8. Picking a transmission takes constant time, however long the queues and the timetable are. That includes the wait for an opening: the work in one call of `next` has a bound that depends only on the frame's size.
+7. A frame that the port accepts is sent once, in its queue's order, unless other traffic starves it, and it gets out once that traffic stops. It starts only while its gate is open.
+8. Picking a transmission takes constant time, however long the queues and the timetable are, and however many windows a turn has. That includes the wait for an opening: the work in one call of `next` has a bound that depends only on the frame's size.
+9. A bulk frame that no express frame has held up or cut is never on the wire while its own gate is closed.
 
 ## Other rules
 - A protected window is any window that opens no bulk queue.
 - The minimum length is Ethernet's, as in IEEE 802.3br: 60 bytes of the frame, and a checksum of 4.
 - Wasted wire time is the extra framing that cuts add, and all the time that the wire is silent while a frame waits. The report gives the parts separately.
-- A frame that doesn't fit before its gate closes lets a lower queue's frame go, but never a later one from its own queue.
+- A bulk queue's *turn* is an unbroken run of windows that each open its gate or are protected, and it may run on past the end of the cycle. It never ends if the gate is open in every unprotected window.
+- A bulk frame that doesn't fit whole before its gate closes starts only if its size is at most what the turn's openings hold. The present one holds its remaining ticks less 24. Each later one holds its ticks less 24, or nothing if it's under 143 ticks. Express traffic is left out of the sum.
+- A frame that could never start is refused when it's offered, as never fitting.
+- A frame that may not start yet lets a lower queue's frame go, but never a later one from its own queue. Silence while its gate is open counts as guard time.
+- A suspended frame resumes in any window that isn't protected, since it holds the receiver's only buffer. So express traffic can push its end into another queue's window.
 - A bulk frame is cut for a protected window as late as it can be. If its gate closes just to hand over to another bulk queue, it starts only if it fits whole.
 - A bulk frame is cut for an express frame at the first legal byte after which that frame can start. It isn't cut for one that would miss its gate anyway.
 - If a waiting command's gate has yet to open, a bulk frame is cut as late as it can be before that, and doesn't start if no piece would be over in time. That costs up to 142 silent ticks for each opening.

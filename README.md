@@ -59,6 +59,13 @@ Express frames go first, then a suspended frame, and then new bulk frames. Among
 
 A lower queue doesn't make room for the opening of a higher one of its own class, express or bulk. So a busy queue 6 can run over every short opening of queue 7, and a busy queue 0 over those of queue 1. Close the lower queue in the windows that the higher one needs.
 
+### Giving each camera its own window
+A bulk queue's *turn* is an unbroken run of windows that each open its gate or are protected. A frame that would have to be cut for a protected window starts only if it's sure to end within its turn. Otherwise it waits for a turn with enough room, and if there's none, `offer` refuses it as `never_fits`. A queue whose gate is open in every unprotected window has a turn that never ends.
+
+Each of a turn's openings holds as many bytes as it has ticks left, less 24. There are two limits:
+- **A later opening of under 143 ticks counts as nothing,** since a cut can leave 119 bytes that can't be cut again.
+- **Express traffic isn't counted.** A frame that has started resumes in any window that isn't protected. So a command that cuts it or holds it up can still push its end into another queue's window. To rule that out, open express queues only in protected windows.
+
 ## The demo
 `stet build demo/main.stet -o tmp/demo && tmp/demo` sends one second of a baggage sorter's traffic down a 100 Mb/s cable, through four differently configured ports. Commands come on a schedule, and emergency stops at any time.
 

@@ -25,7 +25,8 @@ pub data Report {
   // It was silent since every frame that could go next was behind a closed gate.
   gated: Int = 0,
 
-  // It was silent since a gate was open, but would have closed too soon. This is the guard band.
+  // It was silent though a gate was open, since that would have closed or its turn would have ended
+  // too soon. This is the guard band.
   guard: Int = 0,
 
   queues: [QueueReport; queue_count] = [QueueReport {}; queue_count],

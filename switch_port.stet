@@ -318,7 +318,7 @@ fn Port.next_chance(self, gates: Gates) -> Int {
     size = @first_size(queue)
     start = min(
       @timetable.next_room(gates, queue, size + overhead),
-      @timetable.next_room_until_protected(gates, queue, least_room(size)),
+      @timetable.next_room_in_turn(gates, queue, size),
     )
 
     proof waits_for_room(self, gates, queue, size + overhead, start, command_at)
@@ -418,10 +418,9 @@ fn Port.pick(self, gates: Gates) -> Transmission? {
 
     if candidates & gate_bit(queue) == 0 { continue }
 
-    // Cutting a frame just because its gate closes would let it resume at once, in another queue's
-    // time. So it has to fit whole, unless it's a protected window that closes the gate.
+    // A cut frame doesn't wait for its own gate, so it mustn't start unless it can end in its turn.
+    if not @timetable.fits_turn(gates, queue, @first_size(queue)) { continue }
     closes_at = gates.changes_at(queue)
-    if @now + @first_size(queue) + overhead > closes_at and closes_at != protected_at { continue }
     size = largest_piece(@first_size(queue), min(closes_at, command_at) - @now) else continue
     return @first_piece(queue, size)
   }

@@ -100,10 +100,10 @@ test "a frame that can't be cut waits until after the protected window" {
 }
 
 test "a suspended frame goes before other bulk frames, even through a closed gate" {
-  var egress = port_with([window(200, [0]), window(100, []), window(900, [1])])
-  egress.offer(0, frame_of(500))
+  var egress = port_with([window(524, [0, 7]), window(100, []), window(900, [1])])
   egress.offer(1, frame_of(60))
-  expect egress.run() == [(0, 0, 176), (0, 300, 324), (1, 648, 60)]
+  expect egress.interrupted_at(400, picture_size: 500)
+    == [(0, 0, 392), (7, 416, 60), (0, 624, 108), (1, 756, 60)]
 }
 
 test "a frame isn't cut merely to hand over to another bulk queue" {
@@ -185,11 +185,12 @@ test "a command never waits more than 143 ticks for bulk traffic" {
 test "nor does a burst of commands, amid changing gates and pictures from two queues" {
   windows = [window(150, [0, 7]), window(1, [0, 6, 7]), window(369, [0, 1, 7]), window(100, [6, 7])]
   timetable = Timetable.new(windows, express: [6, 7])
-  picture = frame_of(each(119, 120, 179, 700))
+  size = each(119, 120, 179, 700)
+  pictures = [frame_of(size), frame_of(min(size, 345))]  // Queue 1's turn holds 345 bytes.
   command = frame_of(60)
   for tick in 0..1240 by 3 {
     var egress = Port.new(timetable, Limits { queue_bytes: 2800 })
-    for i in 0..8 { egress.offer(i % 2, picture) }
+    for i in 0..8 { egress.offer(i % 2, pictures[i % 2]) }
     egress.offer(6, command)
     _ = egress.run(until: tick)
     for _ in 0..3 { egress.offer(7, command) }

@@ -3,9 +3,9 @@
 // When each gate next changes is worked out in advance, for every window. So the port can tell how
 // much room a frame has without looking ahead.
 
-part timetable_terms
+part timetable_terms, turns
 
-import ./cuts { largest_piece, longest_uncuttable, min_piece, overhead }
+import ./cuts { longest_uncuttable, min_piece, overhead }
 import ./open_time { OpenTime, Span }
 import ./room_index { RoomIndex }
 import ./window_index { WindowIndex, max_cycle }
@@ -70,11 +70,6 @@ fn Row.room(self, gate: Gate) -> Int {
   if @is_open(gate) { @changes[gate] - @start } else { 0 }
 }
 
-// The same, but only if a protected window is what closes it.
-fn Row.room_until_protected(self, gate: Gate) -> Int {
-  if @changes[gate] == @changes[bulk_gate] { @room(gate) } else { 0 }
-}
-
 pub type Timetable {
   pub readonly cycle: Int,
   internal readonly express: GateSet,
@@ -84,12 +79,9 @@ pub type Timetable {
   // The most ticks that each gate stays open for.
   longest_open: [Int; gate_count],
 
-  // The same, but only counting the times when a protected window is what closes it.
-  longest_until_protected: [Int; gate_count],
-
-  // How long each gate stays open from the start of each window, counted in the same two ways.
+  // How long each gate stays open from the start of each window.
   rooms: List<RoomIndex>,
-  rooms_until_protected: List<RoomIndex>,
+  turns: List<Turns>,
   open_time: OpenTime,
 } where 0 < cycle <= max_cycle
   claim tiles(@rows, @cycle)
@@ -140,22 +132,19 @@ pub fn Timetable.new(windows: [Window], express: [Queue]) -> Timetable fails Bad
     cycle,
     express: set_of(express),
     index: WindowIndex.new(rows.map(row => row.end)),
-    longest_open: longest_openings(rows, (row, gate) => row.room(gate)),
-    longest_until_protected: longest_openings(rows, (row, gate) => row.room_until_protected(gate)),
+    longest_open: longest_openings(rows),
     rooms: List.filled_by(gate_count, gate => RoomIndex.new(rows.map(row => row.room(gate)))),
-    rooms_until_protected: List.filled_by(queue_count, queue => {
-      RoomIndex.new(rows.map(row => row.room_until_protected(queue)))
-    }),
+    turns: List.filled_by(queue_count, queue => Turns.new(rows, queue)),
     open_time: OpenTime.new(rows.map(row => Span { ticks: row.end - row.start, open: row.open })),
     rows,
   }
 }
 
 // Returns the most room that each gate ever has.
-fn longest_openings(rows: [Row], room: fn(Row, Gate) -> Int) -> [Int; gate_count] {
+fn longest_openings(rows: [Row]) -> [Int; gate_count] {
   var longest = [0; gate_count]
   for row in rows {
-    for gate in 0..gate_count { longest[gate] = max(longest[gate], room(row, gate)) }
+    for gate in 0..gate_count { longest[gate] = max(longest[gate], row.room(gate)) }
   }
 
   longest
@@ -281,16 +270,6 @@ internal fn Timetable.next_room(self, gates: Gates, gate: Gate, ticks: Int) -> I
   start
 }
 
-// The same, but only counting the openings that a protected window ends.
-internal fn Timetable.next_room_until_protected(
-  self,
-  gates: Gates,
-  queue: Queue,
-  ticks: Int,
-) -> Int {
-  @next_among(@rooms_until_protected[queue], gates, ticks)
-}
-
 fn Timetable.next_among(self, rooms: RoomIndex, gates: Gates, ticks: Int) -> Int {
   if rooms.find(gates.position + 1, ticks) is some(later) {
     return gates.cycle_start + @rows[later].start
@@ -328,13 +307,13 @@ pub fn Timetable.is_protected(self, tick: Int) -> Bool {
 
 pub fn Timetable.is_express(self, queue: Queue) -> Bool { has_gate(@express, queue) }
 
-// Whether a frame of this size can get through its gate, however it's cut on the way.
+// Whether a frame of this size can start, and then get through however it's cut on the way.
 pub fn Timetable.can_carry(self, queue: Queue, size: Size) -> Bool {
   if size < min_piece { return false }
   if size + overhead <= @longest_open[queue] { return true }
-  if @is_express(queue) { return false }
+  if @is_express(queue) or size < 2 * min_piece { return false }
 
   // It has to be able to start, and a cut may then leave it with a rest that can't be cut again.
-  largest_piece(size, @longest_until_protected[queue]) is not none
+  size + overhead <= @turns[queue].most_room
     and @longest_open[bulk_gate] >= min(size - min_piece + overhead, longest_uncuttable)
 }

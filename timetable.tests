@@ -1,3 +1,5 @@
+import random
+
 fn window(ticks: Int, take open: List<Queue>) -> Window { Window { ticks, open } }
 
 test "a window that opens no bulk queue is protected, in every cycle" {
@@ -66,19 +68,41 @@ test "the searches and counts that skip windows agree with a walk through every 
     expect timetable.open_ticks(among, cycle / 2, tick) == open_ticks
     if gates.open() & among != 0 { open_ticks += 1 }
 
-    var with_room = no_change, until_protected = no_change
+    var with_room = no_change
     window_end = gates.cycle_start + gates.row.end
     for start in reverse window_end..window_end + cycle {
       var end = start
       while end < start + cycle + needed and timetable.is_open(queue, end) { end += 1 }
-      if end - start < needed { continue }
-      with_room = start
-      then = timetable.gates_at(start)
-      if then.changes_at(queue) == then.changes_at(bulk_gate) { until_protected = start }
+      if end - start >= needed { with_room = start }
     }
 
     expect timetable.next_room(gates, queue, needed) == with_room
-    expect timetable.next_room_until_protected(gates, queue, needed) == until_protected
+  }
+}
+
+// Alone or in pairs, these fall on both sides of 84 and 143 ticks.
+const turn_lengths = [1, 59, 83, 84, 142, 143, 200]
+
+test "the search for room in a turn stops at the first window where a cut frame may start" (
+  seed: u64,
+) {
+  var rng = random.new(seed), windows = List<Window>()
+  for _ in 0..rng.between(1, 16) {
+    windows.push(window(turn_lengths[rng.below(7)], [[0, 0, 0, 7, 7, 1][rng.below(6)]]))
+  }
+
+  timetable = Timetable.new(windows, express: [7])
+  starts = timetable.rows.flat_map(row => [row.start, row.start + timetable.cycle])
+  for size in 60..500 {
+    usable = starts.filter(start => {
+      gates = timetable.gates_at(start)
+      size >= 120 and gates.row.room(0) >= 84 and timetable.fits_turn(gates, 0, size)
+    })
+
+    for row in timetable.rows {
+      expected = usable.filter(start => start > row.start).min() else no_change
+      expect timetable.next_room_in_turn(timetable.gates_at(row.start), 0, size) == expected
+    }
   }
 }
 

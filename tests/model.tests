@@ -50,6 +50,25 @@ fn Model.suspended(self) -> Int? {
   @queues.find_where(frames => frames.first() is some(frame) and frame.sent > 0)
 }
 
+// Whether a frame that has to be cut may start now, as far as the timetable goes.
+fn Model.may_start_cut(self, queue: Int, size: Int, now: Int) -> Bool {
+  cycle = @open.size
+  present = run_length(now, cycle, t => @is_open(queue, t))
+  if size < 120 or present < 84 or not @is_protected(now + present) { return false }
+
+  turn = run_length(now, cycle, t => @is_open(queue, t) or @is_protected(t))
+  if turn == cycle { return true }
+
+  var holds = present - 24, tick = now + present
+  while tick < now + turn {
+    opening = run_length(tick, cycle, t => @is_open(queue, t))
+    if opening >= 143 { holds += opening - 24 }
+    tick += opening + 1
+  }
+
+  size <= holds
+}
+
 fn Model.pick(self, now: Int) -> Transmission? {
   if @ready_express(now) is some(queue) {
     return Transmission {
@@ -69,8 +88,12 @@ fn Model.pick(self, now: Int) -> Transmission? {
       if frame.sent > 0 { not @is_protected(t) } else { @is_open(queue, t) }
     })
 
+    if frame.sent == 0 and room < unsent + 24 and not @may_start_cut(queue, unsent, now) {
+      continue
+    }
+
     for size in reverse 60..=room - 24 {
-      if size == unsent or (unsent - size >= 60 and @is_protected(now + room)) {
+      if size == unsent or unsent - size >= 60 {
         // It's held back if even the shortest piece would be in a command's way.
         if @has_express_due(now, now + 24 + if unsent < 120 { unsent } else { 60 }) { break }
         return Transmission { queue, start: now, offset: frame.sent, size, left: unsent - size }
@@ -205,7 +228,7 @@ fn Bench.offer(edit self, queue: Int, frame: [u8]) {
   is_full = @model.queues[queue].sum(queued => queued.bytes.size) + frame.size > 1000
   @egress.offer(queue, frame) catch reason {
     expect reason == :never_fits or (reason == :queue_full and is_full)
-    if reason == :never_fits { @expect_no_whole_fit(queue, frame.size) }
+    if reason == :never_fits { @expect_never_fits(queue, frame.size) }
     @model.report.queues[queue].refused += 1
     return
   }
@@ -215,12 +238,18 @@ fn Bench.offer(edit self, queue: Int, frame: [u8]) {
   @expected[queue].push(Frame { bytes: frame, offered_at: @egress.now })
 }
 
-fn Bench.expect_no_whole_fit(self, queue: Int, size: Int) {
-  var open_for = 0
+// It never fits whole. Nor can it start and be cut, unless its rest could be stuck for good.
+fn Bench.expect_never_fits(self, queue: Int, size: Int) {
+  var open_for = 0, unprotected_for = 0, can_start = false, can_finish = false
   for tick in 0..@model.open.size + size + 24 {
     open_for = if @model.is_open(queue, tick) { open_for + 1 } else { 0 }
+    unprotected_for = if @model.is_protected(tick) { 0 } else { unprotected_for + 1 }
     expect open_for < size + 24
+    if open_for == 1 and @model.may_start_cut(queue, size, tick) { can_start = true }
+    if unprotected_for >= min(size - 60, 119) + 24 { can_finish = true }
   }
+
+  expect @model.express.has(queue) or not (can_start and can_finish)
 }
 
 fn Bench.run_for(edit self, ticks: Int) {
