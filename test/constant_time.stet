@@ -35,6 +35,21 @@ fn pieces_pass_up_openings(count: Size) -> Load {
   Load { windows: one_long_opening(count, 0, 143, 83, between: [7]), queue: 0, size: 238 }
 }
 
+// The whole cycle is one turn, but for its last window. Only its first and last openings count.
+fn turn_is_long(count: Size) -> Load {
+  var windows = one_long_opening(count, 0, 143, 83, between: [7])
+  windows[count - 2].ticks = 143
+  windows[count - 1].open = [1]
+  Load { windows, queue: 0, size: 238 }
+}
+
+// Each turn has two openings, in which a piece would fit. Only the first turn holds all of a frame.
+fn picture_passes_up_turns(count: Size) -> Load {
+  var windows = one_long_opening(count, 0, 300, 200, between: [7])
+  for i in 3..count by 4 { windows[i].open = [1] }
+  Load { windows, queue: 0, size: 400 }
+}
+
 fn gate_seldom_opens(count: Size) -> Load {
   windows =
     List.filled_by(count, i => Window { ticks: 84, open: if i == 0 { [7] } else { [i % 2] } })
@@ -78,6 +93,8 @@ fn main() -> u8 {
     keeps_pace("windows that a command passes up", command_passes_up_openings),
     keeps_pace("windows that a picture passes up", picture_passes_up_openings),
     keeps_pace("windows that a cut picture passes up", pieces_pass_up_openings),
+    keeps_pace("windows in a turn", turn_is_long),
+    keeps_pace("windows in turns that a picture passes up", picture_passes_up_turns),
     keeps_pace("windows in which a gate is closed", gate_seldom_opens),
     keeps_pace("frames in a queue", queue_is_long),
   ]
