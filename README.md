@@ -89,6 +89,7 @@ That search takes two hops past any number of equally short openings. If every o
 These hold for every timetable, and any order of calls. They're about the calls that return.
 
 - **Protected windows.** No bulk transmission overlaps one, even with the gap that follows it. A frame's first transmission is wholly inside its own gate's opening, and an express frame is never cut.
+- **A camera's own window.** No piece of a bulk frame is on the wire while its own gate is closed, unless a command that shares a window with it is queued at some time between the frame's start and its end. Commands that go only in protected windows, or in other queues' windows, make no difference.
 - **Cuts.** Every transmission carries at least 60 bytes of its frame, and a cut leaves at least 60 more. Its `offset`, `size` and `left` add up to the frame.
 - **Packets.** Each of the port's packets holds the next bytes of its queue's oldest frame, with the right numbers and checksum. A frame leaves its queue with its last byte and in no other way, so none is repeated, reordered or dropped.
 - **Whole or not at all.** Between a port and a receiver whose buffer is big enough, a frame comes out byte for byte if none of its pieces was lost, and doesn't come out at all if any was. That's so whatever the frames hold, unless 2^48 bulk packets in a row are lost.
@@ -107,8 +108,9 @@ The proofs read a packet with the receiver's own parser, so the header's exact b
 **Only tested:**
 - Which frames `offer` accepts, and that each of those gets out once the other traffic stops. Until then it can be starved, in the ways that NOTES.md lists.
 - The order among express queues and among bulk ones, and the exact byte at which a frame is cut.
-- That a frame which has to be cut for a protected window starts as soon as it can.
+- That a frame which has to be cut for a protected window starts as soon as its turn has room for it.
+- That a frame also stays inside its own gate when a command shares a window with it, but doesn't hold it up or cut it.
 - The report, and the receiver's count of discarded frames.
-- Constant time, beyond the counts above. test/constant_time.stet fails if 20,000 windows or queued frames make a transmission ten times as slow as 8 do.
+- Constant time, beyond the counts above. test/constant_time.stet fails if 20,000 queued frames, or 20,000 windows in a cycle or in one turn, make a transmission ten times as slow as 8 do.
 
 The port is compared with a plain one that steps through every tick (tests/model.tests).

@@ -15,7 +15,8 @@ import ./receiver { default_max_frame }
 import ./report { Report }
 import ./timetable {
   Gate, GateSet, Gates, Queue, Timetable, bulk_gate, gate_bit, gates_show_all_room, has_gate,
-  no_room_before_change, queue_count,
+  no_room_before_change, queue_count, gates_show_turn, has_wire_alone, open_until_protected,
+  room_is_real, turn_goes_on, waiting_costs_nothing,
 }
 
 // At 10 Gb/s, that's 58 years.
@@ -129,6 +130,11 @@ pub fn Port.offer(edit self, queue: Queue, frame: [u8]) fails Refusal {
       and (sending == before or @now - sending.start - 8 <= sending.size < before.size)
   }
 
+  // Only a command that shares a window with a bulk frame can put that off its course.
+  claim every other: Queue {
+    if (old self).is_on_course(other) and @is_unrivaled(other) { @is_on_course(other) }
+  }
+
   if @refusal(queue, frame.size) is some(reason) {
     @totals.queues[queue].refused += 1
     fail reason
@@ -193,6 +199,16 @@ pub fn Port.next(edit self, until: Tick) -> Transmission? {
     }
   }
 
+  // A bulk frame stays inside its own gate, for as long as no command shares a window with it.
+  claim every queue: Queue {
+    if (old self).is_on_course(queue) and (old self).is_unrivaled(queue) {
+      @is_on_course(queue)
+        and if result is some(sent) and sent.queue == queue {
+          @timetable.stays_open(queue, sent.start, sent.end())
+        }
+    }
+  }
+
   // The wire is never silent while a frame could go, unless that would be in a command's way.
   claim (old self).is_blocked((old self).free_since(), result?.start else @free_since())
 
@@ -201,6 +217,18 @@ pub fn Port.next(edit self, until: Tick) -> Transmission? {
 
   if @now == until { return none }
   sent = @on_wire.take() else @start(try @pick_by(until))
+  prove every queue: Queue {
+    if (old self).is_on_course(queue) and (old self).is_unrivaled(queue) {
+      if sent.queue == queue {
+        keeps_to_turn(sent, @timetable)
+      } else {
+        @rest_fits(queue, sent.start) and @rest_fits(queue, sent.end())
+      }
+    }
+  } by {
+    rest_fits_after_command(self, queue, sent)
+  }
+
   if sent.end() > until {
     @on_wire = sent
     @now = until
@@ -260,6 +288,17 @@ fn Port.pick_by(edit self, until: Tick) -> Transmission? {
     none => @now == until
   }
 
+  claim every queue: Queue {
+    if (old self).rest_fits(queue, old @now) and (old self).is_unrivaled(queue) {
+      @rest_fits(queue, @now)
+        and if result is some(picked) and picked.queue == queue {
+          keeps_to_turn(picked, @timetable)
+        }
+    }
+  } by {
+    rest_fits_after_silence(old self, queue, old @now, @now)
+  }
+
   claim (old self).is_blocked(old @now, @now)
   claim Port.pick.calls.size <= 4 and Timetable.gates_at.calls.size <= 8
 
@@ -273,7 +312,10 @@ fn Port.pick_by(edit self, until: Tick) -> Transmission? {
       and Timetable.gates_at.calls.size <= steps + 2 * max(steps - 2, 0)
 
     gates = @timetable.gates_at(@now)
-    if @pick(gates) is some(picked) { return picked }
+    if @pick(gates) is some(picked) {
+      proof full_piece_keeps_to_turn(self, picked)
+      return picked
+    }
 
     awaited = @awaited_gates()
     if steps < short_steps {
@@ -380,6 +422,10 @@ fn Port.pick(self, gates: Gates) -> Transmission? {
     @may_send(picked) and @gives_way(picked) and picked.start == @now
   }
 
+  claim if result is some(picked) and @is_unrivaled(picked.queue) {
+    is_full_piece(picked, @timetable)
+  }
+
   claim if result is none { @finds_no_room(gates) }
 
   if @ready_express(gates) is some(queue) { return @first_piece(queue, @first_size(queue)) }
@@ -394,6 +440,15 @@ fn Port.pick(self, gates: Gates) -> Transmission? {
     }
   } by {
     command_is_due(self, command_at, @now, @now + shortest_of(@room_needed(gate) else 0))
+  }
+
+  prove every queue: Queue {
+    if @is_unrivaled(queue) {
+      @now + min(@timetable.room_from(queue, @now), 1 << 57)
+        <= min(gates.changes_at(queue), min(protected_at, command_at))
+    }
+  } by {
+    opening_is_free(self, gates, queue, command_at)
   }
 
   if @suspended is some(frame) {
@@ -467,6 +522,13 @@ fn Port.make_way(self, sending: Transmission) -> Transmission {
   claim @may_send(result) and result.start == sending.start and result.queue == sending.queue
   claim result == sending or (result.size < sending.size and result.start + 8 + result.size >= @now)
   claim result.size + result.left == sending.size + sending.left
+  claim if @is_unrivaled(sending.queue)
+      and @timetable.stays_open(sending.queue, sending.start, sending.end()) {
+    result == sending
+  } by {
+    has_wire_alone(@timetable, sending.queue, sending.start, sending.end())
+  }
+
   claim every queue: Queue {
     if @has_command(queue) and not @timetable.is_express(sending.queue) {
       size = @first_frame(queue).size

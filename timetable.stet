@@ -3,7 +3,7 @@
 // When each gate next changes is worked out in advance, for every window. So the port can tell how
 // much room a frame has without looking ahead.
 
-part timetable_terms, turns
+part timetable_terms, turns, turns_terms
 
 import ./cuts { longest_uncuttable, min_piece, overhead }
 import ./open_time { OpenTime, Span }
@@ -93,6 +93,8 @@ pub type Timetable {
   claim every gate in 0..gate_count { has_right_changes(@rows, gate, @cycle) }
   claim @rooms.size == gate_count
     and every gate in 0..gate_count { lists_rooms(@rooms[gate], @rows, gate) }
+  claim @turns.size == queue_count
+    and every queue in 0..queue_count { are_all_backed(@turns[queue].later_bytes, @rows, queue) }
 
 // Makes a timetable whose first window starts at tick 0. The queues in `express` carry express
 // frames, and the rest carry bulk ones.

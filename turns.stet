@@ -20,6 +20,8 @@ type Turns {
 }
 
 fn Turns.new(rows: [Row], queue: Queue) -> Turns {
+  claim are_all_backed(result.later_bytes, rows, queue)
+
   later_bytes = count_later_bytes(rows, queue)
   rooms = List.filled_by(rows.size, at => {
     room = rows[at].room(queue)
@@ -31,10 +33,18 @@ fn Turns.new(rows: [Row], queue: Queue) -> Turns {
 
 // A turn may run past the end of the cycle, so this goes round backward from where one ends.
 fn count_later_bytes(rows: [Row], queue: Queue) -> List<Int> {
+  claim are_all_backed(result, rows, queue)
+
   end = rows.find_where(row => row.ends_turn(queue)) else return List.filled(rows.size, endless)
 
   var later_bytes = List.filled(rows.size, 0), next = end
-  for _ in 1..rows.size {
+  for done in 1..rows.size {
+    invariant are_all_backed(later_bytes, rows, queue)
+    invariant next == end - done + 1 + if done > end + 1 { rows.size } else { 0 }
+    invariant every i, bytes in later_bytes {
+      if end - i + (if i > end { rows.size } else { 0 }) >= done { bytes == 0 }
+    }
+
     at = if next == 0 { rows.size - 1 } else { next - 1 }
     if rows[at].is_open(queue) {
       later_bytes[at] = later_bytes[next]
@@ -58,6 +68,11 @@ fn sure_to_fit(ticks: Int) -> Int {
 
 // Whether a frame that starts at the tick of `gates`, in an open gate, is sure to end in this turn.
 internal fn Timetable.fits_turn(self, gates: Gates, queue: Queue, size: Size) -> Bool {
+  proved require @gave(gates) and gates.is_open(queue)
+  claim result == (size + 24 <= @room_from(queue, gates.tick) + @holds_later(queue, gates.tick))
+  claim if gates.has_room(queue, size + 24) { result }
+
+  proof gates_show_turn(self, gates, queue)
   excess = gates.tick + size + overhead - gates.changes_at(queue)
   excess <= 0 or excess <= @turns[queue].later_bytes[gates.position]
 }
