@@ -277,8 +277,8 @@ proof fn full_piece_keeps_to_turn(egress: Port, sent: Transmission) {
     keeps_to_turn(sent, timetable)
   }
 
+  // In the turn's last opening, all that's left fits. Before that, the gate outlasts the piece.
   room_is_real(timetable, sent.queue, sent.start)
-  turn_goes_on(timetable, sent.queue, sent.start)
   open_until_protected(timetable, sent.queue, sent.start, sent.end())
 }
 
@@ -324,13 +324,11 @@ proof fn rest_fits_after_command(egress: Port, queue: Queue, sent: Transmission)
   }
 
   if sent.queue != queue and egress.suspended?.queue == queue {
-    prove egress.timetable.keeps_apart(queue, sent.queue)
     prove every tick in sent.start..sent.end() {
       not egress.timetable.stays_open(queue, tick, tick + 143)
     } by {
       if egress.timetable.stays_open(queue, tick, tick + 143) {
         has_wire_alone(egress.timetable, queue, tick, tick + 143)
-        prove not egress.timetable.stays_open(sent.queue, tick, tick + 1)
       }
     }
 

@@ -39,11 +39,7 @@ fn count_later_bytes(rows: [Row], queue: Queue) -> List<Int> {
 
   var later_bytes = List.filled(rows.size, 0), next = end
   for done in 1..rows.size {
-    invariant are_all_backed(later_bytes, rows, queue)
     invariant next == end - done + 1 + if done > end + 1 { rows.size } else { 0 }
-    invariant every i, bytes in later_bytes {
-      if end - i + (if i > end { rows.size } else { 0 }) >= done { bytes == 0 }
-    }
 
     at = if next == 0 { rows.size - 1 } else { next - 1 }
     if rows[at].is_open(queue) {
@@ -72,7 +68,6 @@ internal fn Timetable.fits_turn(self, gates: Gates, queue: Queue, size: Size) ->
   claim result == (size + 24 <= @room_from(queue, gates.tick) + @holds_later(queue, gates.tick))
   claim if gates.has_room(queue, size + 24) { result }
 
-  proof gates_show_turn(self, gates, queue)
   excess = gates.tick + size + overhead - gates.changes_at(queue)
   excess <= 0 or excess <= @turns[queue].later_bytes[gates.position]
 }

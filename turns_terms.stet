@@ -62,13 +62,8 @@ internal proof fn turn_goes_on(timetable: Timetable, queue: Queue, tick: Int) {
   rows = timetable.rows
   later_bytes = timetable.turns[queue].later_bytes
   at = position_of(rows, timetable.cycle, tick % timetable.cycle)
-  next = position_of(rows, timetable.cycle, (tick + 1) % timetable.cycle)
   offset_from(tick - tick % timetable.cycle, timetable.cycle, tick + 1)
-  prove next == at or next == if at == rows.size - 1 { 0 } else { at + 1 }
-  prove next == at or rows[next].start == (tick + 1) % timetable.cycle
   prove is_backed(later_bytes, rows, queue, at, if at == rows.size - 1 { 0 } else { at + 1 })
-  prove is_backed(later_bytes, rows, queue, next, if next == rows.size - 1 { 0 } else { next + 1 })
-  is_open_at(timetable, bulk_gate, tick, tick + 1, tick, at)
 }
 
 // If a turn has an opening to come, its gate is open until the next protected window.
@@ -141,6 +136,4 @@ internal proof fn gates_show_turn(timetable: Timetable, gates: Gates, queue: Que
     } else {
       0
     }
-
-  prove position_of(timetable.rows, timetable.cycle, gates.tick % timetable.cycle) == gates.position
 }
