@@ -79,11 +79,11 @@ gates and cuts         0.0       11.5     3250.6        987      0.20%  7787/778
 ```
 
 ## Speed
-Picking a transmission looks at one frame in each of the eight queues, and at one precomputed row of the timetable, which it finds in at most eight reads. If nothing can go, the port tries the next two changes of the gates, and then skips straight to the first opening that's long enough. The same search tells it when a waiting command will need the wire. So `next` picks at most four times, however long the queues and the timetable are.
+Picking a transmission looks at one frame in each of the eight queues, and at one precomputed row of the timetable, which it finds in at most eight reads. What the rest of a turn holds is precomputed too. If nothing can go, the port tries the next two changes of the gates, and then skips straight to the first opening or turn that's long enough. The same search tells it when a waiting command will need the wire. So `next` picks at most four times, however long the queues and the timetable are.
 
 That search takes two hops past any number of equally short openings. If every opening is a little longer than the last, it takes a few dozen, and it never takes more than the frame has ticks.
 
-`stet build bench/main.stet -o tmp/bench && tmp/bench` times offering, sending and receiving together. On one core of a shared machine, a short frame took 80 to 130 ns depending on the run, and a full-size one about 240. A thousand windows, or a million frames in each queue, made little difference, and a million windows at most doubled it. A frame that passes up every opening but one took about 150 ns with 2 windows, and 250 to 350 with a thousand or a million. The timetable pays for that in advance: a million windows take a second or two to prepare, and nearly 1 GB if each is 12,500 ticks long.
+`stet build bench/main.stet -o tmp/bench && tmp/bench` times offering, sending and receiving together. On one core of a shared machine, a short frame took 80 to 130 ns depending on the run, and a full-size one about 240. A thousand windows, or a million frames in each queue, made little difference, and a million windows at most doubled it. A frame that passes up every opening but one took about 150 ns with 2 windows, and 250 to 350 with a thousand or a million. The timetable pays for that in advance: a million windows take a second or two to prepare, and about 1 GB if each is 12,500 ticks long.
 
 ## What's proved
 These hold for every timetable, and any order of calls. They're about the calls that return.
