@@ -3,7 +3,7 @@
 // When each gate next changes is worked out in advance, for every window. So the port can tell how
 // much room a frame has without looking ahead.
 
-part timetable_terms, turns, turns_terms
+part promises, timetable_terms, turns, turns_terms
 
 import ./cuts { longest_uncuttable, min_piece, overhead }
 import ./open_time { OpenTime, Span }

@@ -1,0 +1,56 @@
+// When a command can end, and what deadline a timetable can always meet.
+
+part of timetable
+
+// Returns the first tick, from that of `gates` on, at which a gate has room for all of a frame. The
+// queue has to be able to carry that frame whole.
+fn Timetable.first_start(self, gates: Gates, queue: Queue, size: Size) -> Int {
+  ticks = size + overhead
+  if gates.is_open(queue) and gates.tick + ticks <= gates.changes_at(queue) { return gates.tick }
+
+  start = @next_room(gates, queue, ticks)
+  if start == no_change {
+    panic("the timetable has no opening for a command that it can carry")
+  }
+
+  start
+}
+
+// Returns how long after its offer a command of this size is sure to end, whenever it's offered and
+// whatever bulk frames do, if it meets no other command. Returns none for a bulk queue, or a size
+// that the queue can't carry. The work grows with the number of windows, but not their length.
+pub fn Timetable.promised_time(self, queue: Queue, size: Size) -> Int? {
+  if not @is_express(queue) or not @can_carry(queue, size) { return none }
+
+  var longest = 0, offered_at = 0
+  while offered_at < @cycle {
+    decreases @cycle - offered_at
+
+    (time, next_offer) = @time_to_end(offered_at, queue, size)
+    longest = max(longest, time)
+    offered_at = next_offer
+  }
+
+  longest
+}
+
+// Returns how long a command can take if it's offered at this tick, and the next tick at which one
+// might take longer. That's in the next window, or when it would first miss this one's opening.
+fn Timetable.time_to_end(self, offered_at: Int, queue: Queue, size: Size) -> (Int, Int) {
+  gates = @gates_at(offered_at)
+  window_end = gates.cycle_start + gates.row.end
+
+  // Bulk frames can't hold the wire in a protected window, or past the start of one.
+  hold = if gates.is_open(bulk_gate) { longest_uncuttable } else { 0 }
+  free_by = if gates.is_open(bulk_gate) { gates.changes_at(bulk_gate) } else { window_end }
+  start = @first_start(@gates_at(min(offered_at + hold, free_by)), queue, size)
+
+  last_start = @gates_at(start).changes_at(queue) - size - overhead
+  next_offer = if last_start >= free_by {
+    window_end
+  } else {
+    min(last_start - hold + 1, window_end)
+  }
+
+  (start + size + overhead - offered_at, next_offer)
+}
