@@ -2,10 +2,10 @@
 
 import ./cuts { PieceSize, min_piece }
 
-pub data Waiting { size: PieceSize, offered_at: Int }
+pub data Waiting { size: PieceSize, offered_at: Int, deadline: Int? = none }
 
 // A frame as the claims see it.
-pub spec data Queued { bytes: List<u8>, offered_at: Int }
+pub spec data Queued { bytes: List<u8>, offered_at: Int, deadline: Int? }
 
 // Both lists are rings. Frames are packed end to end, so one may wrap around the end of `bytes`.
 pub type FrameQueue {
@@ -24,7 +24,9 @@ pub type FrameQueue {
   claim @queued.size == @frame_count and @frame_count <= @frames.size
   claim every i, frame in @queued {
     slot = @frames[in_ring(@first_frame + i, @frames.size)]
-    slot.size == frame.bytes.size and slot.offered_at == frame.offered_at
+    slot.size == frame.bytes.size
+      and slot.offered_at == frame.offered_at
+      and slot.deadline == frame.deadline
   }
   claim holds(@bytes, @first_byte, @byte_count, joined(@queued))
 
@@ -49,6 +51,7 @@ pub fn FrameQueue.has_room(self, size: Size) -> Bool { size <= @bytes.size - @by
 pub fn FrameQueue.first(self) -> Waiting {
   require not @is_empty()
   claim result.size == @queued[0].bytes.size and result.offered_at == @queued[0].offered_at
+  claim result.deadline == @queued[0].deadline
 
   @frames[@first_frame]
 }
@@ -61,9 +64,9 @@ pub fn FrameQueue.get(self, position: Size) -> Waiting? {
   }
 }
 
-pub fn FrameQueue.push(edit self, frame: [u8], now: Int) {
+pub fn FrameQueue.push(edit self, frame: [u8], now: Int, deadline: Int? = none) {
   require frame.size >= min_piece, @has_room(frame.size)
-  claim @queued == old @queued + [Queued { bytes: frame, offered_at: now }]
+  claim @queued == old @queued + [Queued { bytes: frame, offered_at: now, deadline }]
 
   proof each_takes_room(@queued)
   at = wrapped(@first_byte + @byte_count, @bytes.size)
@@ -73,9 +76,9 @@ pub fn FrameQueue.push(edit self, frame: [u8], now: Int) {
   @byte_count += frame.size
 
   slot = wrapped(@first_frame + @frame_count, @frames.size)
-  @frames[slot] = Waiting { size: frame.size, offered_at: now }
+  @frames[slot] = Waiting { size: frame.size, offered_at: now, deadline }
   @frame_count += 1
-  @queued = proof_only(@queued + [Queued { bytes: frame, offered_at: now }])
+  @queued = proof_only(@queued + [Queued { bytes: frame, offered_at: now, deadline }])
 }
 
 // Fills `out` with bytes of the first frame, starting `offset` bytes into it.

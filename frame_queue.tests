@@ -3,6 +3,10 @@ import ./helpers { frame_of }
 type Step = push(u8) | remove(u8)
 type Steps = List<Step> where it.size <= 100
 
+fn deadline_at(now: Int) -> Int? {
+  if now % 3 == 0 { none } else { 1000 - now }
+}
+
 test "it behaves like a list of frames" (spare: u8, steps: Steps) {
   capacity = 315 + Int(spare)
   var queue = FrameQueue.new(capacity), model = List<(List<u8>, Int)>()
@@ -13,13 +17,14 @@ test "it behaves like a list of frames" (spare: u8, steps: Steps) {
         fits = model.sum(entry => entry.0.size) + frame.size <= capacity
         expect queue.has_room(frame.size) == fits
         if fits {
-          queue.push(frame, now)
+          queue.push(frame, now, deadline_at(now))
           model.push((frame, now))
         }
       }
       :remove(skip) => if not model.is_empty() {
         (frame, offered_at) = model.remove(0)
-        expect queue.first() == Waiting { size: frame.size, offered_at }
+        expect queue.first()
+          == Waiting { size: frame.size, offered_at, deadline: deadline_at(offered_at) }
         offset = Int(skip) % frame.size
         var out = List.filled(frame.size - offset, u8(0))
         queue.read_first(offset, edit out)

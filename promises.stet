@@ -2,6 +2,17 @@
 
 part of timetable
 
+// Whether a command would end by `deadline`, if it took its first chance from the tick of `gates`.
+internal fn Timetable.can_end_by(
+  self,
+  gates: Gates,
+  queue: Queue,
+  size: Size,
+  deadline: Int,
+) -> Bool {
+  @first_start(gates, queue, size) + size + overhead <= deadline
+}
+
 // Returns the first tick, from that of `gates` on, at which a gate has room for all of a frame. The
 // queue has to be able to carry that frame whole.
 fn Timetable.first_start(self, gates: Gates, queue: Queue, size: Size) -> Int {

@@ -13,6 +13,9 @@ pub data QueueReport {
 
   // The same, but until its last transmission ends.
   worst_delay: Int = 0,
+
+  // The fewest ticks that a command had to spare, among those that were sent with a deadline.
+  least_margin: Int? = none,
 }
 
 pub data Report {

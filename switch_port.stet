@@ -37,6 +37,8 @@ pub table Refusal | meaning: Str {
   too_long        | "it's longer than the port's max_frame or queue_bytes"
   never_fits      | "its gate is never open for long enough to send it"
   queue_full      | "its queue already holds too much of its queue_bytes"
+  bulk_deadline   | "it has a deadline, and its queue is a bulk one"
+  too_late        | "it can't end by its deadline"
 }
 
 pub Refusal is Shown {
@@ -110,15 +112,16 @@ pub fn Port.has_frames(self) -> Bool { @waiting != 0 }
 // Returns the bytes of the transmission that `next` last returned, from preamble to checksum.
 pub fn Port.packet(self) -> [u8] { @packet_buffer[..@packet_size] }
 
-// Copies a frame, without its checksum, into a queue at the present tick.
-pub fn Port.offer(edit self, queue: Queue, frame: [u8]) fails Refusal {
+// Copies a frame, without its checksum, into a queue at the present tick. A command may have a
+// `deadline`, which is the last tick at which its transmission may end.
+pub fn Port.offer(edit self, queue: Queue, frame: [u8], deadline: Int? = none) fails Refusal {
   claim never allocates
   claim identical(@timetable, old @timetable)
 
   // The frame joins the end of its queue, unless it's refused. No other frame is touched.
   claim @queued(queue)
     == (old self).queued(queue)
-      + if succeeds { [Queued { bytes: frame, offered_at: @now }] } else { [] }
+      + if succeeds { [Queued { bytes: frame, offered_at: @now, deadline }] } else { [] }
   claim every other: Queue { other == queue or @queued(other) == (old self).queued(other) }
   claim @has_same_bulk_progress(old self)
 
@@ -135,26 +138,43 @@ pub fn Port.offer(edit self, queue: Queue, frame: [u8]) fails Refusal {
     if (old self).is_on_course(other) and @is_unrivaled(other) { @is_on_course(other) }
   }
 
-  if @refusal(queue, frame.size) is some(reason) {
+  if @refusal(queue, frame.size, deadline) is some(reason) {
     @totals.queues[queue].refused += 1
     fail reason
   }
 
   is_first = @queues[queue].is_empty()
-  @queues[queue].push(frame, @now)
+  @queues[queue].push(frame, @now, deadline)
   @waiting |= gate_bit(queue)
   if is_first and @timetable.is_express(queue) and @on_wire.take() is some(sending) {
     @on_wire = @make_way(sending)
   }
 }
 
-fn Port.refusal(self, queue: Queue, size: Size) -> Refusal? {
+fn Port.refusal(self, queue: Queue, size: Size, deadline: Int?) -> Refusal? {
   if size < min_piece { return :too_short }
   if size > @max_frame { return :too_long }
 
   // Such a frame would block its queue forever.
   if not @timetable.can_carry(queue, size) { return :never_fits }
-  if @queues[queue].has_room(size) { none } else { :queue_full }
+  if not @queues[queue].has_room(size) { return :queue_full }
+
+  due = deadline else return none
+  if not @timetable.is_express(queue) { return :bulk_deadline }
+  gates = @timetable.gates_at(@first_free())
+  if @timetable.can_end_by(gates, queue, size, due) { none } else { :too_late }
+}
+
+// Returns the first tick at which the wire can be free, if a bulk frame is cut as soon as is legal.
+fn Port.first_free(self) -> Int {
+  sending = @on_wire else return @now
+  if @timetable.is_express(sending.queue) { return sending.end() }
+
+  gone = @now - sending.start - header_size
+  shortest = earliest_cut(sending.size + sending.left, gone) else return sending.end()
+
+  // It may already have been cut, at a byte that has gone.
+  sending.start + min(shortest, sending.size) + overhead
 }
 
 // Moves the clock to the end of the next transmission, and returns that. If none ends by `until`,
@@ -590,9 +610,14 @@ fn Port.finish(edit self, sent: Transmission) {
 fn Port.remove_first(edit self, queue: Queue) {
   proved require @on_wire is none and @suspended?.queue != queue
 
+  frame = @queues[queue].first()
   edit line = @totals.queues[queue]
   line.sent += 1
-  line.worst_delay = max(line.worst_delay, @now - @queues[queue].first().offered_at)
+  line.worst_delay = max(line.worst_delay, @now - frame.offered_at)
+  if frame.deadline is some(deadline) {
+    margin = deadline - @now
+    line.least_margin = min(line.least_margin else margin, margin)
+  }
 
   @queues[queue].remove_first()
   if @queues[queue].is_empty() { @waiting &= ~gate_bit(queue) }

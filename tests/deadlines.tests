@@ -1,0 +1,109 @@
+// A command with a deadline is never sent late, and its caller hears when it won't be sent.
+
+import express { Limits, Port, Queue, Tick, Timetable, Window, last_tick }
+import ../helpers { frame_of }
+
+fn window(ticks: Int, take open: List<Queue>) -> Window { Window { ticks, open } }
+
+fn port_with(windows: [Window], limits: Limits = Limits {}) -> Port {
+  Port.new(Timetable.new(windows, express: [6, 7]), limits)
+}
+
+fn open_port() -> Port { port_with([window(1000, [0, 6, 7])]) }
+
+fn command() -> List<u8> { frame_of(60) }
+
+// Runs to `until`, and says what happened.
+fn run(edit egress: Port, until: Tick = 100_000) -> List<Text> {
+  var log = List<Text>()
+  while egress.next(until) is some(sent) {
+    log.push("{sent.queue} sends {sent.size} from {sent.start} to {sent.end()}")
+  }
+
+  log
+}
+
+test "a command that has missed its window is refused, and the next is on time" {
+  var egress = port_with([window(84, [7]), window(12_416, [0])])
+  egress.offer(7, command(), deadline: 84)
+  expect run(edit egress, until: 12_501) == ["7 sends 60 from 0 to 84"]
+  expect egress.offer(7, command(), deadline: 13_501) fails :too_late
+  expect run(edit egress, until: 25_000).is_empty()
+  egress.offer(7, command(), deadline: 26_000)
+  expect run(edit egress) == ["7 sends 60 from 25000 to 25084"]
+
+  line = egress.report().queues[7]
+  expect (line.sent, line.refused, line.least_margin) == (2, 1, 0)
+}
+
+// Returns an open port that has been sending a picture since tick 0.
+fn port_sending(picture_size: Size, until: Tick) -> Port {
+  var egress = open_port()
+  egress.offer(0, frame_of(picture_size))
+  expect run(edit egress, until).is_empty()
+  egress
+}
+
+test "a deadline counts on the earliest cut, and a refused offer cuts nothing" {
+  var late = port_sending(1000, until: 300), in_time = port_sending(1000, until: 300)
+  expect late.offer(7, command(), deadline: 399) fails :too_late
+  expect run(edit late) == ["0 sends 1000 from 0 to 1024"]
+
+  in_time.offer(7, command(), deadline: 400)
+  expect run(edit in_time)
+    == ["0 sends 292 from 0 to 316", "7 sends 60 from 316 to 400", "0 sends 708 from 400 to 1132"]
+}
+
+test "it counts on all of a picture that's too short to cut" {
+  var egress = port_sending(119, until: 1)
+  expect egress.offer(7, command(), deadline: 226) fails :too_late
+  egress.offer(7, command(), deadline: 227)
+  expect run(edit egress) == ["0 sends 119 from 0 to 143", "7 sends 60 from 143 to 227"]
+}
+
+test "it counts on a cut that has already been made for another command" {
+  var egress = port_sending(1000, until: 300)
+  egress.offer(6, command())
+  expect run(edit egress, until: 310).is_empty()
+  expect egress.offer(7, command(), deadline: 399) fails :too_late
+  egress.offer(7, command(), deadline: 400)
+  expect run(edit egress)[1] == "7 sends 60 from 316 to 400"
+}
+
+test "it counts on all of a command that's on the wire, however long" {
+  var egress = open_port()
+  egress.offer(6, frame_of(1000))
+  expect run(edit egress, until: 300).is_empty()
+  expect egress.offer(7, command(), deadline: 1107) fails :too_late
+  egress.offer(7, command(), deadline: 1108)
+  expect run(edit egress)[1] == "7 sends 60 from 1024 to 1108"
+}
+
+test "a bulk queue refuses a deadline, and an express one refuses only one that's too soon" {
+  var egress = open_port()
+  expect egress.offer(0, frame_of(100), deadline: 5000) fails :bulk_deadline
+  expect egress.offer(7, frame_of(59), deadline: 0) fails :too_short
+  expect egress.offer(7, command(), deadline: 83) fails :too_late
+  egress.offer(7, command(), deadline: 84)
+  expect run(edit egress) == ["7 sends 60 from 0 to 84"]
+  expect egress.report().queues[0].refused == 1 and egress.report().queues[7].refused == 2
+}
+
+test "every other reason for a refusal comes before a deadline's" {
+  var egress = port_with([window(200, [0, 7]), window(800, [1])], Limits { queue_bytes: 200 })
+  queue = each(0, 7)
+  egress.offer(queue, frame_of(150))
+  expect egress.offer(queue, frame_of(59), deadline: 0) fails :too_short
+  expect egress.offer(queue, frame_of(201), deadline: 0) fails :too_long
+  expect egress.offer(queue, frame_of(177), deadline: 0) fails :never_fits
+  expect egress.offer(queue, command(), deadline: 0) fails :queue_full
+}
+
+test "a deadline may be before the clock's start, or past its end" {
+  var egress = open_port()
+  expect egress.offer(7, command(), deadline: each(-1, Int.min_value())) fails :too_late
+  expect run(edit egress, until: last_tick - 84).is_empty()
+  egress.offer(7, command(), deadline: Int.max_value())
+  expect run(edit egress, until: last_tick).size == 1
+  expect egress.report().queues[7].least_margin == Int.max_value() - last_tick
+}
