@@ -2,7 +2,8 @@
 // them.
 //
 // Describe the gates with a `Timetable`, and give that to a `Port`. `Port.offer` queues a frame,
-// and `Port.next` runs the wire. A `Receiver` turns the packets back into frames.
+// and `Port.next` runs the wire. A `Receiver` turns the packets back into frames. A command
+// may have a deadline, and `Timetable.promised_time` says what deadline can always be met.
 //
 // Time is counted in ticks. A tick is the time that one byte takes on the wire, which is 80 ns at
 // 100 Mb/s and 8 ns at 1 Gb/s.
@@ -23,7 +24,9 @@ pub type Tick = switch_port.Tick
 pub type Limits = switch_port.Limits
 pub type Port = switch_port.Port
 pub type Refusal = switch_port.Refusal
+pub type Event = switch_port.Event
 pub type Transmission = switch_port.Transmission
+pub type Drop = switch_port.Drop
 
 pub type Report = report.Report
 pub type QueueReport = report.QueueReport

@@ -43,17 +43,17 @@ pub fn Cable.new(take timetable: Timetable, limits: Limits) -> Cable {
   Cable { egress: Port.new(timetable, limits), far_end: Receiver.new(limits.max_frame) }
 }
 
-pub fn Cable.offer(edit self, queue: Queue, frame: [u8]) fails Refusal {
+pub fn Cable.offer(edit self, queue: Queue, frame: [u8], deadline: Int? = none) fails Refusal {
   require frame.size <= @far_end.max_frame()
 
-  @egress.offer(queue, frame)
+  @egress.offer(queue, frame, deadline)
 }
 
 // A transmission, and the frame that the receiver then delivered.
 pub data Crossing { sent: Transmission, delivered: List<u8>? }
 
 // Whatever the frames hold, each comes out byte for byte if none of its pieces was lost. Otherwise
-// nothing comes out.
+// nothing comes out. Returns none if nothing was sent, as when a command is dropped.
 pub fn Cable.next(edit self, until: Tick, is_lost: Bool) -> Crossing? {
   require until >= @egress.now
   claim if result is some(crossing) {
@@ -67,7 +67,7 @@ pub fn Cable.next(edit self, until: Tick, is_lost: Bool) -> Crossing? {
   }
 
   spec before = @egress
-  sent = try @egress.next(until)
+  :sent(sent) = try @egress.next(until) else return none
   spec frame = before.first_frame(sent.queue)
   prove frame.size <= @far_end.max_frame()
   prove frame[..sent.offset] + frame[sent.offset..sent.offset + sent.size]
@@ -122,7 +122,7 @@ pub fn send_with_any_header(
       and if reading.as_picture { not is_command and reading.sent.left == 0 }
   }
 
-  sent = try egress.next(until)
+  :sent(sent) = try egress.next(until) else return none
   var bytes = copy egress.packet()
   bytes[..header_size].copy_from(header)
   spec sum = crc.crc32_of(0, bytes[8..bytes.size - 4])

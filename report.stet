@@ -7,15 +7,24 @@ import ./timetable { queue_count }
 pub data QueueReport {
   sent: Size = 0,
   refused: Size = 0,
+  dropped: Size = 0,
 
-  // The longest that a frame has waited, from being offered until its first transmission starts.
+  // The longest that a frame has waited, from being offered until its first transmission starts or
+  // it's dropped.
   worst_wait: Int = 0,
 
-  // The same, but until its last transmission ends.
+  // The same, but until its last transmission ends or it's dropped.
   worst_delay: Int = 0,
 
   // The fewest ticks that a command had to spare, among those that were sent with a deadline.
   least_margin: Int? = none,
+}
+
+internal fn QueueReport.count_sent(edit self, end: Int, deadline: Int?) {
+  @sent += 1
+  if deadline is some(due) {
+    @least_margin = min(@least_margin else Int.max_value(), due - end)
+  }
 }
 
 pub data Report {

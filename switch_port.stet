@@ -56,6 +56,11 @@ pub fn Transmission.end(self) -> Int {
   @start + @size + overhead
 }
 
+// A command that left `queue` unsent at `tick`, since it could no longer end by its deadline.
+pub data Drop { queue: Queue, tick: Tick, deadline: Int }
+
+pub type Event = sent(Transmission) | dropped(Drop)
+
 // A bulk frame that has been cut. `sum` is the CRC-32 of the `sent` bytes that have gone.
 data Suspended { queue: Queue, sent: PieceSize, left: PieceSize, sum: u32, next_piece: Count }
 
@@ -65,20 +70,31 @@ pub type Port {
   max_frame: Size,
   queues: [FrameQueue; queue_count],
 
-  // The queues that aren't empty. A frame stays in its queue until all of it has been sent.
+  // The queues that aren't empty. A frame stays in its queue until it's all sent, or dropped.
   waiting: GateSet = 0,
+
+  // The queues that have been given a deadline since they were last empty. Only these are searched
+  // for stale commands, so a port without deadlines doesn't pay for that.
+  timed: GateSet = 0,
   on_wire: Transmission? = none,
   suspended: Suspended? = none,
   bulk_frame_number: Count = 0,
   serial: Serial = 0,
   packet_buffer: List<u8>,
   packet_size: Size = 0,
+  dropped_buffer: List<u8>,
+  dropped_size: Size = 0,
   totals: Report = Report {},
 }
-  claim @packet_size <= @packet_buffer.size
+  claim @packet_size <= @packet_buffer.size and @dropped_size <= @dropped_buffer.size
   claim every queue: Queue { has_gate(@waiting, queue) == (@queued(queue).size > 0) }
   claim every queue: Queue {
-    every frame in @queued(queue) { frame.offered_at <= @now }
+    if has_gate(@timed, queue) { @has_command(queue) }
+  }
+  claim every queue: Queue {
+    every frame in @queued(queue) {
+      frame.offered_at <= @now and (frame.deadline is none or has_gate(@timed, queue))
+    }
   }
   claim if @suspended is some(frame) {
     not @timetable.is_express(frame.queue)
@@ -103,6 +119,7 @@ pub fn Port.new(take timetable: Timetable, limits: Limits = Limits {}) -> Port {
     max_frame,
     queues: [FrameQueue.new(limits.queue_bytes); queue_count],
     packet_buffer: List.filled(max_frame + framing_size, u8(0)),
+    dropped_buffer: List.filled(max_frame, u8(0)),
   }
 }
 
@@ -111,6 +128,9 @@ pub fn Port.has_frames(self) -> Bool { @waiting != 0 }
 
 // Returns the bytes of the transmission that `next` last returned, from preamble to checksum.
 pub fn Port.packet(self) -> [u8] { @packet_buffer[..@packet_size] }
+
+// Returns the bytes of the command that `next` last dropped, as they were offered.
+pub fn Port.dropped_command(self) -> [u8] { @dropped_buffer[..@dropped_size] }
 
 // Copies a frame, without its checksum, into a queue at the present tick. A command may have a
 // `deadline`, which is the last tick at which its transmission may end.
@@ -146,6 +166,7 @@ pub fn Port.offer(edit self, queue: Queue, frame: [u8], deadline: Int? = none) f
   is_first = @queues[queue].is_empty()
   @queues[queue].push(frame, @now, deadline)
   @waiting |= gate_bit(queue)
+  if deadline is not none { @timed |= gate_bit(queue) }
   if is_first and @timetable.is_express(queue) and @on_wire.take() is some(sending) {
     @on_wire = @make_way(sending)
   }
@@ -177,10 +198,10 @@ fn Port.first_free(self) -> Int {
   sending.start + min(shortest, sending.size) + overhead
 }
 
-// Moves the clock to the end of the next transmission, and returns that. If none ends by `until`,
-// it moves the clock there and returns none. Nothing is started at `until` itself, so all the
-// frames that are then offered compete fairly.
-pub fn Port.next(edit self, until: Tick) -> Transmission? {
+// Moves the clock to the next drop or the end of the next transmission, and returns that. If
+// there's neither by `until`, it moves the clock there and returns none. Nothing is started or
+// dropped at `until` itself, so all the frames that are then offered compete fairly.
+pub fn Port.next(edit self, until: Tick) -> Event? {
   require until >= @now
   claim never allocates
   claim terminates
@@ -188,21 +209,28 @@ pub fn Port.next(edit self, until: Tick) -> Transmission? {
 
   // Time only moves forward, and the wire carries one transmission at a time.
   claim old @now <= @now <= until
-  claim if old @on_wire is some(sending) { (result else @on_wire) == sending }
+  claim if old @on_wire is some(sending) {
+    result == :sent(sending) or (result is none and @on_wire == sending)
+  }
+
   claim match result {
-    some(sent) =>
+    some(:sent(sent)) =>
       sent.start >= (old self).free_since() and sent.end() == @now and @free_since() == @now
+    some(:dropped(drop)) =>
+      drop.tick == old @now and @now == old @now and @now < until and @on_wire is none
     none => @now == until and @free_since() >= (old self).free_since()
   }
 
-  // A transmission is the next part of its queue's oldest frame, and nothing else leaves a queue.
+  // A transmission is the next part of its queue's oldest frame, and a drop is all of one. Nothing
+  // else leaves a queue.
   claim match result {
-    some(sent) => (old self).may_send(sent) and @has_sent(old self, sent)
+    some(:sent(sent)) => (old self).may_send(sent) and @has_sent(old self, sent)
+    some(:dropped(drop)) => @has_dropped(old self, drop)
     none => @has_same_frames(old self)
   }
 
   // No bulk transmission starts while a command could, or holds one up for more than 143 ticks.
-  claim if result is some(sent) and not @timetable.is_express(sent.queue) {
+  claim if result is some(:sent(sent)) and not @timetable.is_express(sent.queue) {
     every queue: Queue {
       if @timetable.is_express(queue) and (old self).queued(queue).first() is some(command) {
         spares(sent, command, queue, @timetable)
@@ -211,7 +239,7 @@ pub fn Port.next(edit self, until: Tick) -> Transmission? {
   }
 
   // Nor does one take any of an opening that a command has been waiting for.
-  claim if result is some(sent) and not @timetable.is_express(sent.queue) {
+  claim if result is some(:sent(sent)) and not @timetable.is_express(sent.queue) {
     every queue: Queue {
       if @timetable.is_express(queue) and (old self).queued(queue).first() is some(command) {
         leaves_opening(sent, command, queue, @timetable)
@@ -223,19 +251,29 @@ pub fn Port.next(edit self, until: Tick) -> Transmission? {
   claim every queue: Queue {
     if (old self).is_on_course(queue) and (old self).is_unrivaled(queue) {
       @is_on_course(queue)
-        and if result is some(sent) and sent.queue == queue {
+        and if result is some(:sent(sent)) and sent.queue == queue {
           @timetable.stays_open(queue, sent.start, sent.end())
         }
     }
   }
 
   // The wire is never silent while a frame could go, unless that would be in a command's way.
-  claim (old self).is_blocked((old self).free_since(), result?.start else @free_since())
+  claim (old self).is_blocked(
+    (old self).free_since(),
+    if result is some(:sent(sent)) { sent.start } else { @free_since() },
+  )
 
   // It never walks through the timetable.
   claim Port.pick.calls.size <= 4 and Timetable.gates_at.calls.size <= 9
 
   if @now == until { return none }
+
+  // Silence never makes a command later, since it ends as soon as one can start.
+  if @on_wire is none and @first_stale() is some(drop) {
+    @discard(drop.queue)
+    return :dropped(drop)
+  }
+
   sent = @on_wire.take() else @start(try @pick_by(until))
   prove every queue: Queue {
     if (old self).is_on_course(queue) and (old self).is_unrivaled(queue) {
@@ -265,7 +303,7 @@ pub fn Port.next(edit self, until: Tick) -> Transmission? {
 
   @now = sent.end()
   @finish(sent)
-  sent
+  :sent(sent)
 }
 
 // Returns the worst waits and the use of the wire, from tick 0 until now.
@@ -282,6 +320,37 @@ pub fn Port.report(self) -> Report {
   }
 
   totals
+}
+
+// Finds the highest express queue whose oldest command can no longer end by its deadline.
+fn Port.first_stale(self) -> Drop? {
+  if @timed == 0 { return none }
+
+  gates = @timetable.gates_at(@now)
+  for queue in reverse 0..queue_count {
+    if not has_gate(@timed, queue) { continue }
+    command = @queues[queue].first()
+    deadline = command.deadline else continue
+    if not @timetable.can_end_by(gates, queue, command.size, deadline) {
+      return Drop { queue, tick: @now, deadline }
+    }
+  }
+
+  none
+}
+
+// Takes a queue's oldest command out unsent, and keeps its bytes for the caller.
+fn Port.discard(edit self, queue: Queue) {
+  proved require @on_wire is none and @has_command(queue)
+
+  command = @queues[queue].first()
+  edit line = @totals.queues[queue]
+  line.dropped += 1
+  line.worst_wait = max(line.worst_wait, @now - command.offered_at)
+
+  @dropped_size = command.size
+  @queues[queue].read_first(0, edit @dropped_buffer[..command.size])
+  @remove_first(queue)
 }
 
 // Counts a frame's wait as over, and returns its transmission.
@@ -604,23 +673,25 @@ fn Port.finish(edit self, sent: Transmission) {
     }
   }
 
-  if is_last { @remove_first(sent.queue) } else { @totals.cuts += 1 }
+  if is_last {
+    @totals.queues[sent.queue].count_sent(@now, @queues[sent.queue].first().deadline)
+    @remove_first(sent.queue)
+  } else {
+    @totals.cuts += 1
+  }
 }
 
 fn Port.remove_first(edit self, queue: Queue) {
   proved require @on_wire is none and @suspended?.queue != queue
 
-  frame = @queues[queue].first()
   edit line = @totals.queues[queue]
-  line.sent += 1
-  line.worst_delay = max(line.worst_delay, @now - frame.offered_at)
-  if frame.deadline is some(deadline) {
-    margin = deadline - @now
-    line.least_margin = min(line.least_margin else margin, margin)
-  }
+  line.worst_delay = max(line.worst_delay, @now - @queues[queue].first().offered_at)
 
   @queues[queue].remove_first()
-  if @queues[queue].is_empty() { @waiting &= ~gate_bit(queue) }
+  if @queues[queue].is_empty() {
+    @waiting &= ~gate_bit(queue)
+    @timed &= ~gate_bit(queue)
+  }
 }
 
 // Returns the next bulk piece's header, its frame's CRC-32 so far, and the count that follows it.

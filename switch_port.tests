@@ -14,7 +14,11 @@ fn open_port() -> Port { port_with([window(1000, [0, 1, 6, 7])]) }
 // Runs to `until`, and returns the queue, start and size of each transmission.
 fn Port.run(edit self, until: Tick = 100_000) -> List<(Int, Int, Int)> {
   var log = List<(Int, Int, Int)>()
-  while @next(until) is some(sent) { log.push((sent.queue, sent.start, sent.size)) }
+  while @next(until) is some(event) {
+    :sent(sent) = event else panic("a frame without a deadline was dropped")
+    log.push((sent.queue, sent.start, sent.size))
+  }
+
   log
 }
 
@@ -197,7 +201,7 @@ test "nor does a burst of commands, amid changing gates and pictures from two qu
 
     var bulk_ticks = 0, commands = 0
     while commands < 3 {
-      sent = try egress.next(last_tick)
+      :sent(sent) = try egress.next(last_tick) else panic("a frame without a deadline was dropped")
       if sent.queue == 7 { commands += 1 }
       if sent.queue < 6 { bulk_ticks += sent.end() - max(sent.start, tick) }
     }

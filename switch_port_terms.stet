@@ -358,6 +358,18 @@ spec fn Port.has_sent(self, before: Port, sent: Transmission) -> Bool {
     }
 }
 
+// How the port differs from `before`, once a command has been dropped.
+spec fn Port.has_dropped(self, before: Port, drop: Drop) -> Bool {
+  before.has_command(drop.queue)
+    and before.queued(drop.queue)[0].deadline == drop.deadline
+    and @dropped_command() == before.first_frame(drop.queue)
+    and @packet() == before.packet()
+    and @has_same_bulk_progress(before)
+    and every queue: Queue {
+      @queued(queue) == before.queued(queue)[Int(queue == drop.queue)..]
+    }
+}
+
 // The packet has this header, `sent`'s part of the frame, and the checksum of the frame so far.
 spec fn carries(bytes: [u8], header: Header, frame: [u8], sent: Transmission) -> Bool {
   end = sent.offset + sent.size

@@ -43,7 +43,7 @@ fn time(
 
   started = Clock.monotonic()
   for _ in 0..transmissions {
-    sent = egress.next(last_tick) else panic("the queues are never empty")
+    some(:sent(sent)) = egress.next(last_tick) else panic("there's always a frame to send")
     if receiver.receive(egress.packet()) is :express(_) | :bulk {
       frames += 1
       egress.offer(sent.queue, bytes[..sizes[sent.queue]])

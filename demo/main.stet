@@ -37,7 +37,8 @@ fn traffic() -> List<Offer> {
 
 // Runs the wire up to a tick, and collects the frames that come out at the far end.
 fn run(edit egress: Port, edit receiver: Receiver, until: Tick, edit received: [List<List<u8>>]) {
-  while egress.next(until) is some(sent) {
+  while egress.next(until) is some(event) {
+    :sent(sent) = event else panic("nothing in the demo has a deadline")
     match receiver.receive(egress.packet()) {
       :express(frame) => received[sent.queue].push(copy frame)
       :bulk => received[sent.queue].push(copy receiver.bulk_frame())

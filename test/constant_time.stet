@@ -71,7 +71,7 @@ fn nanoseconds_each(load: Load) -> Int {
   for _ in 0..20 {
     started = Clock.monotonic()
     for _ in 0..250 {
-      sent = egress.next(last_tick) else panic("the queue is never empty")
+      some(:sent(sent)) = egress.next(last_tick) else panic("there's always a frame to send")
       if sent.left == 0 { egress.offer(load.queue, frame) }
     }
 

@@ -8,7 +8,7 @@ test "with the limits raised, a whole picture survives thousands of cuts" {
   var receiver = Receiver.new(picture.size)
   egress.offer(0, picture)
   while egress.has_frames() {
-    sent = try egress.next(last_tick)
+    :sent(sent) = try egress.next(last_tick) else panic("the picture was dropped")
     expect receiver.receive(egress.packet()) == if sent.left == 0 { :bulk } else { :partial }
   }
 

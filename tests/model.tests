@@ -256,7 +256,7 @@ fn Bench.run_for(edit self, ticks: Int) {
   until = @egress.now + ticks
   for _ in 0..ticks {
     (sent, bytes) = @model.step() else continue
-    expect @egress.next(until) == sent and @egress.packet() == bytes
+    expect @egress.next(until) == :sent(sent) and @egress.packet() == bytes
     @expect_no_harm(sent, bytes)
   }
 

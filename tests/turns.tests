@@ -10,7 +10,8 @@ fn port_with(windows: [Window]) -> Port { Port.new(Timetable.new(windows, expres
 // Runs to `until`, and returns the queue, size, start and end of each transmission.
 fn run(edit egress: Port, until: Tick = 100_000) -> List<(Int, Int, Int, Int)> {
   var log = List<(Int, Int, Int, Int)>()
-  while egress.next(until) is some(sent) {
+  while egress.next(until) is some(event) {
+    :sent(sent) = event else panic("a frame without a deadline was dropped")
     log.push((sent.queue, sent.size, sent.start, sent.end()))
   }
 
