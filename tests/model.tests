@@ -1,11 +1,13 @@
 // Compares the port with a plain one that steps through every tick, and looks ahead a tick at a
 // time. The plain one uses none of the package's code.
 
-import express { Limits, Port, QueueReport, Receiver, Report, Timetable, Transmission, Window }
+import express {
+  Drop, Limits, Port, QueueReport, Receiver, Report, Timetable, Transmission, Window,
+}
 import random
 import ../helpers { express_packet, frame_of, piece_packet }
 
-data Frame { bytes: List<u8>, offered_at: Int, sent: Int = 0, pieces: Int = 0 }
+data Frame { bytes: List<u8>, offered_at: Int, deadline: Int?, sent: Int = 0, pieces: Int = 0 }
 
 type Model {
   // The queues that are open at each tick of the cycle.
@@ -44,6 +46,52 @@ fn Model.ready_express(self, tick: Int) -> Int? {
 
 fn Model.has_express_due(self, from: Int, to: Int) -> Bool {
   run_length(from, to - from, t => @ready_express(t) is none) < to - from
+}
+
+fn Model.first_end(self, queue: Int, size: Int, from: Int) -> Int {
+  var end = from, open_for = 0
+  while open_for < size + 24 {
+    open_for = if @is_open(queue, end) { open_for + 1 } else { 0 }
+    end += 1
+  }
+
+  end
+}
+
+// When the wire can first be free, if a bulk transmission is cut as soon as is legal.
+fn Model.first_free(self) -> Int {
+  now = @report.ticks
+  sending = @on_wire else return now
+  for size in 60..sending.size {
+    is_legal = sending.start + 8 + size >= now and sending.size + sending.left - size >= 60
+    if is_legal and not @express.has(sending.queue) { return sending.start + size + 24 }
+  }
+
+  sending.start + sending.size + 24
+}
+
+// Why a frame that would otherwise be accepted is refused for its deadline.
+fn Model.deadline_refusal(self, queue: Int, size: Int, deadline: Int?) -> express.Refusal? {
+  due = try deadline
+  if not @express.has(queue) { return :bulk_deadline }
+  if @first_end(queue, size, @first_free()) > due { :too_late } else { none }
+}
+
+// Makes this tick's drops, and returns each with its command. It looks at every silent tick.
+fn Model.drop_stale(edit self) -> List<(Drop, List<u8>)> {
+  now = @report.ticks
+  var drops = List<(Drop, List<u8>)>()
+  if @on_wire is not none { return drops }
+
+  for queue in reverse 0..8 {
+    while @queues[queue].first() is some(oldest) and oldest.deadline is some(deadline) {
+      if @first_end(queue, oldest.bytes.size, now) <= deadline { break }
+      drops.push((Drop { queue, tick: now, deadline }, @queues[queue].remove(0).bytes))
+      @report.queues[queue].dropped += 1
+    }
+  }
+
+  drops
 }
 
 fn Model.suspended(self) -> Int? {
@@ -172,8 +220,13 @@ fn Model.finish(edit self, sent: Transmission) -> List<u8> {
   if frame.sent < frame.bytes.size {
     @report.cuts += 1
   } else {
-    _ = @queues[sent.queue].remove(0)
-    @report.queues[sent.queue].sent += 1
+    edit line = @report.queues[sent.queue]
+    if @queues[sent.queue].remove(0).deadline is some(deadline) {
+      margin = deadline - @report.ticks
+      if line.least_margin is not some(least) or margin < least { line.least_margin = margin }
+    }
+
+    line.sent += 1
     if not is_express { @bulk_frames += 1 }
   }
 
@@ -224,18 +277,24 @@ fn Bench.new(windows: [Window], express_queues: [express.Queue]) -> Bench {
   }
 }
 
-fn Bench.offer(edit self, queue: Int, frame: [u8]) {
+fn Bench.offer(edit self, queue: Int, frame: [u8], deadline: Int? = none) {
   is_full = @model.queues[queue].sum(queued => queued.bytes.size) + frame.size > 1000
-  @egress.offer(queue, frame) catch reason {
-    expect reason == :never_fits or (reason == :queue_full and is_full)
-    if reason == :never_fits { @expect_never_fits(queue, frame.size) }
+  @egress.offer(queue, frame, deadline) catch reason {
+    if reason == :never_fits {
+      @expect_never_fits(queue, frame.size)
+    } else if is_full {
+      expect reason == :queue_full
+    } else {
+      expect reason == @model.deadline_refusal(queue, frame.size, deadline)
+    }
+
     @model.report.queues[queue].refused += 1
     return
   }
 
-  expect not is_full
-  @model.queues[queue].push(Frame { bytes: frame, offered_at: @egress.now })
-  @expected[queue].push(Frame { bytes: frame, offered_at: @egress.now })
+  expect not is_full and @model.deadline_refusal(queue, frame.size, deadline) is none
+  @model.queues[queue].push(Frame { bytes: frame, offered_at: @egress.now, deadline })
+  @expected[queue].push(Frame { bytes: frame, offered_at: @egress.now, deadline })
 }
 
 // It never fits whole. Nor can it start and be cut, unless its rest could be stuck for good.
@@ -255,6 +314,12 @@ fn Bench.expect_never_fits(self, queue: Int, size: Int) {
 fn Bench.run_for(edit self, ticks: Int) {
   until = @egress.now + ticks
   for _ in 0..ticks {
+    for (drop, command) in @model.drop_stale() {
+      expect @egress.next(until) == :dropped(drop) and @egress.dropped_command() == command
+      oldest = @expected[drop.queue].remove(0)
+      expect oldest.bytes == command and oldest.deadline == drop.deadline
+    }
+
     (sent, bytes) = @model.step() else continue
     expect @egress.next(until) == :sent(sent) and @egress.packet() == bytes
     @expect_no_harm(sent, bytes)
@@ -305,6 +370,7 @@ fn Bench.expect_no_harm(edit self, sent: Transmission, bytes: [u8]) {
   expect sent.start >= @was_bulk.size and sent.start >= oldest.offered_at
   expect @egress.now == sent.start + bytes.size + 12
   expect sent.offset + sent.size + sent.left == oldest.bytes.size
+  if oldest.deadline is some(deadline) { expect @egress.now <= deadline }
 
   is_express = @model.express.has(sent.queue)
   @was_bulk.grow_to(sent.start, false)
@@ -328,12 +394,16 @@ fn Bench.expect_no_harm(edit self, sent: Transmission, bytes: [u8]) {
   }
 }
 
-// Runs until every frame has come out. Something is sent in every two cycles, or the port is stuck.
+fn drop_count(report: Report) -> Int { report.queues.sum(line => line.dropped) }
+
+// Runs until every frame has come out or been dropped. Something is sent or dropped in every two
+// cycles, or the port is stuck.
 fn Bench.drain(edit self) {
   while @egress.has_frames() {
     before = @egress.report()
     @run_for(2 * @model.open.size + 524)
-    expect @egress.report().useful() > before.useful()
+    after = @egress.report()
+    expect after.useful() > before.useful() or drop_count(after) > drop_count(before)
   }
 
   expect @expected.all(frames => frames.is_empty()) and @receiver.discarded == 0
@@ -402,6 +472,38 @@ test "it also agrees where cameras take turns, and protected windows break those
     size = if queue == 7 { 60 } else { edge_or_any(edit rng, edge_sizes, 500) }
     bench.offer(queue, frame_of(size, seed: number))
     bench.run_for(rng.below(600))
+  }
+
+  bench.drain()
+}
+
+// Most deadlines are within a tick of the command's first end, or of one command's time after it.
+fn Bench.any_deadline(self, edit rng: random.Rng, queue: Int, size: Int) -> Int? {
+  if rng.chance(if @model.express.has(queue) { 0.2 } else { 0.95 }) { return none }
+  if not @egress.timetable.can_carry(queue, size) or not @model.express.has(queue) {
+    return @egress.now + rng.below(2000)
+  }
+
+  first_end = @model.first_end(queue, size, @model.first_free())
+  first_end + edge_or_any(edit rng, [-1, 0, 0, 1, 83, 84, 85], 2 * @model.open.size)
+}
+
+test "it also agrees where commands have deadlines, and each is sent in time or dropped" (
+  seed: u64,
+) {
+  set_time_limit(120s)
+  var rng = random.new(seed), windows = List<Window>()
+  for _ in 0..rng.between(1, 6) {
+    ticks = edge_or_any(edit rng, edge_lengths, 500)
+    windows.push(Window { ticks, open: some_of(edit rng, [0, 1, 6, 7], 0.65) })
+  }
+
+  var bench = Bench.new(windows, express_queues: [6, 7])
+  for number in 0..40 {
+    queue = [0, 1, 6, 6, 7, 7][rng.below(6)]
+    size = edge_or_any(edit rng, edge_sizes, if queue < 6 { 500 } else { 130 })
+    bench.offer(queue, frame_of(size, seed: number), bench.any_deadline(edit rng, queue, size))
+    bench.run_for(edge_or_any(edit rng, [0, 0, 1, 8, 68, 84], 300))
   }
 
   bench.drain()
