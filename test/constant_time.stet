@@ -1,5 +1,6 @@
-// Fails if a transmission takes much longer with a long timetable or long queues than with short
-// ones. Each long case is thousands of times as long, so a walk over it can't hide in the noise.
+// Fails if a transmission or a drop takes much longer with a long timetable or long queues than
+// with short ones. Each long case is thousands of times as long, so a walk over it can't hide in
+// the noise.
 
 import express { Limits, Port, Queue, Timetable, Window, last_tick }
 
@@ -81,9 +82,37 @@ fn nanoseconds_each(load: Load) -> Int {
   best
 }
 
+// The first command takes the only long opening of each cycle, so the `stale` ones behind it all
+// miss their deadline together. Only it and seven drops are timed, so that work which is done once
+// for all of them can't be spread thin.
+fn nanoseconds_to_drop(stale: Size, window_count: Size) -> Int {
+  timetable = Timetable.new(one_long_opening(window_count, 7, 85, 84, between: [0]), express: [7])
+  command = List.filled(61, u8(0))
+  var egress = Port.new(timetable, Limits { queue_bytes: (stale + 1) * command.size })
+
+  var best = Int.max_value()
+  for round in 1..=20 {
+    for _ in 0..=stale { egress.offer(7, command, deadline: egress.now + 85) }
+
+    // The clock counts whole microseconds, so this rounds up.
+    started = Clock.monotonic()
+    for _ in 0..8 { _ = egress.next(last_tick) }
+    best = min(best, ((Clock.monotonic() - started).micros() + 1) * 1000 / 8)
+
+    while egress.next(round * timetable.cycle) is not none {}
+  }
+
+  if egress.report().queues[7].dropped != 20 * stale { panic("every stale command is dropped") }
+  best
+}
+
 fn keeps_pace(name: Str, load_of: fn(Size) -> Load) -> Bool {
-  short = nanoseconds_each(load_of(8))
-  long = nanoseconds_each(load_of(20_000))
+  stays_fast(name, count => nanoseconds_each(load_of(count)))
+}
+
+fn stays_fast<E>(name: Str, nanoseconds_with: fn(Size) -> Int fails E) -> Bool {
+  short = nanoseconds_with(8)
+  long = nanoseconds_with(20_000)
   Console.print("{name}: {short} ns with 8, and {long} ns with 20,000")
   long <= most_slowdown * short
 }
@@ -97,6 +126,11 @@ fn main() -> u8 {
     keeps_pace("windows in turns that a picture passes up", picture_passes_up_turns),
     keeps_pace("windows in which a gate is closed", gate_seldom_opens),
     keeps_pace("frames in a queue", queue_is_long),
+    stays_fast("commands that go stale together", count => nanoseconds_to_drop(count, 8)),
+    stays_fast(
+      "windows that a stale command would pass up",
+      count => nanoseconds_to_drop(8, count),
+    ),
   ]
 
   if verdicts.has(false) { 1 } else { 0 }

@@ -1,6 +1,6 @@
 // The deadline that a timetable can promise.
 
-import express { Queue, Timetable, Window }
+import express { Limits, Port, Queue, Tick, Timetable, Window }
 import random
 
 fn window(ticks: Int, take open: List<Queue>) -> Window { Window { ticks, open } }
@@ -73,4 +73,38 @@ test "the promise is the longest time over every tick of the cycle" (seed: u64) 
   windows = any_windows(edit rng)
   size = [60, 60, 61, 119, rng.between(60, 400)][rng.below(5)]
   expect Timetable.new(windows, express: [7]).promised_time(7, size) == plain_promise(windows, size)
+}
+
+// Offers a picture, which may be refused. Those of 119 bytes hold the wire for longest.
+fn offer_picture(edit egress: Port, edit rng: random.Rng) {
+  size = [60, 119, 119, 120, 179, rng.between(60, 500)][rng.below(6)]
+  egress.offer(0, List.filled(size, u8(0))) catch _ {}
+}
+
+// Runs to `until`, with pictures coming all the while.
+fn run_amid_pictures(edit egress: Port, edit rng: random.Rng, until: Tick) {
+  while egress.now < until {
+    if rng.chance(0.5) { offer_picture(edit egress, edit rng) }
+    pause = min(egress.now + rng.between(1, 300), until)
+    while egress.next(pause) is some(event) { expect event is :sent(_) }
+  }
+}
+
+test "a lone command that's given the promised time is sent, whatever the pictures do" (seed: u64) {
+  set_time_limit(120s)
+  var rng = random.new(seed)
+  timetable = Timetable.new(any_windows(edit rng) + [window(85, [0, 7])], express: [7])
+  command = List.filled(rng.between(60, 61), u8(0))
+  time = try timetable.promised_time(7, command.size)
+  var egress = Port.new(timetable, Limits { queue_bytes: 1000 })
+  for number in 1..=100 {
+    run_amid_pictures(edit egress, edit rng, until: egress.now + rng.below(timetable.cycle))
+    offer_picture(edit egress, edit rng)
+    run_amid_pictures(edit egress, edit rng, until: egress.now + rng.below(3))
+
+    deadline = egress.now + time
+    egress.offer(7, command, deadline)
+    run_amid_pictures(edit egress, edit rng, until: deadline)
+    expect egress.report().queues[7].sent == number
+  }
 }
