@@ -10,12 +10,19 @@ internal fn Timetable.can_end_by(
   size: Size,
   deadline: Int,
 ) -> Bool {
+  proved require @gave(gates) and @agrees_with(gates, gates.tick) and gates.tick < no_change
+  claim result == @has_time(queue, size, gates.tick, deadline)
+
   @first_start(gates, queue, size) + size + overhead <= deadline
 }
 
 // Returns the first tick, from that of `gates` on, at which a gate has room for all of a frame. The
 // queue has to be able to carry that frame whole.
 fn Timetable.first_start(self, gates: Gates, queue: Queue, size: Size) -> Int {
+  proved require @gave(gates) and @agrees_with(gates, gates.tick) and gates.tick < no_change
+  claim result >= gates.tick and @stays_open(queue, result, result + size + 24)
+  claim @lacks_room(queue, size + 24, gates.tick, result)
+
   ticks = size + overhead
   if gates.is_open(queue) and gates.tick + ticks <= gates.changes_at(queue) { return gates.tick }
 
@@ -48,6 +55,8 @@ pub fn Timetable.promised_time(self, queue: Queue, size: Size) -> Int? {
 // Returns how long a command can take if it's offered at this tick, and the next tick at which one
 // might take longer. That's in the next window, or when it would first miss this one's opening.
 fn Timetable.time_to_end(self, offered_at: Int, queue: Queue, size: Size) -> (Int, Int) {
+  proved require offered_at < @cycle
+
   gates = @gates_at(offered_at)
   window_end = gates.cycle_start + gates.row.end
 

@@ -103,7 +103,10 @@ pub type Port {
       and frame.sum == crc.crc32_of(0, @first_frame(frame.queue)[..frame.sent])
   }
   claim if @on_wire is some(sending) {
-    @may_send(sending) and @gives_way(sending) and sending.start < @now < sending.end()
+    @may_send(sending)
+      and @gives_way(sending)
+      and sending.start < @now < sending.end()
+      and is_on_time(sending, @queued(sending.queue)[0])
   }
 
 // Makes a port whose clock is at tick 0. It never allocates after this.
@@ -158,6 +161,14 @@ pub fn Port.offer(edit self, queue: Queue, frame: [u8], deadline: Int? = none) f
     if (old self).is_on_course(other) and @is_unrivaled(other) { @is_on_course(other) }
   }
 
+  // A deadline is taken only for a command that could meet it, and is too late only if it couldn't.
+  spec has_time =
+    (old @timetable).has_time(queue, frame.size, (old self).earliest_free(), deadline else 0)
+  claim if succeeds and deadline is not none { @timetable.is_express(queue) and has_time }
+  claim if fails :too_late { deadline is not none and not has_time }
+  claim if fails :bulk_deadline { deadline is not none and not @timetable.is_express(queue) }
+  claim if fails { identical(self, Port { ..old self, totals: @totals }) }
+
   if @refusal(queue, frame.size, deadline) is some(reason) {
     @totals.queues[queue].refused += 1
     fail reason
@@ -188,6 +199,8 @@ fn Port.refusal(self, queue: Queue, size: Size, deadline: Int?) -> Refusal? {
 
 // Returns the first tick at which the wire can be free, if a bulk frame is cut as soon as is legal.
 fn Port.first_free(self) -> Int {
+  claim result == @earliest_free()
+
   sending = @on_wire else return @now
   if @timetable.is_express(sending.queue) { return sending.end() }
 
@@ -227,6 +240,16 @@ pub fn Port.next(edit self, until: Tick) -> Event? {
     some(:sent(sent)) => (old self).may_send(sent) and @has_sent(old self, sent)
     some(:dropped(drop)) => @has_dropped(old self, drop)
     none => @has_same_frames(old self)
+  }
+
+  // No command ends late. One is dropped just when the wire is free and it can't make its deadline,
+  // and those in higher queues go first.
+  claim if result is some(:sent(sent)) { is_on_time(sent, (old self).queued(sent.queue)[0]) }
+  claim if result is some(:dropped(drop)) { (old self).is_stale(drop.queue, @now) }
+  claim every queue: Queue {
+    if old @on_wire is none and old @now < until and (old self).is_stale(queue, old @now) {
+      result is some(:dropped(drop)) and drop.queue >= queue
+    }
   }
 
   // No bulk transmission starts while a command could, or holds one up for more than 143 ticks.
@@ -324,6 +347,17 @@ pub fn Port.report(self) -> Report {
 
 // Finds the highest express queue whose oldest command can no longer end by its deadline.
 fn Port.first_stale(self) -> Drop? {
+  claim if result is some(drop) {
+    drop.tick == @now
+      and @is_stale(drop.queue, @now)
+      and @has_command(drop.queue)
+      and @queued(drop.queue)[0].deadline == drop.deadline
+  }
+
+  claim every queue: Queue {
+    if @is_stale(queue, @now) { result is some(drop) and drop.queue >= queue }
+  }
+
   if @timed == 0 { return none }
 
   gates = @timetable.gates_at(@now)

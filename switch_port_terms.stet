@@ -228,6 +228,32 @@ proof fn clear_opening_spares(
   claim spares(sent, command, queue, timetable)
 }
 
+// If the frame has a deadline, its transmission is over by then.
+spec fn is_on_time(sent: Transmission, frame: Queued) -> Bool {
+  if frame.deadline is some(deadline) { sent.start + 8 + sent.size + 4 + 12 <= deadline }
+}
+
+// The queue's oldest frame has a deadline that it can't meet, if it can't start before `from`.
+spec fn Port.is_stale(self, queue: Queue, from: Int) -> Bool {
+  @queued(queue).first() is some(command)
+    and command.deadline is some(deadline)
+    and not @timetable.has_time(queue, command.bytes.size, from, deadline)
+}
+
+// When the wire can first be free, if a bulk transmission is cut as soon as is legal.
+spec fn Port.earliest_free(self) -> Int {
+  sending = @on_wire else return @now
+  earliest_end(sending, @now, @timetable)
+}
+
+spec fn earliest_end(sending: Transmission, now: Int, timetable: Timetable) -> Int {
+  cut = max(60, now - sending.start - 8)
+  can_cut = not timetable.is_express(sending.queue)
+    and cut < sending.size
+    and sending.size + sending.left - cut >= 60
+  sending.start + 24 + if can_cut { cut } else { sending.size }
+}
+
 // It's a bulk queue, and none of its windows opens the gate of a command that's waiting.
 spec fn Port.is_unrivaled(self, queue: Queue) -> Bool {
   not @timetable.is_express(queue) and every other: Queue {

@@ -38,6 +38,17 @@ internal spec fn Timetable.lacks_room(self, gate: Gate, ticks: Int, from: Int, t
   every tick in from..to { not @stays_open(gate, tick, tick + ticks) }
 }
 
+// A frame of `size` bytes could start at some tick from `from` on, and end by `deadline`.
+internal spec fn Timetable.has_time(
+  self,
+  queue: Queue,
+  size: Int,
+  from: Int,
+  deadline: Int,
+) -> Bool {
+  not @lacks_room(queue, size + 24, from, deadline - size - 24 + 1)
+}
+
 internal spec fn Gates.has_room(self, gate: Gate, ticks: Int) -> Bool {
   @is_open(gate) and @tick + ticks <= @cycle_start + @row.changes[gate]
 }
