@@ -38,15 +38,30 @@ fn Timetable.first_start(self, gates: Gates, queue: Queue, size: Size) -> Int {
 // whatever bulk frames do, if it meets no other command. Returns none for a bulk queue, or a size
 // that the queue can't carry. The work grows with the number of windows, but not their length.
 pub fn Timetable.promised_time(self, queue: Queue, size: Size) -> Int? {
+  claim (result is not none) == (@is_express(queue) and @can_carry(queue, size))
+  claim if result is some(time) {
+    every tick: Int {
+      if tick >= 0 { @keeps_promise(queue, size, tick, time) }
+    }
+  }
+
   if not @is_express(queue) or not @can_carry(queue, size) { return none }
 
   var longest = 0, offered_at = 0
   while offered_at < @cycle {
+    invariant offered_at >= 0
+    invariant every tick in 0..offered_at { @keeps_promise(queue, size, tick, longest) }
     decreases @cycle - offered_at
 
     (time, next_offer) = @time_to_end(offered_at, queue, size)
     longest = max(longest, time)
     offered_at = next_offer
+  }
+
+  prove every tick: Int {
+    if tick >= 0 { @keeps_promise(queue, size, tick, longest) }
+  } by {
+    promise_repeats(self, queue, size, tick, longest)
   }
 
   longest
@@ -55,7 +70,9 @@ pub fn Timetable.promised_time(self, queue: Queue, size: Size) -> Int? {
 // Returns how long a command can take if it's offered at this tick, and the next tick at which one
 // might take longer. That's in the next window, or when it would first miss this one's opening.
 fn Timetable.time_to_end(self, offered_at: Int, queue: Queue, size: Size) -> (Int, Int) {
-  proved require offered_at < @cycle
+  proved require 0 <= offered_at < @cycle
+  claim result.1 > offered_at
+  claim every tick in offered_at..result.1 { @keeps_promise(queue, size, tick, result.0) }
 
   gates = @gates_at(offered_at)
   window_end = gates.cycle_start + gates.row.end
@@ -65,12 +82,38 @@ fn Timetable.time_to_end(self, offered_at: Int, queue: Queue, size: Size) -> (In
   free_by = if gates.is_open(bulk_gate) { gates.changes_at(bulk_gate) } else { window_end }
   start = @first_start(@gates_at(min(offered_at + hold, free_by)), queue, size)
 
-  last_start = @gates_at(start).changes_at(queue) - size - overhead
+  last_start = @last_start(@gates_at(start), queue, size)
   next_offer = if last_start >= free_by {
     window_end
   } else {
     min(last_start - hold + 1, window_end)
   }
 
-  (start + size + overhead - offered_at, next_offer)
+  time = start + size + overhead - offered_at
+  prove every tick in offered_at..next_offer { @keeps_promise(queue, size, tick, time) } by {
+    bulk_lets_go(self, gates, tick)
+    opening_keeps_promise(
+      self,
+      queue,
+      size,
+      tick,
+      time,
+      min(tick + hold, free_by),
+      start,
+      last_start,
+    )
+  }
+
+  (time, next_offer)
+}
+
+// Returns the last tick at which a frame can start, in an opening that has room for it at the tick
+// of `gates`.
+fn Timetable.last_start(self, gates: Gates, queue: Queue, size: Size) -> Int {
+  proved require @gave(gates) and @agrees_with(gates, gates.tick)
+  proved require @stays_open(queue, gates.tick, gates.tick + size + 24)
+  claim result >= gates.tick and @stays_open(queue, gates.tick, result + size + 24)
+
+  proof gates_show_all_room(self, gates, queue, size + 24)
+  gates.changes_at(queue) - size - overhead
 }

@@ -49,6 +49,22 @@ internal spec fn Timetable.has_time(
   not @lacks_room(queue, size + 24, from, deadline - size - 24 + 1)
 }
 
+// A command that's offered at this tick can end within `time`, if bulk frames first hold the wire
+// for up to 143 ticks, none of which is protected.
+internal spec fn Timetable.keeps_promise(
+  self,
+  queue: Queue,
+  size: Int,
+  offered_at: Int,
+  time: Int,
+) -> Bool {
+  every free_at in offered_at..offered_at + 143 + 1 {
+    if @stays_open(bulk_gate, offered_at, free_at) {
+      @has_time(queue, size, free_at, offered_at + time)
+    }
+  }
+}
+
 internal spec fn Gates.has_room(self, gate: Gate, ticks: Int) -> Bool {
   @is_open(gate) and @tick + ticks <= @cycle_start + @row.changes[gate]
 }
@@ -170,6 +186,112 @@ internal proof fn no_room_before_change(
     position = position_of(timetable.rows, timetable.cycle, tick % timetable.cycle)
     is_open_at(timetable, gate, tick, tick + ticks, tick, position)
     offset_from(gates.cycle_start, timetable.cycle, tick)
+  }
+}
+
+// From any tick in the window of `gates`, bulk frames can't hold the wire into a protected window.
+proof fn bulk_lets_go(timetable: Timetable, gates: Gates, tick: Int) {
+  require timetable.gave(gates), timetable.agrees_with(gates, gates.tick)
+  require gates.tick <= tick < gates.cycle_start + gates.row.end
+  claim every free_at in tick..tick + 144 {
+    if timetable.stays_open(bulk_gate, tick, free_at) {
+      free_at
+        <= if gates.is_open(bulk_gate) {
+          gates.cycle_start + gates.row.changes[bulk_gate]
+        } else {
+          tick
+        }
+    }
+  } by {
+    if free_at > tick {
+      gates_show_all_room(timetable, gates, bulk_gate, free_at - gates.tick)
+      if not gates.is_open(bulk_gate) {
+        no_room_before_change(timetable, gates, bulk_gate, free_at - tick)
+      }
+    }
+  }
+}
+
+// A promise is kept if the wire is free by `free_by`, and one opening has room from then on.
+proof fn opening_keeps_promise(
+  timetable: Timetable,
+  queue: Queue,
+  size: Int,
+  offered_at: Int,
+  time: Int,
+  free_by: Int,
+  start: Int,
+  last_start: Int,
+) {
+  require every free_at in offered_at..offered_at + 144 {
+    if timetable.stays_open(bulk_gate, offered_at, free_at) { free_at <= free_by }
+  }
+
+  require timetable.stays_open(queue, start, last_start + size + 24)
+  require max(start, free_by) <= min(last_start, offered_at + time - size - 24)
+  claim timetable.keeps_promise(queue, size, offered_at, time)
+
+  prove every free_at in offered_at..free_by + 1 {
+    timetable.has_time(queue, size, free_at, offered_at + time)
+  } by {
+    prove timetable.stays_open(queue, max(start, free_by), max(start, free_by) + size + 24)
+  }
+}
+
+// What holds for an offer in the first cycle holds in every cycle.
+internal proof fn promise_repeats(
+  timetable: Timetable,
+  queue: Queue,
+  size: Int,
+  offered_at: Int,
+  time: Int,
+) {
+  require offered_at >= 0, timetable.keeps_promise(queue, size, offered_at % timetable.cycle, time)
+  claim timetable.keeps_promise(queue, size, offered_at, time)
+
+  offset = offered_at % timetable.cycle
+  shift = offered_at - offset
+  prove every free_at in offered_at..offered_at + 144 {
+    if timetable.stays_open(bulk_gate, offered_at, free_at) {
+      timetable.has_time(queue, size, free_at, offered_at + time)
+    }
+  } by {
+    gate_repeats(timetable, bulk_gate, offset, free_at - shift, shift)
+    prove timetable.has_time(queue, size, free_at - shift, offset + time)
+    prove every start in free_at - shift..offset + time - size - 24 + 1 {
+      timetable.stays_open(queue, start, start + size + 24)
+        == timetable.stays_open(queue, start + shift, start + shift + size + 24)
+    } by {
+      gate_repeats(timetable, queue, start, start + size + 24, shift)
+    }
+  }
+}
+
+proof fn gate_repeats(timetable: Timetable, gate: Gate, from: Int, to: Int, shift: Int) {
+  require from >= 0, shift >= 0, shift % timetable.cycle == 0
+  claim timetable.stays_open(gate, from, to) == timetable.stays_open(gate, from + shift, to + shift)
+
+  if timetable.stays_open(gate, from, to) {
+    stays_open_when_shifted(timetable, gate, from, to, shift)
+  }
+
+  if timetable.stays_open(gate, from + shift, to + shift) {
+    stays_open_when_shifted(timetable, gate, from + shift, to + shift, -shift)
+  }
+}
+
+proof fn stays_open_when_shifted(timetable: Timetable, gate: Gate, from: Int, to: Int, shift: Int) {
+  require from >= 0, from + shift >= 0, shift % timetable.cycle == 0
+  require timetable.stays_open(gate, from, to)
+  claim timetable.stays_open(gate, from + shift, to + shift)
+
+  prove every tick in from + shift..to + shift {
+    every position, row in timetable.rows {
+      if row.start <= tick % timetable.cycle < row.end { row.is_open(gate) }
+    }
+  } by {
+    prove (tick - shift) % timetable.cycle == tick % timetable.cycle
+    is_open_at(timetable, gate, from, to, tick - shift, position)
   }
 }
 
