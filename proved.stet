@@ -104,6 +104,33 @@ fn delivery(edit far_end: Receiver, bytes: [u8]) -> List<u8>? {
   }
 }
 
+// A picture to offer, and a tick to run until. One that's empty is refused, and so offers nothing.
+pub data Step { queue: Queue, picture: List<u8>, until: Tick }
+
+// A command that's given the promised time, and meets no other, is never refused as too late or
+// dropped, whatever pictures came before it or come after. Returns false if it is.
+pub fn keeps_its_promise(edit egress: Port, queue: Queue, command: [u8], steps: [Step]) -> Bool {
+  proved require egress.has_only_commands(queue, 0)
+  claim result
+
+  time = egress.timetable.promised_time(queue, command.size) else return true
+  egress.offer(queue, command, deadline: egress.now + time) catch reason {
+    return reason != :too_late
+  }
+
+  for step in steps {
+    invariant egress.is_in_time(queue) and egress.has_only_commands(queue, 1)
+
+    if not egress.timetable.is_express(step.queue) {
+      egress.offer(step.queue, step.picture) catch _ {}
+    }
+
+    if egress.next(max(step.until, egress.now)) is some(:dropped(_)) { return false }
+  }
+
+  true
+}
+
 // A transmission, and what the receiver took it for.
 pub data Reading { sent: Transmission, as_command: Bool, as_picture: Bool }
 

@@ -40,3 +40,12 @@ test "a cable delivers the frames that lose no piece" {
 
   expect frames == [frame_of(60), frame_of(600, seed: 1)]
 }
+
+test "a command with the promised time is sent amid pictures" {
+  var egress = Port.new(Timetable.new([Window { ticks: 1000, open: [0, 7] }], express: [7]))
+  egress.offer(0, frame_of(119))
+  _ = egress.next(1)
+  steps = List.filled(3, Step { queue: 0, picture: frame_of(119), until: 1000 })
+  expect keeps_its_promise(edit egress, 7, frame_of(60), steps)
+  expect egress.report().queues[7].least_margin == 1
+}

@@ -169,6 +169,16 @@ pub fn Port.offer(edit self, queue: Queue, frame: [u8], deadline: Int? = none) f
   claim if fails :bulk_deadline { deadline is not none and not @timetable.is_express(queue) }
   claim if fails { identical(self, Port { ..old self, totals: @totals }) }
 
+  // The promised time is enough for a command that finds no other. A bulk frame is cut in time for
+  // a command that's accepted as its queue's oldest, and no offer makes a waiting one late.
+  claim if fails :too_late and (old self).has_only_commands(queue, 0) {
+    not @timetable.keeps_promise(queue, frame.size, @now, (deadline else 0) - @now)
+  }
+
+  claim every other: Queue {
+    if (old self).is_in_time(other) { @is_in_time(other) }
+  }
+
   if @refusal(queue, frame.size, deadline) is some(reason) {
     @totals.queues[queue].refused += 1
     fail reason
@@ -249,6 +259,13 @@ pub fn Port.next(edit self, until: Tick) -> Event? {
   claim every queue: Queue {
     if old @on_wire is none and old @now < until and (old self).is_stale(queue, old @now) {
       result is some(:dropped(drop)) and drop.queue >= queue
+    }
+  }
+
+  // Only another command can make a command late.
+  claim every queue: Queue {
+    if (old self).is_in_time(queue) and (old self).has_only_commands(queue, 1) {
+      @is_in_time(queue) and result is not some(:dropped(_))
     }
   }
 
@@ -657,6 +674,12 @@ fn Port.make_way(self, sending: Transmission) -> Transmission {
       size = @first_frame(queue).size
       is_cut_in_time(result, size, queue, @now, @timetable)
         and @timetable.lacks_room(queue, size + 24, @now + 143, result.start + result.size + 24)
+        and @timetable.lacks_room(
+          queue,
+          size + 24,
+          earliest_end(sending, @now, @timetable),
+          result.end(),
+        )
     }
   }
 

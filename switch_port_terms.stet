@@ -240,6 +240,21 @@ spec fn Port.is_stale(self, queue: Queue, from: Int) -> Bool {
     and not @timetable.has_time(queue, command.bytes.size, from, deadline)
 }
 
+// The queue's oldest frame is on the wire, or can meet any deadline once what's on the wire ends.
+internal spec fn Port.is_in_time(self, queue: Queue) -> Bool {
+  sending = @on_wire else return not @is_stale(queue, @now)
+  sending.queue == queue or not @is_stale(queue, sending.end())
+}
+
+// No command is waiting or on the wire, but for at most `count` in this queue.
+internal spec fn Port.has_only_commands(self, queue: Queue, count: Int) -> Bool {
+  every other: Queue {
+    if @timetable.is_express(other) {
+      @queued(other).size <= if other == queue { count } else { 0 }
+    }
+  }
+}
+
 // When the wire can first be free, if a bulk transmission is cut as soon as is legal.
 spec fn Port.earliest_free(self) -> Int {
   sending = @on_wire else return @now
