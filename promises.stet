@@ -49,7 +49,6 @@ pub fn Timetable.promised_time(self, queue: Queue, size: Size) -> Int? {
 
   var longest = 0, offered_at = 0
   while offered_at < @cycle {
-    invariant offered_at >= 0
     invariant every tick in 0..offered_at { @keeps_promise(queue, size, tick, longest) }
     decreases @cycle - offered_at
 

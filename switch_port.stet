@@ -574,6 +574,8 @@ fn Port.pick(self, gates: Gates) -> Transmission? {
   // The wire has to be free for a protected window, and for a waiting command's next opening.
   protected_at = gates.changes_at(bulk_gate)
   command_at = @next_express_chance(gates)
+
+  // A frame whose shortest piece would run into that opening counts as held back.
   prove every gate: Gate {
     if @room_needed(gate) is some(ticks) and @is_bulk(gate) {
       if command_at < @now + shortest_of(ticks) { @is_held(gate, ticks, @now) }

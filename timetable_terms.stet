@@ -230,12 +230,6 @@ proof fn opening_keeps_promise(
   require timetable.stays_open(queue, start, last_start + size + 24)
   require max(start, free_by) <= min(last_start, offered_at + time - size - 24)
   claim timetable.keeps_promise(queue, size, offered_at, time)
-
-  prove every free_at in offered_at..free_by + 1 {
-    timetable.has_time(queue, size, free_at, offered_at + time)
-  } by {
-    prove timetable.stays_open(queue, max(start, free_by), max(start, free_by) + size + 24)
-  }
 }
 
 // What holds for an offer in the first cycle holds in every cycle.
@@ -257,7 +251,6 @@ internal proof fn promise_repeats(
     }
   } by {
     gate_repeats(timetable, bulk_gate, offset, free_at - shift, shift)
-    prove timetable.has_time(queue, size, free_at - shift, offset + time)
     prove every start in free_at - shift..offset + time - size - 24 + 1 {
       timetable.stays_open(queue, start, start + size + 24)
         == timetable.stays_open(queue, start + shift, start + shift + size + 24)
