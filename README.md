@@ -1,5 +1,5 @@
 # express
-A switch port, as a Stet package, for a cable that carries both urgent commands and bulky pictures. It opens and closes eight queues on a repeating timetable, and cuts a bulk frame partway to let an express frame through. A simulated receiver stitches the pieces together in one buffer, and the port reports its worst waits and wasted wire time.
+A switch port, as a Stet package, for a cable that carries both urgent commands and bulky pictures. It opens and closes eight queues on a repeating timetable, and cuts a bulk frame partway to let an express frame through. A command may have a deadline, and is then never sent late. A simulated receiver stitches the pieces together in one buffer, and the port reports its worst waits and wasted wire time.
 
 It's modeled on Ethernet's timed gates (IEEE 802.1Qbv) and frame preemption (802.3br). It isn't compatible with real hardware: it has no link handshake, and its bulk packets have a serial number and a slightly different checksum, since the standard's can hide a lost piece or a damaged header.
 
@@ -24,7 +24,8 @@ fn main() {
 }
 
 fn run(edit egress: Port, edit receiver: Receiver, until: Int) {
-  while egress.next(until) is some(sent) {
+  while egress.next(until) is some(event) {
+    :sent(sent) = event else panic("only a command with a deadline can be dropped")
     outcome = match receiver.receive(egress.packet()) {
       :express(frame) => "a command of {frame.size} bytes"
       :bulk => "a picture of {receiver.bulk_frame().size} bytes"
@@ -47,17 +48,64 @@ the command waited 16, and 248 were wasted
 | Call | What it does |
 |-|-|
 | `Timetable.new(windows, express)` | Makes a cycle that starts at tick 0. The queues that aren't listed in `express` are bulk. |
+| `promised_time(queue, size)` | Returns how long after its offer a timetable can promise that a command will end. It's none for a bulk queue, or a size that the queue can't carry. |
 | `Port.new(timetable, limits)` | Makes a port. `Limits` sets the largest frame (1,518 bytes by default) and each queue's memory (64 KiB). |
-| `offer(queue, frame)` | Queues a frame at the present tick. It fails if the frame is under 60 bytes, is too long, might never get through its gate, or finds its queue full. |
-| `next(until)` | Runs the wire until a transmission ends, and returns it. If none ends by `until`, it stops there and returns none. Time can't go backward. |
-| `packet()` | Returns that transmission's bytes. |
-| `report()` | Returns each queue's worst waits, and how the wire's time was spent. |
+| `offer(queue, frame, deadline)` | Queues a frame at the present tick. It fails if the frame is under 60 bytes, is too long, might never get through its gate, or finds its queue full. After those, it fails if it's a bulk frame with a deadline, or a command that's too late for its own. The deadline may be left out. |
+| `next(until)` | Runs the wire until a transmission ends or a command is dropped, and returns `:sent(transmission)` or `:dropped(drop)`. If there's neither by `until`, it stops there and returns none. Time can't go backward. |
+| `packet()` | Returns the last transmission's bytes. |
+| `dropped_command()` | Returns the last dropped command's bytes. |
+| `report()` | Returns each queue's counts, worst waits and least margin, and how the wire's time was spent. |
 | `Receiver.new(max_frame)` | Makes a receiver. If you raise the port's `max_frame`, raise this too. A new port needs a new receiver: each port numbers its packets from 0, so an old receiver could join two ports' pieces into one frame. |
 | `receive(packet)` | Returns an express frame, or says that `bulk_frame()` is ready, that more pieces are due, or why the packet was dropped. |
 
 Express frames go first, then a suspended frame, and then new bulk frames. Among express queues, and among bulk ones, the higher number goes first. NOTES.md has the finer rules.
 
 A lower queue doesn't make room for the opening of a higher one of its own class, express or bulk. So a busy queue 6 can run over every short opening of queue 7, and a busy queue 0 over those of queue 1. Close the lower queue in the windows that the higher one needs.
+
+### Deadlines
+A command's *deadline* is the last tick at which its transmission may end. If it can't make that even with no other frame waiting, `offer` refuses it as `too_late`. If other commands hold it up until it can't, `next` drops it and says so. A command without a deadline is never dropped.
+
+```stet
+import airport/express { Port, Timetable, Window }
+
+fn main() {
+  windows = [Window { ticks: 200, open: [7] }, Window { ticks: 800, open: [0] }]
+  var egress = Port.new(Timetable.new(windows, express: [7]))
+
+  // The first window has room for two of these three commands.
+  for number in 1..=3 { egress.offer(7, List.filled(60, u8(number)), deadline: 500) }
+  run(edit egress, until: 300)
+
+  egress.offer(7, List.filled(60, u8(4)), deadline: 800) catch reason { Console.print("{reason}") }
+
+  promise = egress.timetable.promised_time(7, 60) else panic("queue 7 can carry 60 bytes")
+  Console.print("a command can be promised {promise} ticks")
+  egress.offer(7, List.filled(60, u8(5)), deadline: egress.now + promise)
+  run(edit egress, until: 2000)
+}
+
+fn run(edit egress: Port, until: Int) {
+  while egress.next(until) is some(event) {
+    Console.print(match event {
+      :sent(sent) => "{sent.start} to {sent.end()}: sent"
+      :dropped(drop) =>
+        "{drop.tick}: dropped command {egress.dropped_command()[0]}, due by {drop.deadline}"
+    })
+  }
+}
+```
+```text
+0 to 84: sent
+84 to 168: sent
+168: dropped command 3, due by 500
+the frame was refused, as it can't end by its deadline
+a command can be promised 967 ticks
+1000 to 1084: sent
+```
+
+A command whose deadline is at least the *promised time* after its offer is never refused as too late or dropped, whenever it's offered and whatever the pictures do. In the report, a queue's `least_margin` is the fewest ticks that any command it sent had to spare. There are two limits:
+- **Deadlines never change the order of sending.** A command behind another is only judged once it's the oldest in its queue and the wire is free. So its drop may be reported after its deadline has passed.
+- **The promise is for a command that meets no other,** in its own queue or any other. One that's accepted can still be dropped if it does.
 
 ### Giving each camera its own window
 A bulk queue's *turn* is an unbroken run of windows that each open its gate or are protected. A frame that would have to be cut for a protected window starts only if it's sure to end within its turn. Otherwise it waits for a turn with enough room, and if there's none, `offer` refuses it as `never_fits`. A queue whose gate is open in every unprotected window has a turn that never ends.
@@ -79,11 +127,13 @@ gates and cuts         0.0       11.5     3250.6        987      0.20%  7787/778
 ```
 
 ## Speed
-Picking a transmission looks at one frame in each of the eight queues, and at one precomputed row of the timetable, which it finds in at most eight reads. What the rest of a turn holds is precomputed too. If nothing can go, the port tries the next two changes of the gates, and then skips straight to the first opening or turn that's long enough. The same search tells it when a waiting command will need the wire. So `next` picks at most four times, however long the queues and the timetable are.
+Picking a transmission looks at one frame in each of the eight queues, and at one precomputed row of the timetable, which it finds in at most eight reads. What the rest of a turn holds is precomputed too. If nothing can go, the port tries the next two changes of the gates, and then skips straight to the first opening or turn that's long enough. The same search tells it when a waiting command will need the wire. So `next` picks at most four times, however long the queues and the timetable are. Before that, it judges the oldest command in each queue that has deadlines, with one more search for each, and it makes at most one drop in a call.
 
 That search takes two hops past any number of equally short openings. If every opening is a little longer than the last, it takes a few dozen, and it never takes more than the frame has ticks.
 
 `stet build bench/main.stet -o tmp/bench && tmp/bench` times offering, sending and receiving together. On one core of a shared machine, a short frame took 80 to 130 ns depending on the run, and a full-size one about 240. A thousand windows, or a million frames in each queue, made little difference, and a million windows at most doubled it. A frame that passes up every opening but one took about 150 ns with 2 windows, and 250 to 350 with a thousand or a million. The timetable pays for that in advance: a million windows take a second or two to prepare, and about 1 GB if each is 12,500 ticks long.
+
+With a million commands stale together, a drop took about 50 ns. `promised_time` took under a second for a million windows, whether the bulk ones had 200 ticks or 200 million, so ask once and keep the answer.
 
 ## What's proved
 These hold for every timetable, and any order of calls. They're about the calls that return.
@@ -91,7 +141,9 @@ These hold for every timetable, and any order of calls. They're about the calls 
 - **Protected windows.** No bulk transmission overlaps one, even with the gap that follows it. A frame's first transmission is wholly inside its own gate's opening, and an express frame is never cut.
 - **A camera's own window.** No piece of a bulk frame is on the wire while its own gate is closed, unless a command that shares a window with it is queued at some time between the frame's start and its end. Commands that go only in protected windows, or in other queues' windows, make no difference.
 - **Cuts.** Every transmission carries at least 60 bytes of its frame, and a cut leaves at least 60 more. Its `offset`, `size` and `left` add up to the frame.
-- **Packets.** Each of the port's packets holds the next bytes of its queue's oldest frame, with the right numbers and checksum. A frame leaves its queue with its last byte and in no other way, so none is repeated, reordered or dropped.
+- **Packets.** Each of the port's packets holds the next bytes of its queue's oldest frame, with the right numbers and checksum. A frame leaves its queue with its last byte, or as a drop that `next` returns, and in no other way. So none is repeated, reordered, lost unreported, or both sent and dropped.
+- **Deadlines.** No command ends after its deadline. One is refused as too late, or dropped, only if no opening would let it end in time, and a refusal changes nothing but the report. Whenever `next` runs on from a free wire, it first drops any queue's oldest command that can't end in time, from the highest such queue. A drop gives the command's own queue, deadline and bytes, and takes no ticks.
+- **The promise.** A command that's given the promised time is never refused as too late or dropped, whatever the pictures do, if the port holds no other command and is offered none while it waits.
 - **Whole or not at all.** Between a port and a receiver whose buffer is big enough, a frame comes out byte for byte if none of its pieces was lost, and doesn't come out at all if any was. That's so whatever the frames hold, unless 2^48 bulk packets in a row are lost.
 - **The clock.** A transmission starts no earlier than its frame was offered or the one before it ended, and is returned just as it ends. A cut never takes back bytes that have gone.
 - **A command's wait.** No bulk transmission starts at a tick when an express frame could. One that's already on the wire ends within 143 ticks of any tick at which a command is waiting, if that command's gate stays open for those ticks and then for long enough to send its queue's oldest frame.
@@ -103,14 +155,15 @@ These hold for every timetable, and any order of calls. They're about the calls 
 
 The proofs read a packet with the receiver's own parser, so the header's exact bytes are only tested. They cover one port's packets being lost. Any other damage is left to the CRC-32, which misses about one random change in four billion, and doesn't stop a forgery.
 
-**Checked on every call:** the row that the timetable's index finds is the one for the present tick, the opening that the port skips to has room for a frame, and the port stays inside its own buffers.
+**Checked on every call:** the row that the timetable's index finds is the one for the present tick, the opening that the port skips to has room for a frame, a command that the timetable can carry has an opening, and the port stays inside its own buffers.
 
 **Only tested:**
-- Which frames `offer` accepts, and that each of those gets out once the other traffic stops. Until then it can be starved, in the ways that NOTES.md lists.
+- Which frames `offer` accepts, apart from their deadlines, and which reason comes first. Also that each accepted one gets out, or is dropped, once the other traffic stops. Until then it can be starved, in the ways that NOTES.md lists.
 - The order among express queues and among bulk ones, and the exact byte at which a frame is cut.
 - That a frame which has to be cut for a protected window starts as soon as its turn has room for it.
 - That a frame also stays inside its own gate when a command shares a window with it, but doesn't hold it up or cut it.
+- That the promised time is no longer than it has to be, and doesn't take longer to work out for longer windows.
 - The report, and the receiver's count of discarded frames.
-- Constant time, beyond the counts above. test/constant_time.stet fails if 20,000 queued frames, or 20,000 windows in a cycle or in one turn, make a transmission ten times as slow as 8 do.
+- Constant time, beyond the counts above. test/constant_time.stet fails if 20,000 queued frames, or 20,000 windows in a cycle or in one turn, make a transmission ten times as slow as 8 do. So it does if 20,000 stale commands or windows slow a drop that much.
 
 The port is compared with a plain one that steps through every tick (tests/model.tests).
