@@ -46,6 +46,12 @@ pub fn FrameQueue.is_empty(self) -> Bool {
   @frame_count == 0
 }
 
+pub fn FrameQueue.count(self) -> Size {
+  claim result == @queued.size
+
+  @frame_count
+}
+
 pub fn FrameQueue.has_room(self, size: Size) -> Bool { size <= @bytes.size - @byte_count }
 
 pub fn FrameQueue.first(self) -> Waiting {
@@ -104,6 +110,23 @@ pub fn FrameQueue.remove_first(edit self) {
   @first_frame = wrapped(@first_frame + 1, @frames.size)
   @frame_count -= 1
   @queued = proof_only(@queued[1..])
+}
+
+pub fn FrameQueue.clear(edit self) {
+  claim @queued.size == 0
+
+  @byte_count = 0
+  @frame_count = 0
+  @queued = proof_only([])
+}
+
+pub fn FrameQueue.keep_only_first(edit self) {
+  require not @is_empty()
+  claim @queued == (old @queued)[..1]
+
+  @byte_count = @first().size
+  @frame_count = 1
+  @queued = proof_only(@queued[..1])
 }
 
 // Brings a position that's less than one lap past the end of a ring back into it.

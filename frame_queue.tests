@@ -33,7 +33,7 @@ test "it behaves like a list of frames" (spare: u8, steps: Steps) {
       }
     }
 
-    expect queue.is_empty() == model.is_empty()
+    expect queue.is_empty() == model.is_empty() and queue.count() == model.size
     expect queue.get(1)?.offered_at == model.get(1).map(entry => entry.1)
   }
 }
@@ -45,4 +45,34 @@ test "the shortest frames can fill it to the last byte" {
   queue.remove_first()
   queue.push(frame_of(60), 3)
   expect queue.first().offered_at == 1
+}
+
+test "clearing it, or keeping only its first frame, frees the rest wherever the rings have got to" {
+  var queue = FrameQueue.new(250)
+  for _ in 0..each(0..8) {
+    queue.push(frame_of(70), 0)
+    queue.remove_first()
+  }
+
+  for seed in 0..3 { queue.push(frame_of(80, seed), 0) }
+  var expected = List<List<u8>>()
+  if each(true, false) {
+    queue.keep_only_first()
+    expected.push(frame_of(80, seed: 0))
+  } else {
+    queue.clear()
+  }
+
+  room = 250 - 80 * expected.size
+  expect queue.count() == expected.size and not queue.has_room(room + 1)
+  queue.push(frame_of(room, seed: 3), 0)
+  expected.push(frame_of(room, seed: 3))
+  for frame in expected {
+    var out = List.filled(queue.first().size, u8(0))
+    queue.read_first(0, edit out)
+    expect out == frame
+    queue.remove_first()
+  }
+
+  expect queue.is_empty()
 }
