@@ -8,12 +8,13 @@ pub data QueueReport {
   sent: Size = 0,
   refused: Size = 0,
   dropped: Size = 0,
+  withdrawn: Size = 0,
 
   // The longest that a frame has waited, from being offered until its first transmission starts or
-  // it's dropped.
+  // it's dropped or withdrawn.
   worst_wait: Int = 0,
 
-  // The same, but until its last transmission ends or it's dropped.
+  // The same, but until its last transmission ends or it's dropped or withdrawn.
   worst_delay: Int = 0,
 
   // The fewest ticks that a command had to spare, among those that were sent with a deadline.

@@ -12,7 +12,7 @@ import ./cuts {
 import ./frame_queue { FrameQueue, Queued }
 import ./packet { Count, Header, Serial, checksum, framing_size, next_count, next_serial }
 import ./receiver { default_max_frame }
-import ./report { Report }
+import ./report { QueueReport, Report }
 import ./timetable {
   Gate, GateSet, Gates, Queue, Timetable, bulk_gate, gate_bit, gates_show_all_room, has_gate,
   no_room_before_change, queue_count, gates_show_turn, has_wire_alone, open_until_protected,
@@ -70,7 +70,7 @@ pub type Port {
   max_frame: Size,
   queues: [FrameQueue; queue_count],
 
-  // The queues that aren't empty. A frame stays in its queue until it's all sent, or dropped.
+  // The queues that aren't empty. A frame stays until it's all sent, dropped or withdrawn.
   waiting: GateSet = 0,
 
   // The queues that have been given a deadline since they were last empty. Only these are searched
@@ -346,20 +346,50 @@ pub fn Port.next(edit self, until: Tick) -> Event? {
   :sent(sent)
 }
 
+// Withdraws a queue's frames at the present tick, and returns how many. None of those will come out
+// of the receiver. A frame that's on the wire stays.
+pub fn Port.empty(edit self, queue: Queue) -> Size {
+  claim never allocates
+
+  first_stays = @on_wire?.queue == queue
+  count = @queues[queue].count() - Int(first_stays)
+  if count == 0 { return 0 }
+
+  @totals.queues[queue] = @queue_report(queue)
+  @totals.queues[queue].withdrawn += count
+  if first_stays {
+    @queues[queue].keep_only_first()
+    return count
+  }
+
+  if @suspended?.queue == queue {
+    @suspended = none
+    @bulk_frame_number = next_count(@bulk_frame_number)
+  }
+
+  @queues[queue].clear()
+  @waiting &= ~gate_bit(queue)
+  @timed &= ~gate_bit(queue)
+  count
+}
+
 // Returns the worst waits and the use of the wire, from tick 0 until now.
 pub fn Port.report(self) -> Report {
   var totals = Report { ..@totals, ticks: @now }
-  for queue, frames in @queues {
-    edit line = totals.queues[queue]
-    oldest = frames.get(0) else continue
-    line.worst_delay = max(line.worst_delay, @now - oldest.offered_at)
-
-    has_started = @on_wire?.queue == queue or @suspended?.queue == queue
-    unstarted = frames.get(Int(has_started)) else continue
-    line.worst_wait = max(line.worst_wait, @now - unstarted.offered_at)
-  }
-
+  for queue in 0..queue_count { totals.queues[queue] = @queue_report(queue) }
   totals
+}
+
+// Returns a queue's totals, with the waits so far of the frames that it holds.
+fn Port.queue_report(self, queue: Queue) -> QueueReport {
+  var line = @totals.queues[queue]
+  oldest = @queues[queue].get(0) else return line
+  line.worst_delay = max(line.worst_delay, @now - oldest.offered_at)
+
+  has_started = @on_wire?.queue == queue or @suspended?.queue == queue
+  unstarted = @queues[queue].get(Int(has_started)) else return line
+  line.worst_wait = max(line.worst_wait, @now - unstarted.offered_at)
+  line
 }
 
 // Finds the highest express queue whose oldest command can no longer end by its deadline.

@@ -1,0 +1,163 @@
+// Emptying a queue withdraws all the frames that it can, and harms no other.
+
+import express { Port, Queue, QueueReport, Receiver, Tick, Timetable, Window }
+import ../helpers { frame_of }
+
+fn window(ticks: Int, take open: List<Queue>) -> Window { Window { ticks, open } }
+
+fn command() -> List<u8> { frame_of(60) }
+
+// A port, its receiver, and the frames that have come out of that.
+type Link { egress: Port, receiver: Receiver = Receiver.new(), delivered: List<List<u8>> = [] }
+
+fn link_with(windows: [Window]) -> Link {
+  Link { egress: Port.new(Timetable.new(windows, express: [6, 7])) }
+}
+
+fn open_link() -> Link { link_with([window(1000, [0, 1, 6, 7])]) }
+
+// Runs to `until`, and says what happened.
+fn Link.run(edit self, until: Tick = 100_000) -> List<Text> {
+  var log = List<Text>()
+  while @egress.next(until) is some(event) {
+    match event {
+      :sent(sent) => {
+        log.push("{sent.queue} sends {sent.size} from {sent.start} to {sent.end()}")
+        @receive()
+      }
+      :dropped(drop) => log.push("{drop.queue} drops at {drop.tick}")
+    }
+  }
+
+  log
+}
+
+fn Link.receive(edit self) {
+  match @receiver.receive(@egress.packet()) {
+    :express(frame) => @delivered.push(frame)
+    :bulk => @delivered.push(@receiver.bulk_frame())
+    :partial => {}
+    :dropped(fault) => panic("{fault.meaning}")
+  }
+}
+
+fn Link.line(self, queue: Queue) -> QueueReport { @egress.report().queues[queue] }
+
+test "a frame that's offered just after an emptying goes at once" {
+  var link = link_with([window(1000, [0, 6, 7])])
+  for _ in 0..3 { link.egress.offer(0, frame_of(1000)) }
+  expect link.egress.empty(0) == 3
+  expect link.egress.empty(0) == 0
+  link.egress.offer(0, frame_of(200))
+  expect link.run(until: 1000) == ["0 sends 200 from 0 to 224"]
+  expect link.line(0) == QueueReport { sent: 1, withdrawn: 3, worst_wait: 0, worst_delay: 224 }
+}
+
+test "another queue keeps its frames, and the wire is idle after them" {
+  var link = link_with([window(1000, [1]), window(1000, [0])])
+  for _ in 0..2 { link.egress.offer(0, frame_of(500)) }
+  for _ in 0..2 { link.egress.offer(1, frame_of(400)) }
+  expect link.run(until: 300).is_empty()
+  expect link.egress.empty(0) == 2
+  expect link.run(until: 2000) == ["1 sends 400 from 0 to 424", "1 sends 400 from 424 to 848"]
+  expect link.line(0) == QueueReport { withdrawn: 2, worst_wait: 300, worst_delay: 300 }
+  expect link.egress.report().idle == 1152 and link.egress.report().wasted() == 0
+}
+
+test "a full queue has room again" {
+  var link = link_with([window(1000, [7]), window(2000, [0])])
+  for _ in 0..43 { link.egress.offer(0, frame_of(1500)) }
+  expect link.egress.offer(0, frame_of(1500)) fails :queue_full
+  expect link.run(until: 400).is_empty()
+  expect link.egress.empty(0) == 43
+  link.egress.offer(0, frame_of(1500))
+  expect link.run(until: 3000) == ["0 sends 1500 from 1000 to 2524"]
+  expect link.line(0)
+    == QueueReport { sent: 1, refused: 1, withdrawn: 43, worst_wait: 600, worst_delay: 2124 }
+}
+
+test "a withdrawn command isn't a drop, even if its deadline has passed" {
+  var link = link_with([window(200, [7]), window(800, [0])])
+  for _ in 0..3 { link.egress.offer(7, command()) }
+  link.egress.offer(7, command(), deadline: 500)
+  expect link.run(until: 600) == ["7 sends 60 from 0 to 84", "7 sends 60 from 84 to 168"]
+  expect link.egress.empty(7) == 2
+  expect link.run(until: 2000).is_empty()
+  expect link.line(7) == QueueReport { sent: 2, withdrawn: 2, worst_wait: 600, worst_delay: 600 }
+
+  report = link.egress.report()
+  expect (report.guard, report.gated, report.idle) == (32, 400, 1400)
+}
+
+test "a stale command is either withdrawn or dropped, whichever comes first" {
+  (until, withdrawn, dropped) = each((168, 1, 0), (169, 0, 1))
+  var link = link_with([window(200, [7]), window(800, [0])])
+  for _ in 0..3 { link.egress.offer(7, command(), deadline: 500) }
+  log = link.run(until)
+  expect log[..2] == ["7 sends 60 from 0 to 84", "7 sends 60 from 84 to 168"]
+  expect log.size == 2 + dropped and log[2..].all(line => line == "7 drops at 168")
+  expect link.egress.empty(7) == withdrawn
+  expect link.run().is_empty()
+
+  line = link.line(7)
+  expect (line.withdrawn, line.dropped, line.least_margin) == (withdrawn, dropped, 332)
+}
+
+test "a picture that was held back for a withdrawn command starts at once" {
+  var link = link_with([window(100, [0]), window(900, [0, 7])])
+  link.egress.offer(7, command())
+  link.egress.offer(0, frame_of(100))
+  expect link.run(until: 40).is_empty()
+  expect link.egress.empty(7) == 1
+  expect link.run() == ["0 sends 100 from 40 to 164"] and link.egress.report().guard == 40
+}
+
+test "a picture that's due to be cut for a withdrawn command is still cut there" {
+  var link = link_with([window(500, [0]), window(1500, [0, 7])])
+  link.egress.offer(7, command())
+  link.egress.offer(0, frame_of(1000))
+  expect link.run(until: 300).is_empty()
+  expect link.egress.empty(7) == 1
+  expect link.run() == ["0 sends 476 from 0 to 500", "0 sends 524 from 500 to 1048"]
+  expect link.delivered == [frame_of(1000)] and link.egress.report().cuts == 1
+}
+
+test "a command that's on the wire is sent, however long, and those behind it are withdrawn" {
+  var link = open_link()
+  for seed in 0..3 { link.egress.offer(7, frame_of(1000, seed), deadline: 5000) }
+  expect link.run(until: 1).is_empty()
+  expect link.egress.empty(7) == 2
+  expect link.egress.empty(7) == 0
+  link.egress.offer(7, command())
+  expect link.run() == ["7 sends 1000 from 0 to 1024", "7 sends 60 from 1024 to 1108"]
+  expect link.delivered == [frame_of(1000, seed: 0), command()]
+
+  line = link.line(7)
+  expect (line.sent, line.withdrawn, line.least_margin) == (2, 2, 3976)
+}
+
+test "a suspended picture is withdrawn, and gives the receiver's buffer up to the next" {
+  var link = open_link()
+  link.egress.offer(0, frame_of(1000))
+  expect link.run(until: 300).is_empty()
+  link.egress.offer(7, command())
+  link.egress.offer(1, frame_of(200))
+
+  // That's before the command starts, while it's on the wire, and as it ends.
+  until = each(316, 350, 400)
+  log = link.run(until)
+  expect link.egress.empty(0) == 1
+  expect log + link.run()
+    == ["0 sends 292 from 0 to 316", "7 sends 60 from 316 to 400", "1 sends 200 from 400 to 624"]
+  expect link.delivered == [command(), frame_of(200)] and link.receiver.discarded == 1
+  expect link.line(0) == QueueReport { withdrawn: 1, worst_wait: 0, worst_delay: until }
+}
+
+test "another queue's suspended picture still resumes" {
+  var link = link_with([window(500, [0, 1]), window(100, [7])])
+  for queue in [0, 1] { link.egress.offer(queue, frame_of(700, seed: queue)) }
+  expect link.run(until: 550) == ["1 sends 476 from 0 to 500"]
+  expect link.egress.empty(0) == 1
+  expect link.run() == ["1 sends 224 from 600 to 848"]
+  expect link.delivered == [frame_of(700, seed: 1)]
+}
