@@ -46,7 +46,7 @@ pub Refusal is Shown {
 }
 
 // One packet on the wire. It carries `size` bytes of a frame from `queue`, starting `offset` bytes
-// into the frame, and leaves `left` bytes for later pieces.
+// into the frame, and leaves `left` bytes for later pieces, unless the frame is withdrawn.
 pub data Transmission { queue: Queue, start: Tick, offset: Size, size: Size, left: Size }
 
 // Returns the tick at which the wire is free again, after the packet and the gap that follows it.
@@ -77,6 +77,11 @@ pub type Port {
   // for stale commands, so a port without deadlines doesn't pay for that.
   timed: GateSet = 0,
   on_wire: Transmission? = none,
+
+  // Whether that's a piece of a withdrawn picture. The picture's room in its queue may have been
+  // taken since, so its bytes are in `withdrawn_buffer`. It keeps any `suspended` until it ends.
+  is_withdrawn: Bool = false,
+  withdrawn_buffer: List<u8>,
   suspended: Suspended? = none,
   bulk_frame_number: Count = 0,
   serial: Serial = 0,
@@ -121,12 +126,13 @@ pub fn Port.new(take timetable: Timetable, limits: Limits = Limits {}) -> Port {
     timetable,
     max_frame,
     queues: [FrameQueue.new(limits.queue_bytes); queue_count],
+    withdrawn_buffer: List.filled(max_frame, u8(0)),
     packet_buffer: List.filled(max_frame + framing_size, u8(0)),
     dropped_buffer: List.filled(max_frame, u8(0)),
   }
 }
 
-// Whether any frame is waiting, or is only partly sent.
+// Whether any frame is waiting, or is only partly sent. A withdrawn one doesn't count.
 pub fn Port.has_frames(self) -> Bool { @waiting != 0 }
 
 // Returns the bytes of the transmission that `next` last returned, from preamble to checksum.
@@ -188,9 +194,10 @@ pub fn Port.offer(edit self, queue: Queue, frame: [u8], deadline: Int? = none) f
   @queues[queue].push(frame, @now, deadline)
   @waiting |= gate_bit(queue)
   if deadline is not none { @timed |= gate_bit(queue) }
-  if is_first and @timetable.is_express(queue) and @on_wire.take() is some(sending) {
-    @on_wire = @make_way(sending)
-  }
+
+  // A withdrawn picture's piece is already as short as it can be.
+  may_cut = is_first and @timetable.is_express(queue) and not @is_withdrawn
+  if may_cut and @on_wire.take() is some(sending) { @on_wire = @make_way(sending) }
 }
 
 fn Port.refusal(self, queue: Queue, size: Size, deadline: Int?) -> Refusal? {
@@ -212,13 +219,19 @@ fn Port.first_free(self) -> Int {
   claim result == @earliest_free()
 
   sending = @on_wire else return @now
-  if @timetable.is_express(sending.queue) { return sending.end() }
+  @cut_soonest(sending).end()
+}
 
-  gone = @now - sending.start - header_size
-  shortest = earliest_cut(sending.size + sending.left, gone) else return sending.end()
+// Cuts a transmission as soon as is legal. If it can't be cut, it's left as it is.
+fn Port.cut_soonest(self, sending: Transmission) -> Transmission {
+  if @timetable.is_express(sending.queue) { return sending }
+
+  unsent = sending.size + sending.left
+  shortest = earliest_cut(unsent, @now - sending.start - header_size) else return sending
 
   // It may already have been cut, at a byte that has gone.
-  sending.start + min(shortest, sending.size) + overhead
+  size = min(shortest, sending.size)
+  Transmission { ..sending, size, left: unsent - size }
 }
 
 // Moves the clock to the next drop or the end of the next transmission, and returns that. If
@@ -307,6 +320,7 @@ pub fn Port.next(edit self, until: Tick) -> Event? {
   claim Port.pick.calls.size <= 4 and Timetable.gates_at.calls.size <= 9
 
   if @now == until { return none }
+  if @is_withdrawn and @on_wire is some(piece) { return @run_withdrawn(piece, until) }
 
   // Silence never makes a command later, since it ends as soon as one can start.
   if @on_wire is none and @first_stale() is some(drop) {
@@ -347,11 +361,13 @@ pub fn Port.next(edit self, until: Tick) -> Event? {
 }
 
 // Withdraws a queue's frames at the present tick, and returns how many. None of those will come out
-// of the receiver. A frame that's on the wire stays.
+// of the receiver. One that's on the wire is cut as soon as is legal. If it can't be, it's sent as
+// usual, and isn't counted.
 pub fn Port.empty(edit self, queue: Queue) -> Size {
   claim never allocates
 
-  first_stays = @on_wire?.queue == queue
+  piece = @sending_from(queue).map(sending => @cut_soonest(sending))
+  first_stays = piece?.left == 0
   count = @queues[queue].count() - Int(first_stays)
   if count == 0 { return 0 }
 
@@ -362,7 +378,11 @@ pub fn Port.empty(edit self, queue: Queue) -> Size {
     return count
   }
 
-  if @suspended?.queue == queue {
+  if piece is some(last) {
+    @queues[queue].read_first(0, edit @withdrawn_buffer[..last.offset + last.size + last.left])
+    @on_wire = last
+    @is_withdrawn = true
+  } else if @suspended?.queue == queue and not @is_withdrawn {
     @suspended = none
     @bulk_frame_number = next_count(@bulk_frame_number)
   }
@@ -371,6 +391,36 @@ pub fn Port.empty(edit self, queue: Queue) -> Size {
   @waiting &= ~gate_bit(queue)
   @timed &= ~gate_bit(queue)
   count
+}
+
+// Returns the transmission on the wire, if it's of the frame that's first in this queue.
+fn Port.sending_from(self, queue: Queue) -> Transmission? {
+  if @on_wire?.queue == queue and not @is_withdrawn { @on_wire } else { none }
+}
+
+// Does the work of `next` while a withdrawn picture's piece is on the wire. Its checksum says that
+// more follows, so the receiver delivers nothing, and gives the picture up at the next bulk packet.
+fn Port.run_withdrawn(edit self, piece: Transmission, until: Tick) -> Event? {
+  if piece.end() > until {
+    @now = until
+    return none
+  }
+
+  (header, sum_so_far, _) = @bulk_header()
+  body = @withdrawn_buffer[piece.offset..piece.offset + piece.size]
+  check = checksum(crc.crc32(sum_so_far, body), is_last: false)
+  @packet_size = piece.size + framing_size
+  @packet_buffer[header_size..header_size + piece.size].copy_from(body)
+  packet.seal(edit @packet_buffer[..@packet_size], header, check)
+
+  @now = piece.end()
+  @on_wire = none
+  @is_withdrawn = false
+  @suspended = none
+  @serial = next_serial(@serial)
+  @bulk_frame_number = next_count(@bulk_frame_number)
+  @totals.cuts += 1
+  :sent(piece)
 }
 
 // Returns the worst waits and the use of the wire, from tick 0 until now.
@@ -386,7 +436,7 @@ fn Port.queue_report(self, queue: Queue) -> QueueReport {
   oldest = @queues[queue].get(0) else return line
   line.worst_delay = max(line.worst_delay, @now - oldest.offered_at)
 
-  has_started = @on_wire?.queue == queue or @suspended?.queue == queue
+  has_started = not @is_withdrawn and (@on_wire?.queue == queue or @suspended?.queue == queue)
   unstarted = @queues[queue].get(Int(has_started)) else return line
   line.worst_wait = max(line.worst_wait, @now - unstarted.offered_at)
   line

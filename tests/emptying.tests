@@ -1,7 +1,7 @@
 // Emptying a queue withdraws all the frames that it can, and harms no other.
 
-import express { Port, Queue, QueueReport, Receiver, Tick, Timetable, Window }
-import ../helpers { frame_of }
+import express { Limits, Port, Queue, QueueReport, Receiver, Tick, Timetable, Window }
+import ../helpers { express_packet, frame_of, piece_packet }
 
 fn window(ticks: Int, take open: List<Queue>) -> Window { Window { ticks, open } }
 
@@ -10,8 +10,8 @@ fn command() -> List<u8> { frame_of(60) }
 // A port, its receiver, and the frames that have come out of that.
 type Link { egress: Port, receiver: Receiver = Receiver.new(), delivered: List<List<u8>> = [] }
 
-fn link_with(windows: [Window]) -> Link {
-  Link { egress: Port.new(Timetable.new(windows, express: [6, 7])) }
+fn link_with(windows: [Window], limits: Limits = Limits {}) -> Link {
+  Link { egress: Port.new(Timetable.new(windows, express: [6, 7]), limits) }
 }
 
 fn open_link() -> Link { link_with([window(1000, [0, 1, 6, 7])]) }
@@ -160,4 +160,94 @@ test "another queue's suspended picture still resumes" {
   expect link.egress.empty(0) == 1
   expect link.run() == ["1 sends 224 from 600 to 848"]
   expect link.delivered == [frame_of(700, seed: 1)]
+}
+
+test "a picture on the wire is cut as soon as is legal, and doesn't come out" {
+  (size, until, piece) =
+    each((1000, 1, 60), (1000, 68, 60), (1000, 69, 61), (1000, 948, 940), (120, 68, 60))
+  var link = open_link()
+  for _ in 0..2 { link.egress.offer(0, frame_of(size)) }
+  expect link.run(until).is_empty()
+  expect link.egress.empty(0) == 2 and not link.egress.has_frames()
+  link.egress.offer(0, frame_of(200, seed: 2))
+
+  end = piece + 24
+  expect link.run() == ["0 sends {piece} from 0 to {end}", "0 sends 200 from {end} to {end + 224}"]
+  expect link.delivered == [frame_of(200, seed: 2)] and link.egress.report().cuts == 1
+  expect link.line(0).sent == 1 and link.line(0).withdrawn == 2
+}
+
+test "a picture that's too short or too far gone to cut is sent, and isn't counted as withdrawn" {
+  (size, until) = each((119, 1), (120, 69), (1000, 949), (1000, 1023))
+  var link = open_link()
+  for seed in 0..2 { link.egress.offer(0, frame_of(size, seed)) }
+  expect link.run(until).is_empty()
+  expect link.egress.empty(0) == 1
+  expect link.run() == ["0 sends {size} from 0 to {size + 24}"]
+  expect link.delivered == [frame_of(size, seed: 0)]
+  expect link.line(0)
+    == QueueReport { sent: 1, withdrawn: 1, worst_wait: until, worst_delay: size + 24 }
+}
+
+test "a picture whose piece is past cutting is still withdrawn, if that isn't its last" {
+  var link = link_with([window(500, [0]), window(100, [7])])
+  link.egress.offer(0, frame_of(536))
+  expect link.run(until: each(484, 485, 499)).is_empty()
+  expect link.egress.empty(0) == 1
+  expect link.run() == ["0 sends 476 from 0 to 500"]
+  expect link.delivered.is_empty() and link.egress.report().wasted() == 24
+}
+
+test "a resumed picture is withdrawn only while its rest can be cut" {
+  (until, count, piece) = each((772, 1, 164), (773, 0, 224))
+  var link = link_with([window(500, [0]), window(100, [7])])
+  link.egress.offer(0, frame_of(700))
+  expect link.run(until) == ["0 sends 476 from 0 to 500"]
+  expect link.egress.empty(0) == count
+
+  // A second emptying finds only the frame that came since.
+  link.egress.offer(0, frame_of(100))
+  expect link.egress.empty(0) == 1
+  expect link.run() == ["0 sends {piece} from 600 to {624 + piece}"]
+  expect link.delivered == List.filled(1 - count, frame_of(700))
+}
+
+test "a withdrawn piece keeps its bytes when its room is taken, and the last packet stays" {
+  var link = link_with([window(1000, [0, 7])], Limits { queue_bytes: 1000 })
+  link.egress.offer(7, command())
+  link.egress.offer(0, frame_of(1000))
+  expect link.run(until: 384) == ["7 sends 60 from 0 to 84"]
+  expect link.egress.empty(0) == 1
+  link.egress.offer(0, frame_of(1000, seed: 2))
+  expect link.egress.packet() == express_packet(command())
+
+  expect link.run(until: 400) == ["0 sends 292 from 84 to 400"]
+  expect link.egress.packet()
+    == piece_packet(frame_of(1000), 0, 292, number: 0, piece: 0, serial: 0)
+  expect link.run() == ["0 sends 1000 from 400 to 1424"]
+  expect link.delivered == [command(), frame_of(1000, seed: 2)]
+}
+
+test "a frame behind a withdrawn piece is reported as waiting" {
+  var link = open_link()
+  link.egress.offer(0, frame_of(1000))
+  expect link.run(until: 10).is_empty()
+  expect link.egress.empty(0) == 1
+  expect link.run(until: 20).is_empty()
+  expect link.line(0) == QueueReport { withdrawn: 1, worst_wait: 0, worst_delay: 10 }
+
+  link.egress.offer(0, frame_of(100))
+  expect link.run(until: 70).is_empty()
+  expect link.line(0) == QueueReport { withdrawn: 1, worst_wait: 50, worst_delay: 50 }
+}
+
+test "a deadline counts on the end of a withdrawn piece" {
+  var link = open_link()
+  link.egress.offer(0, frame_of(1000))
+  expect link.run(until: 300).is_empty()
+  expect link.egress.empty(0) == 1
+  expect link.run(until: 310).is_empty()
+  expect link.egress.offer(7, command(), deadline: 399) fails :too_late
+  link.egress.offer(7, command(), deadline: 400)
+  expect link.run() == ["0 sends 292 from 0 to 316", "7 sends 60 from 316 to 400"]
 }
