@@ -41,7 +41,7 @@ None.
 - An offer is refused as too late if its first end is after its deadline. That's counted from now if the wire is silent, and else from the end of the present transmission, with a bulk one cut as soon as is legal. A refused offer cuts nothing.
 - A deadline on a bulk queue is refused. Every other reason, even a full queue, comes before that one and before being too late.
 - Whenever the wire is free, before anything is picked, each express queue's oldest command is dropped if its first end from now is after its deadline. Higher queues go first, each until its oldest can stay. A drop takes no ticks, and isn't made at the very tick that the caller runs until.
-- A cut or a silence that was made for a command isn't undone if that command is then dropped or withdrawn. That goes for a cut that's still to come in the present transmission.
+- A cut or a silence that was made for a command isn't undone if that command is then dropped or withdrawn. That goes for a cut that's still to come in the present transmission. Either still counts as holding the picture up, for rule 9.
 - A dropped command counts in both worst times up to its drop, and isn't counted as sent.
 - Emptying a queue withdraws all of its frames, even a suspended one, except one that's on the wire and can't be stopped by a legal cut. That's a command, or a picture whose transmission carries its last byte and is too short or too far gone to cut (rule 2). It's sent as usual, and isn't in the count.
 - A picture that's withdrawn on the wire is cut as soon as is legal, and its room is free at once. `next` still returns that piece when it ends, with a `left` that's never sent. `has_frames` doesn't count it.

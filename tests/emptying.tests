@@ -122,6 +122,15 @@ test "a picture that's due to be cut for a withdrawn command is still cut there"
   expect link.delivered == [frame_of(1000)] and link.egress.report().cuts == 1
 }
 
+test "such a cut can push the picture's end past its gate, as any command's can" {
+  var link = link_with([window(500, [0]), window(524, [0, 7]), window(976, [1])])
+  link.egress.offer(7, command())
+  link.egress.offer(0, frame_of(1000))
+  expect link.run(until: 300).is_empty()
+  expect link.egress.empty(7) == 1
+  expect link.run() == ["0 sends 476 from 0 to 500", "0 sends 524 from 500 to 1048"]
+}
+
 test "a command that's on the wire is sent, however long, and those behind it are withdrawn" {
   var link = open_link()
   for seed in 0..3 { link.egress.offer(7, frame_of(1000, seed), deadline: 5000) }

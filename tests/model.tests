@@ -15,6 +15,9 @@ type Model {
   express: List<Int>,
   queues: List<List<Frame>> = List.filled(8, List<Frame>()),
   on_wire: Transmission? = none,
+
+  // The frame that's on the wire, if it has been withdrawn.
+  withdrawn: Frame? = none,
   bulk_frames: Int = 0,
   bulk_packets: Int = 0,
   report: Report = Report {},
@@ -94,6 +97,33 @@ fn Model.drop_stale(edit self) -> List<(Drop, List<u8>)> {
   drops
 }
 
+// Returns the transmission on the wire as it will end, if the caller does nothing more.
+fn Model.as_planned(self) -> Transmission? {
+  if @on_wire is none { return none }
+  var future = copy self
+  loop {
+    if future.step() is some((sent, _)) { return sent }
+  }
+}
+
+fn Model.empty(edit self, queue: Int) -> Int {
+  // A cut that's due for one of these frames is still made.
+  @on_wire = @as_planned()
+
+  var frames = replace(edit @queues[queue], [])
+  if @withdrawn is none and @on_wire is some(sending) and sending.queue == queue {
+    size = @first_free() - sending.start - 24
+    left = sending.size + sending.left - size
+    @on_wire = Transmission { ..sending, size, left }
+    if left == 0 { @queues[queue].push(frames.remove(0)) } else { @withdrawn = frames[0] }
+  } else if frames.any(frame => frame.sent > 0) {
+    @bulk_frames += 1
+  }
+
+  @report.queues[queue].withdrawn += frames.size
+  frames.size
+}
+
 fn Model.suspended(self) -> Int? {
   @queues.find_where(frames => frames.first() is some(frame) and frame.sent > 0)
 }
@@ -171,7 +201,8 @@ fn Model.count_waits(edit self) {
   for queue, frames in @queues {
     for position, frame in frames {
       age = @report.ticks - frame.offered_at
-      has_started = frame.sent > 0 or (position == 0 and @on_wire?.queue == queue)
+      is_on_wire = position == 0 and @on_wire?.queue == queue and @withdrawn is none
+      has_started = frame.sent > 0 or is_on_wire
       edit line = @report.queues[queue]
       line.worst_delay = max(line.worst_delay, age)
       if not has_started { line.worst_wait = max(line.worst_wait, age) }
@@ -205,6 +236,8 @@ fn Model.step(edit self) -> (Transmission, List<u8>)? {
 }
 
 fn Model.finish(edit self, sent: Transmission) -> List<u8> {
+  if @withdrawn.take() is some(picture) { return @finish_withdrawn(picture, sent) }
+
   is_express = @express.has(sent.queue)
   edit frame = @queues[sent.queue][0]
   bytes = if is_express {
@@ -233,6 +266,15 @@ fn Model.finish(edit self, sent: Transmission) -> List<u8> {
   bytes
 }
 
+fn Model.finish_withdrawn(edit self, frame: Frame, sent: Transmission) -> List<u8> {
+  end = frame.sent + sent.size
+  bytes = piece_packet(frame.bytes, frame.sent, end, @bulk_frames, frame.pieces, @bulk_packets)
+  @bulk_packets += 1
+  @bulk_frames += 1
+  @report.cuts += 1
+  bytes
+}
+
 // Lengths and sizes gather around the limits, where one tick decides what happens.
 const edge_lengths = [1, 2, 16, 83, 84, 85, 142, 143, 144, 168]
 const edge_sizes = [60, 61, 119, 120, 121, 179, 180]
@@ -257,6 +299,13 @@ type Bench {
   model: Model,
   receiver: Receiver = Receiver.new(),
   expected: List<List<Frame>> = List.filled(8, List<Frame>()),
+
+  // The frame that's on the wire, if it has been withdrawn.
+  withdrawn: Frame? = none,
+
+  // The queue of the picture that's partly sent, and how many such pictures have been withdrawn.
+  partly_sent: Int? = none,
+  given_up: Int = 0,
 
   // For each tick up to the end of the last transmission, whether bulk traffic had the wire.
   was_bulk: List<Bool> = [],
@@ -297,6 +346,30 @@ fn Bench.offer(edit self, queue: Int, frame: [u8], deadline: Int? = none) {
   @expected[queue].push(Frame { bytes: frame, offered_at: @egress.now, deadline })
 }
 
+// The frames that the port counts are the newest, and from now on they mustn't come out.
+fn Bench.empty(edit self, queue: Int) {
+  count = @egress.empty(queue)
+  expect count == @model.empty(queue) and @egress.report() == @model.report
+
+  kept = @expected[queue].size - count
+  is_on_wire = @model.on_wire?.queue == queue and @withdrawn is none
+  expect kept <= Int(is_on_wire)
+  if kept == 0 and (is_on_wire or @partly_sent == queue) {
+    if is_on_wire { @withdrawn = @expected[queue][0] }
+    @partly_sent = none
+    @given_up += 1
+  }
+
+  // A picture may already have made way for the oldest command, as if that were to be sent.
+  if kept == 0 and count > 0 and @model.express.has(queue) {
+    size = @expected[queue][0].bytes.size
+    end = @model.first_end(queue, size, @model.first_free())
+    @note_command_time(end - size - 24, end)
+  }
+
+  @expected[queue].truncate(kept)
+}
+
 // It never fits whole. Nor can it start and be cut, unless its rest could be stuck for good.
 fn Bench.expect_never_fits(self, queue: Int, size: Int) {
   var open_for = 0, unprotected_for = 0, can_start = false, can_finish = false
@@ -320,7 +393,13 @@ fn Bench.run_for(edit self, ticks: Int) {
       expect oldest.bytes == command and oldest.deadline == drop.deadline
     }
 
-    (sent, bytes) = @model.step() else continue
+    was_free = @model.on_wire is none
+    ended = @model.step()
+    if was_free and @model.on_wire is some(started) and started.offset == 0 {
+      @was_held_up[started.queue] = false
+    }
+
+    (sent, bytes) = ended else continue
     expect @egress.next(until) == :sent(sent) and @egress.packet() == bytes
     @expect_no_harm(sent, bytes)
   }
@@ -350,13 +429,15 @@ fn Bench.expect_no_opening_taken(self, sent: Transmission) {
 
 // A frame is on the wire only while its own gate is open, unless a command has held it up.
 fn Bench.expect_own_gate_open(edit self, sent: Transmission) {
-  if sent.offset == 0 { @was_held_up[sent.queue] = false }
   for tick in sent.start..sent.end() {
     expect @model.is_open(sent.queue, tick) or @was_held_up[sent.queue]
   }
 
-  if not @model.express.has(sent.queue) { return }
-  for tick in sent.start..sent.end() {
+  if @model.express.has(sent.queue) { @note_command_time(sent.start, sent.end()) }
+}
+
+fn Bench.note_command_time(edit self, from: Int, to: Int) {
+  for tick in from..to {
     for queue in @model.open[tick % @model.open.size] { @was_held_up[queue] = true }
   }
 }
@@ -366,7 +447,8 @@ fn Bench.expect_no_harm(edit self, sent: Transmission, bytes: [u8]) {
   expect bytes.size >= 8 + 64
 
   // It starts after the one before it and after its frame's arrival, and it has just ended.
-  oldest = copy @expected[sent.queue][0]
+  is_withdrawn = @withdrawn is not none
+  oldest = @withdrawn.take() else copy @expected[sent.queue][0]
   expect sent.start >= @was_bulk.size and sent.start >= oldest.offered_at
   expect @egress.now == sent.start + bytes.size + 12
   expect sent.offset + sent.size + sent.left == oldest.bytes.size
@@ -386,7 +468,13 @@ fn Bench.expect_no_harm(edit self, sent: Transmission, bytes: [u8]) {
     expect is_express or not @model.is_protected(tick)
   }
 
-  match @receiver.receive(bytes) {
+  if not is_express {
+    @partly_sent = if sent.left > 0 and not is_withdrawn { sent.queue } else { none }
+  }
+
+  arrival = @receiver.receive(bytes)
+  if is_withdrawn { expect arrival is :partial }
+  match arrival {
     :express(frame) => expect frame == @expected[sent.queue].remove(0).bytes
     :bulk => expect @receiver.bulk_frame() == @expected[sent.queue].remove(0).bytes
     :partial => expect sent.left >= 60
@@ -399,6 +487,7 @@ fn drop_count(report: Report) -> Int { report.queues.sum(line => line.dropped) }
 // Runs until every frame has come out or been dropped. Something is sent or dropped in every two
 // cycles, or the port is stuck.
 fn Bench.drain(edit self) {
+  while @withdrawn is not none { @run_for(1) }
   while @egress.has_frames() {
     before = @egress.report()
     @run_for(2 * @model.open.size + 524)
@@ -406,7 +495,8 @@ fn Bench.drain(edit self) {
     expect after.useful() > before.useful() or drop_count(after) > drop_count(before)
   }
 
-  expect @expected.all(frames => frames.is_empty()) and @receiver.discarded == 0
+  expect @expected.all(frames => frames.is_empty())
+  expect @receiver.discarded + Int(@receiver.is_stitching()) == @given_up
 }
 
 test "the port agrees with a plain one, and every frame that it accepts comes out" (seed: u64) {
@@ -504,6 +594,30 @@ test "it also agrees where commands have deadlines, and each is sent in time or 
     size = edge_or_any(edit rng, edge_sizes, if queue < 6 { 500 } else { 130 })
     bench.offer(queue, frame_of(size, seed: number), bench.any_deadline(edit rng, queue, size))
     bench.run_for(edge_or_any(edit rng, [0, 0, 1, 8, 68, 84], 300))
+  }
+
+  bench.drain()
+}
+
+test "it also agrees where queues are emptied, and just the other frames come out" (seed: u64) {
+  set_time_limit(120s)
+  var rng = random.new(seed), windows = List<Window>()
+  for _ in 0..rng.between(1, 6) {
+    ticks = edge_or_any(edit rng, edge_lengths, 500)
+    windows.push(Window { ticks, open: some_of(edit rng, [0, 1, 6, 7], 0.65) })
+  }
+
+  var bench = Bench.new(windows, express_queues: [6, 7])
+  for number in 0..80 {
+    queue = [0, 1, 6, 7][rng.below(4)]
+    if rng.chance(0.3) {
+      bench.empty(if rng.chance(0.4) { bench.model.on_wire?.queue else queue } else { queue })
+    } else {
+      size = edge_or_any(edit rng, edge_sizes, if queue < 6 { 500 } else { 130 })
+      bench.offer(queue, frame_of(size, seed: number), bench.any_deadline(edit rng, queue, size))
+    }
+
+    bench.run_for(edge_or_any(edit rng, [0, 0, 1, 8, 68, 69, 84], 200))
   }
 
   bench.drain()
