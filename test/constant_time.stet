@@ -1,6 +1,6 @@
-// Fails if a transmission or a drop takes much longer with a long timetable or long queues than
-// with short ones. Each long case is thousands of times as long, so a walk over it can't hide in
-// the noise.
+// Fails if a transmission, a drop or an emptying takes much longer with a long timetable or long
+// queues than with short ones. Each long case is thousands of times as long, so a walk over it
+// can't hide in the noise.
 
 import express { Limits, Port, Queue, Timetable, Window, last_tick }
 
@@ -106,6 +106,34 @@ fn nanoseconds_to_drop(stale: Size, window_count: Size) -> Int {
   best
 }
 
+// Every queue holds `depth` frames, and the first of queue 7's is on the wire. That one is
+// withdrawn too, unless it's a command.
+fn nanoseconds_to_empty(depth: Size, express_queues: [Queue]) -> Int {
+  timetable =
+    Timetable.new([Window { ticks: 1000, open: [0, 1, 2, 3, 4, 5, 6, 7] }], express_queues)
+  frame = List.filled(120, u8(0))
+  var egress = Port.new(timetable, Limits { queue_bytes: depth * frame.size })
+
+  var best = Int.max_value()
+  for _ in 0..20 {
+    for i in 0..8 * depth { egress.offer(i % 8, frame) }
+    _ = egress.next(egress.now + 1)
+
+    var withdrawn = 0
+    started = Clock.monotonic()
+    for queue in 0..8 { withdrawn += egress.empty(queue) }
+    best = min(best, ((Clock.monotonic() - started).micros() + 1) * 1000 / 8)
+
+    if withdrawn != 8 * depth - Int(express_queues.has(7)) {
+      panic("only a command on the wire stays")
+    }
+
+    _ = egress.next(last_tick)
+  }
+
+  best
+}
+
 fn keeps_pace(name: Str, load_of: fn(Size) -> Load) -> Bool {
   stays_fast(name, count => nanoseconds_each(load_of(count)))
 }
@@ -131,6 +159,8 @@ fn main() -> u8 {
       "windows that a stale command would pass up",
       count => nanoseconds_to_drop(8, count),
     ),
+    stays_fast("frames withdrawn with a picture", count => nanoseconds_to_empty(count, [])),
+    stays_fast("frames withdrawn behind a command", count => nanoseconds_to_empty(count, [6, 7])),
   ]
 
   if verdicts.has(false) { 1 } else { 0 }
