@@ -13,7 +13,7 @@ pub type Cable {
   far_end: Receiver,
 
   // Whether the cable has lost a piece of the bulk frame that's partly sent.
-  has_lost_piece: Bool = false,
+  has_lost_piece: ProofOnly<Bool> = proof_only(false),
 
   // How many bulk packets it has lost since one last got through. The law stops where the serial
   // numbers would come round again.
@@ -68,8 +68,9 @@ pub fn Cable.next(edit self, until: Tick, is_lost: Bool) -> Crossing? {
 
   spec before = @egress
   :sent(sent) = try @egress.next(until) else return none
-  spec frame = before.first_frame(sent.queue)
-  prove frame.size <= @far_end.max_frame()
+  spec frame = before.current_frame(sent.queue)
+  spec is_withdrawn = before.withdrawn_piece() is not none
+  prove is_withdrawn or frame.size <= @far_end.max_frame()
   prove frame[..sent.offset] + frame[sent.offset..sent.offset + sent.size]
     == frame[..sent.offset + sent.size]
   if @egress.timetable.is_express(sent.queue) {
@@ -86,7 +87,7 @@ pub fn Cable.next(edit self, until: Tick, is_lost: Bool) -> Crossing? {
     sent.offset > 0 and @far_end.kept_for(before.next_bulk_header()) is none
   }
 
-  @has_lost_piece = sent.left > 0 and (is_lost or @has_lost_piece)
+  @has_lost_piece = proof_only(sent.left > 0 and not is_withdrawn and (is_lost or @has_lost_piece))
   if is_lost {
     @lost_in_a_row += 1
     return Crossing { sent, delivered: none }

@@ -103,21 +103,29 @@ pub type Port {
   }
   claim if @suspended is some(frame) {
     not @timetable.is_express(frame.queue)
-      and @queued(frame.queue).size > 0
-      and frame.sent + frame.left == @first_frame(frame.queue).size
-      and frame.sum == crc.crc32_of(0, @first_frame(frame.queue)[..frame.sent])
+      and (@is_withdrawn or @queued(frame.queue).size > 0)
+      and frame.sent + frame.left == @current_frame(frame.queue).size
+      and frame.sum == crc.crc32_of(0, @current_frame(frame.queue)[..frame.sent])
   }
   claim if @on_wire is some(sending) {
     @may_send(sending)
       and @gives_way(sending)
       and sending.start < @now < sending.end()
-      and is_on_time(sending, @queued(sending.queue)[0])
+      and (@is_withdrawn or is_on_time(sending, @queued(sending.queue)[0]))
+  }
+  // A withdrawn frame's last byte never goes, and no legal cut could free the wire any sooner.
+  claim if @is_withdrawn {
+    @on_wire is some(piece)
+      and not @timetable.is_express(piece.queue)
+      and piece.left > 0
+      and piece.end() == @earliest_free()
   }
 
 // Makes a port whose clock is at tick 0. It never allocates after this.
 pub fn Port.new(take timetable: Timetable, limits: Limits = Limits {}) -> Port {
   claim identical(result.timetable, old timetable)
   claim every queue: Queue { result.queued(queue).size == 0 }
+  claim result.withdrawn_piece() is none
   claim result.free_since() == 0 and result.next_bulk_header() == :first(0, 0)
 
   max_frame = min(limits.max_frame, limits.queue_bytes)
@@ -152,7 +160,7 @@ pub fn Port.offer(edit self, queue: Queue, frame: [u8], deadline: Int? = none) f
     == (old self).queued(queue)
       + if succeeds { [Queued { bytes: frame, offered_at: @now, deadline }] } else { [] }
   claim every other: Queue { other == queue or @queued(other) == (old self).queued(other) }
-  claim @has_same_bulk_progress(old self)
+  claim @has_same_bulk_progress(old self) and @has_same_withdrawn(old self)
 
   // All that it can do to a transmission is cut it, and never behind the byte that's on the wire.
   claim @now == old @now and @free_since() == (old self).free_since()
@@ -257,17 +265,20 @@ pub fn Port.next(edit self, until: Tick) -> Event? {
     none => @now == until and @free_since() >= (old self).free_since()
   }
 
-  // A transmission is the next part of its queue's oldest frame, and a drop is all of one. Nothing
+  // A transmission is the next part of its queue's current frame, and a drop is all of one. Nothing
   // else leaves a queue.
   claim match result {
     some(:sent(sent)) => (old self).may_send(sent) and @has_sent(old self, sent)
     some(:dropped(drop)) => @has_dropped(old self, drop)
-    none => @has_same_frames(old self)
+    none => @has_same_frames(old self) and @has_same_withdrawn(old self)
   }
 
   // No command ends late. One is dropped just when the wire is free and it can't make its deadline,
   // and those in higher queues go first.
-  claim if result is some(:sent(sent)) { is_on_time(sent, (old self).queued(sent.queue)[0]) }
+  claim if result is some(:sent(sent)) and not old @is_withdrawn {
+    is_on_time(sent, (old self).queued(sent.queue)[0])
+  }
+
   claim if result is some(:dropped(drop)) { (old self).is_stale(drop.queue, @now) }
   claim every queue: Queue {
     if old @on_wire is none and old @now < until and (old self).is_stale(queue, old @now) {
@@ -365,6 +376,41 @@ pub fn Port.next(edit self, until: Tick) -> Event? {
 // usual, and isn't counted.
 pub fn Port.empty(edit self, queue: Queue) -> Size {
   claim never allocates
+  claim identical(@timetable, old @timetable)
+  claim @now == old @now and @free_since() == (old self).free_since()
+  claim @packet() == (old self).packet() and @dropped_command() == (old self).dropped_command()
+
+  // Every frame that can be stopped is withdrawn and counted. No other frame is touched.
+  claim @queued(queue) == (old self).queued(queue)[..Int((old self).must_finish(queue))]
+  claim result == (old self).queued(queue).size - @queued(queue).size
+  claim every other: Queue { other == queue or @queued(other) == (old self).queued(other) }
+  claim if result == 0 { identical(self, old self) }
+
+  // A transmission changes only if its frame is withdrawn, and then it ends as soon as it can.
+  claim if (old self).sending_from(queue) is not none and @queued(queue).size == 0 {
+    @withdrawn_piece() is some(piece)
+      and piece.queue == queue
+      and piece.end() == (old self).earliest_free()
+      and @current_frame(queue) == (old self).first_frame(queue)
+  } else {
+    @on_wire == old @on_wire and @has_same_withdrawn(old self)
+  }
+
+  // Only this queue's suspended frame is given up. The serial numbers run on past it.
+  claim if (old self).is_between_pieces(queue) {
+    @next_bulk_header() == :first(old @serial, (old @bulk_frame_number + 1) % 4)
+  } else {
+    @has_same_bulk_progress(old self)
+  }
+
+  // It puts no picture off its course, and makes no command late.
+  claim every other: Queue {
+    if (old self).is_on_course(other) { @is_on_course(other) }
+  }
+
+  claim every other: Queue {
+    if (old self).is_in_time(other) { @is_in_time(other) }
+  }
 
   piece = @sending_from(queue).map(sending => @cut_soonest(sending))
   first_stays = piece?.left == 0
@@ -401,6 +447,17 @@ fn Port.sending_from(self, queue: Queue) -> Transmission? {
 // Does the work of `next` while a withdrawn picture's piece is on the wire. Its checksum says that
 // more follows, so the receiver delivers nothing, and gives the picture up at the next bulk packet.
 fn Port.run_withdrawn(edit self, piece: Transmission, until: Tick) -> Event? {
+  proved require @withdrawn_piece() == piece and until > @now
+  claim if piece.end() > until {
+    result is none and identical(self, Port { ..old self, now: until })
+  } else {
+    result == :sent(piece)
+      and identical(@timetable, old @timetable)
+      and @now == piece.end()
+      and @on_wire is none
+      and @has_sent(old self, piece)
+  }
+
   if piece.end() > until {
     @now = until
     return none
@@ -635,6 +692,7 @@ fn Port.awaited_gates(self) -> GateSet {
 // Chooses what to send now: an express frame, or else the suspended one, or else a new bulk frame.
 // Higher queues go before lower ones.
 fn Port.pick(self, gates: Gates) -> Transmission? {
+  proved require not @is_withdrawn
   proved require @timetable.agrees_with(gates, @now)
     and @timetable.gave(gates)
     and gates.tick == @now
@@ -740,7 +798,7 @@ fn Port.ready_express(self, gates: Gates) -> Queue? {
 // Shortens a bulk transmission, so that the wire is free at the first tick at which a waiting
 // express frame could start after a legal cut. If it's over by then anyway, it's left as it is.
 fn Port.make_way(self, sending: Transmission) -> Transmission {
-  proved require @may_send(sending) and sending.start < @now
+  proved require not @is_withdrawn and @may_send(sending) and sending.start < @now
   claim @may_send(result) and result.start == sending.start and result.queue == sending.queue
   claim result == sending or (result.size < sending.size and result.start + 8 + result.size >= @now)
   claim result.size + result.left == sending.size + sending.left
@@ -841,7 +899,7 @@ fn Port.bulk_header(self) -> (Header, u32, Count) {
 
 // Returns the CRC-32 of the frame up to the end of this packet.
 fn Port.build_packet(edit self, sent: Transmission, header: Header, sum_so_far: u32) -> u32 {
-  proved require @may_send(sent)
+  proved require not @is_withdrawn and @may_send(sent)
   proved require sum_so_far == crc.crc32_of(0, @first_frame(sent.queue)[..sent.offset])
   claim identical(self, Port {
     ..old self,

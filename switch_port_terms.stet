@@ -10,13 +10,27 @@ internal spec fn Port.first_frame(self, queue: Queue) -> [u8] {
   if @queued(queue).size > 0 { @queued(queue)[0].bytes } else { [] }
 }
 
+internal spec fn Port.withdrawn_piece(self) -> Transmission? {
+  if @is_withdrawn { @on_wire } else { none }
+}
+
+// The frame that a queue's next transmission is part of. That's its oldest, unless a picture that
+// was withdrawn from it is still on the wire.
+internal spec fn Port.current_frame(self, queue: Queue) -> [u8] {
+  if @withdrawn_piece() is some(piece) and piece.queue == queue {
+    @withdrawn_buffer[..min(piece.offset + piece.size + piece.left, @withdrawn_buffer.size)]
+  } else {
+    @first_frame(queue)
+  }
+}
+
 // The earliest tick at which the next transmission to be returned may have started.
 internal spec fn Port.free_since(self) -> Int { @on_wire?.start else @now }
 
 // The bytes of the suspended frame that have gone, if there is one.
 internal spec fn Port.bulk_sent(self) -> [u8] {
   frame = @suspended else return []
-  bytes = @first_frame(frame.queue)
+  bytes = @current_frame(frame.queue)
   bytes[..min(frame.sent, bytes.size)]
 }
 
@@ -31,17 +45,30 @@ spec fn Port.has_same_bulk_progress(self, before: Port) -> Bool {
     and @next_bulk_header() == before.next_bulk_header()
 }
 
+spec fn Port.has_same_withdrawn(self, before: Port) -> Bool {
+  @withdrawn_piece() == before.withdrawn_piece()
+    and if @is_withdrawn { @withdrawn_buffer == before.withdrawn_buffer }
+}
+
+// The queue has a suspended frame, none of which is on the wire.
+internal spec fn Port.is_between_pieces(self, queue: Queue) -> Bool {
+  @suspended?.queue == queue and @on_wire?.queue != queue
+}
+
 spec fn Port.has_same_frames(self, before: Port) -> Bool {
   @has_same_bulk_progress(before) and every queue: Queue { @queued(queue) == before.queued(queue) }
 }
 
-// `sent` takes up its queue's oldest frame where the last piece left off, and its three sizes add
+// `sent` takes up its queue's current frame where the last piece left off, and its three sizes add
 // up to that frame. No other bulk frame goes while one is suspended.
 spec fn Port.may_send(self, sent: Transmission) -> Bool {
   is_allowed(sent, @timetable)
-    and @queued(sent.queue).size > 0
-    and @queued(sent.queue)[0].offered_at <= sent.start
-    and sent.offset + sent.size + sent.left == @first_frame(sent.queue).size
+    and (if @is_withdrawn {
+      @on_wire == sent
+    } else {
+      @queued(sent.queue).size > 0 and @queued(sent.queue)[0].offered_at <= sent.start
+    })
+    and sent.offset + sent.size + sent.left == @current_frame(sent.queue).size
     and if @suspended is some(frame) and not @timetable.is_express(sent.queue) {
       sent.queue == frame.queue and sent.offset == frame.sent
     } else {
@@ -269,6 +296,14 @@ spec fn earliest_end(sending: Transmission, now: Int, timetable: Timetable) -> I
   sending.start + 24 + if can_cut { cut } else { sending.size }
 }
 
+// The queue's oldest frame is on the wire up to its last byte, and no legal cut can stop it.
+spec fn Port.must_finish(self, queue: Queue) -> Bool {
+  @on_wire is some(sending)
+    and sending.queue == queue
+    and sending.left == 0
+    and @earliest_free() == sending.end()
+}
+
 // It's a bulk queue, and none of its windows opens the gate of a command that's waiting.
 spec fn Port.is_unrivaled(self, queue: Queue) -> Bool {
   not @timetable.is_express(queue) and every other: Queue {
@@ -279,7 +314,11 @@ spec fn Port.is_unrivaled(self, queue: Queue) -> Bool {
 // If the queue has started a frame, that's still sure to end within its turn.
 spec fn Port.is_on_course(self, queue: Queue) -> Bool {
   if @on_wire is some(sending) and sending.queue == queue {
-    keeps_to_turn(sending, @timetable)
+    if @is_withdrawn {
+      @timetable.stays_open(queue, sending.start, sending.end())
+    } else {
+      keeps_to_turn(sending, @timetable)
+    }
   } else {
     @rest_fits(queue, @free_since())
   }
@@ -379,7 +418,7 @@ proof fn rest_fits_after_command(egress: Port, queue: Queue, sent: Transmission)
 
 // How the port differs from `before`, once `sent` has gone. A frame leaves with its last byte.
 spec fn Port.has_sent(self, before: Port, sent: Transmission) -> Bool {
-  frame = before.first_frame(sent.queue)
+  frame = before.current_frame(sent.queue)
   header = before.next_bulk_header()
 
   (every queue: Queue {
@@ -387,7 +426,7 @@ spec fn Port.has_sent(self, before: Port, sent: Transmission) -> Bool {
   })
     and if @timetable.is_express(sent.queue) {
       carries(@packet(), :express, frame, sent) and @has_same_bulk_progress(before)
-    } else if sent.left > 0 {
+    } else if sent.left > 0 and not before.is_withdrawn {
       carries(@packet(), header, frame, sent)
         and @suspended?.queue == sent.queue
         and @bulk_sent() == frame[..sent.offset + sent.size]
