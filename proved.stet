@@ -49,6 +49,16 @@ pub fn Cable.offer(edit self, queue: Queue, frame: [u8], deadline: Int? = none) 
   @egress.offer(queue, frame, deadline)
 }
 
+// Emptying loses no piece, so by the law below every other frame still comes out.
+pub fn Cable.empty(edit self, queue: Queue) -> Size {
+  claim if @has_lost_piece { old @has_lost_piece }
+
+  spec gives_up = @egress.is_between_pieces(queue)
+  count = @egress.empty(queue)
+  @has_lost_piece = proof_only(@has_lost_piece and not gives_up)
+  count
+}
+
 // A transmission, and the frame that the receiver then delivered.
 pub data Crossing { sent: Transmission, delivered: List<u8>? }
 
@@ -64,6 +74,16 @@ pub fn Cable.next(edit self, until: Tick, is_lost: Bool) -> Crossing? {
     } else {
       crossing.delivered is none
     }
+  }
+
+  claim if @has_lost_piece { is_lost or old @has_lost_piece }
+
+  // A frame comes out only as it leaves its queue, so one that was withdrawn never does.
+  claim if result is some(crossing) and crossing.delivered is some(frame) {
+    queued = (old @egress).queued(crossing.sent.queue)
+    queued.size > 0
+      and frame == queued[0].bytes
+      and @egress.queued(crossing.sent.queue) == queued[1..]
   }
 
   spec before = @egress
@@ -106,7 +126,8 @@ fn delivery(edit far_end: Receiver, bytes: [u8]) -> List<u8>? {
 }
 
 // A picture to offer, and a tick to run until. One that's empty is refused, and so offers nothing.
-pub data Step { queue: Queue, picture: List<u8>, until: Tick }
+// Any queue may be emptied in between.
+pub data Step { queue: Queue, picture: List<u8>, until: Tick, emptied: Queue? = none }
 
 // A command that's given the promised time, and meets no other, is never refused as too late or
 // dropped, whatever pictures came before it or come after. Returns false if it is.
@@ -126,6 +147,7 @@ pub fn keeps_its_promise(edit egress: Port, queue: Queue, command: [u8], steps: 
       egress.offer(step.queue, step.picture) catch _ {}
     }
 
+    if step.emptied is some(other) { _ = egress.empty(other) }
     if egress.next(max(step.until, egress.now)) is some(:dropped(_)) { return false }
   }
 

@@ -41,6 +41,20 @@ test "a cable delivers the frames that lose no piece" {
   expect frames == [frame_of(60), frame_of(600, seed: 1)]
 }
 
+test "a cable delivers the frame after a withdrawn one, even if pieces of that were lost" {
+  windows = [Window { ticks: 224, open: [0] }, Window { ticks: 84, open: [7] }]
+  var cable = Cable.new(Timetable.new(windows, express: [7]), Limits {})
+  cable.offer(0, frame_of(600))
+  expect (try cable.next(400, is_lost: each(true, false))).delivered is none
+  expect cable.next(400, is_lost: false) is none
+  expect cable.empty(0) == 1
+
+  cable.offer(0, frame_of(200, seed: 2))
+  expect (try cable.next(10_000, is_lost: each(true, false))).delivered is none
+  expect (try cable.next(10_000, is_lost: false)).sent.size == 92
+  expect (try cable.next(10_000, is_lost: false)).delivered == frame_of(200, seed: 2)
+}
+
 test "a command with the promised time is sent amid pictures" {
   var egress = Port.new(Timetable.new([Window { ticks: 1000, open: [0, 7] }], express: [7]))
   egress.offer(0, frame_of(119))
