@@ -90,7 +90,11 @@ pub type Port {
   dropped_buffer: List<u8>,
   dropped_size: Size = 0,
   totals: Report = Report {},
+
+  // The queue of each frame that was ever accepted. Only proofs can see it.
+  accepted: ProofOnly<List<Queue>> = proof_only([]),
 }
+  claim every queue: Queue { @counts_each_once(queue, @totals.queues[queue]) }
   claim @packet_size <= @packet_buffer.size and @dropped_size <= @dropped_buffer.size
   claim every queue: Queue { has_gate(@waiting, queue) == (@queued(queue).size > 0) }
   claim every queue: Queue {
@@ -160,6 +164,7 @@ pub fn Port.offer(edit self, queue: Queue, frame: [u8], deadline: Int? = none) f
     == (old self).queued(queue)
       + if succeeds { [Queued { bytes: frame, offered_at: @now, deadline }] } else { [] }
   claim every other: Queue { other == queue or @queued(other) == (old self).queued(other) }
+  claim @accepted == old @accepted + if succeeds { [queue] } else { [] }
   claim @has_same_bulk_progress(old self) and @has_same_withdrawn(old self)
 
   // All that it can do to a transmission is cut it, and never behind the byte that's on the wire.
@@ -200,6 +205,7 @@ pub fn Port.offer(edit self, queue: Queue, frame: [u8], deadline: Int? = none) f
 
   is_first = @queues[queue].is_empty()
   @queues[queue].push(frame, @now, deadline)
+  @accepted = proof_only(@accepted + [queue])
   @waiting |= gate_bit(queue)
   if deadline is not none { @timed |= gate_bit(queue) }
 
@@ -249,7 +255,7 @@ pub fn Port.next(edit self, until: Tick) -> Event? {
   require until >= @now
   claim never allocates
   claim terminates
-  claim identical(@timetable, old @timetable)
+  claim identical(@timetable, old @timetable) and @accepted == old @accepted
 
   // Time only moves forward, and the wire carries one transmission at a time.
   claim old @now <= @now <= until
@@ -376,13 +382,14 @@ pub fn Port.next(edit self, until: Tick) -> Event? {
 // usual, and isn't counted.
 pub fn Port.empty(edit self, queue: Queue) -> Size {
   claim never allocates
-  claim identical(@timetable, old @timetable)
+  claim identical(@timetable, old @timetable) and @accepted == old @accepted
   claim @now == old @now and @free_since() == (old self).free_since()
   claim @packet() == (old self).packet() and @dropped_command() == (old self).dropped_command()
 
   // Every frame that can be stopped is withdrawn and counted. No other frame is touched.
   claim @queued(queue) == (old self).queued(queue)[..Int((old self).must_finish(queue))]
   claim result == (old self).queued(queue).size - @queued(queue).size
+  claim @totals.queues[queue].withdrawn == (old @totals).queues[queue].withdrawn + result
   claim every other: Queue { other == queue or @queued(other) == (old self).queued(other) }
   claim if result == 0 { identical(self, old self) }
 
@@ -482,6 +489,8 @@ fn Port.run_withdrawn(edit self, piece: Transmission, until: Tick) -> Event? {
 
 // Returns the worst waits and the use of the wire, from tick 0 until now.
 pub fn Port.report(self) -> Report {
+  claim every queue: Queue { @counts_each_once(queue, result.queues[queue]) }
+
   var totals = Report { ..@totals, ticks: @now }
   for queue in 0..queue_count { totals.queues[queue] = @queue_report(queue) }
   totals
@@ -533,12 +542,11 @@ fn Port.discard(edit self, queue: Queue) {
 
   command = @queues[queue].first()
   edit line = @totals.queues[queue]
-  line.dropped += 1
   line.worst_wait = max(line.worst_wait, @now - command.offered_at)
 
   @dropped_size = command.size
   @queues[queue].read_first(0, edit @dropped_buffer[..command.size])
-  @remove_first(queue)
+  @remove_first(queue, was_sent: false)
 }
 
 // Counts a frame's wait as over, and returns its transmission.
@@ -870,19 +878,17 @@ fn Port.finish(edit self, sent: Transmission) {
     }
   }
 
-  if is_last {
-    @totals.queues[sent.queue].count_sent(@now, @queues[sent.queue].first().deadline)
-    @remove_first(sent.queue)
-  } else {
-    @totals.cuts += 1
-  }
+  if is_last { @remove_first(sent.queue, was_sent: true) } else { @totals.cuts += 1 }
 }
 
-fn Port.remove_first(edit self, queue: Queue) {
+// Counts a queue's oldest frame as sent or dropped, and takes it out.
+fn Port.remove_first(edit self, queue: Queue, was_sent: Bool) {
   proved require @on_wire is none and @suspended?.queue != queue
 
+  frame = @queues[queue].first()
   edit line = @totals.queues[queue]
-  line.worst_delay = max(line.worst_delay, @now - @queues[queue].first().offered_at)
+  if was_sent { line.count_sent(@now, frame.deadline) } else { line.dropped += 1 }
+  line.worst_delay = max(line.worst_delay, @now - frame.offered_at)
 
   @queues[queue].remove_first()
   if @queues[queue].is_empty() {

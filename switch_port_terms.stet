@@ -24,6 +24,12 @@ internal spec fn Port.current_frame(self, queue: Queue) -> [u8] {
   }
 }
 
+// A queue's counts, and the frames that it still holds, add up to those that it has accepted.
+spec fn Port.counts_each_once(self, queue: Queue, line: QueueReport) -> Bool {
+  line.sent + line.dropped + line.withdrawn + @queued(queue).size
+    == @accepted.count(other => other == queue)
+}
+
 // The earliest tick at which the next transmission to be returned may have started.
 internal spec fn Port.free_since(self) -> Int { @on_wire?.start else @now }
 
