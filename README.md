@@ -1,5 +1,5 @@
 # express
-A switch port, as a Stet package, for a cable that carries both urgent commands and bulky pictures. It opens and closes eight queues on a repeating timetable, and cuts a bulk frame partway to let an express frame through. A command may have a deadline, and is then never sent late. A simulated receiver stitches the pieces together in one buffer, and the port reports its worst waits and wasted wire time.
+A switch port, as a Stet package, for a cable that carries both urgent commands and bulky pictures. It opens and closes eight queues on a repeating timetable, and cuts a bulk frame partway to let an express frame through. A command may have a deadline, and is then never sent late. A queue can be emptied when its camera or controller restarts. A simulated receiver stitches the pieces together in one buffer, and the port reports its worst waits and wasted wire time.
 
 It's modeled on Ethernet's timed gates (IEEE 802.1Qbv) and frame preemption (802.3br). It isn't compatible with real hardware: it has no link handshake, and its bulk packets have a serial number and a slightly different checksum, since the standard's can hide a lost piece or a damaged header.
 
@@ -52,6 +52,7 @@ the command waited 16, and 248 were wasted
 | `Port.new(timetable, limits)` | Makes a port. `Limits` sets the largest frame (1,518 bytes by default) and each queue's memory (64 KiB). |
 | `offer(queue, frame, deadline)` | Queues a frame at the present tick. It fails if the frame is under 60 bytes, is too long, might never get through its gate, or finds its queue full. After those, it fails if it's a bulk frame with a deadline, or a command that's too late for its own. The deadline may be left out. |
 | `next(until)` | Runs the wire until a transmission ends or a command is dropped, and returns `:sent(transmission)` or `:dropped(drop)`. If there's neither by `until`, it stops there and returns none. Time can't go backward. |
+| `empty(queue)` | Withdraws all the frames that it can from a queue, at the present tick, and returns how many. It never fails. |
 | `packet()` | Returns the last transmission's bytes. |
 | `dropped_command()` | Returns the last dropped command's bytes. |
 | `report()` | Returns each queue's counts, worst waits and least margin, and how the wire's time was spent. |
@@ -107,6 +108,36 @@ A command whose deadline is at least the *promised time* after its offer is neve
 - **Deadlines never change the order of sending.** A command behind another is only judged once it's the oldest in its queue and the wire is free. So its drop may be reported after its deadline has passed.
 - **The promise is for a command that meets no other,** in its own queue or any other. One that's accepted can still be dropped if it does.
 
+### Emptying a queue
+After a camera or a controller restarts, its old frames are useless. `empty` *withdraws* them, so that they never come out of the receiver, and frees their room at once. Other queues keep their frames, and the receiver stays in use. This has the first example's `run`:
+
+```stet
+import airport/express { Port, Receiver, Timetable, Window }
+
+fn main() {
+  var egress = Port.new(Timetable.new([Window { ticks: 1000, open: [0, 7] }], express: [7]))
+  var receiver = Receiver.new()
+
+  for _ in 0..3 { egress.offer(0, List.filled(1500, u8(0xaa))) }
+  run(edit egress, edit receiver, until: 300)
+
+  // The camera restarts while its first picture is on the wire.
+  withdrawn = egress.empty(0)
+  Console.print("{withdrawn} pictures were withdrawn")
+  egress.offer(0, List.filled(200, u8(0xbb)))
+  run(edit egress, edit receiver, until: 3000)
+}
+```
+```text
+3 pictures were withdrawn
+0 to 316: a piece of 292 bytes
+316 to 540: a picture of 200 bytes
+```
+
+A picture that's on the wire is cut as soon as is legal. `next` still returns that piece, and the receiver discards it when the next picture starts. The report counts withdrawn frames in each queue's `withdrawn`, and never as drops, even if their deadlines have passed. There are two limits:
+- **A frame that's on the wire and can't be stopped still comes out.** That's any command, or a picture on its last piece that's too short or too far gone to cut. It counts as sent, and not as withdrawn. So one old command can still arrive after its queue is emptied.
+- **A cut that's already due for a withdrawn command is still made.** Like any command's cut, it can push the picture's end into another queue's window.
+
 ### Giving each camera its own window
 A bulk queue's *turn* is an unbroken run of windows that each open its gate or are protected. A frame that would have to be cut for a protected window starts only if it's sure to end within its turn. Otherwise it waits for a turn with enough room, and if there's none, `offer` refuses it as `never_fits`. A queue whose gate is open in every unprotected window has a turn that never ends.
 
@@ -135,35 +166,39 @@ That search takes two hops past any number of equally short openings. If every o
 
 With a million commands stale together, a drop took about 50 ns. `promised_time` took under a second for a million windows, whether the bulk ones had 200 ticks or 200 million, so ask once and keep the answer.
 
+Emptying a queue of a million frames took about a microsecond. It copies at most one frame, which is a picture that it withdraws from the wire.
+
 ## What's proved
 These hold for every timetable, and any order of calls. They're about the calls that return.
 
 - **Protected windows.** No bulk transmission overlaps one, even with the gap that follows it. A frame's first transmission is wholly inside its own gate's opening, and an express frame is never cut.
 - **A camera's own window.** No piece of a bulk frame is on the wire while its own gate is closed, unless a command that shares a window with it is queued at some time between the frame's start and its end. Commands that go only in protected windows, or in other queues' windows, make no difference.
 - **Cuts.** Every transmission carries at least 60 bytes of its frame, and a cut leaves at least 60 more. Its `offset`, `size` and `left` add up to the frame.
-- **Packets.** Each of the port's packets holds the next bytes of its queue's oldest frame, with the right numbers and checksum. A frame leaves its queue with its last byte, or as a drop that `next` returns, and in no other way. So none is repeated, reordered, lost unreported, or both sent and dropped.
+- **Packets.** Each of the port's packets holds the next bytes of its queue's oldest frame, or of the picture that was withdrawn while the packet was on the wire, with the right numbers and checksum. A frame leaves its queue with its last byte, as a drop that `next` returns, or in the count that `empty` returns, and in no other way. So none is repeated, reordered, lost unreported, or both sent and dropped.
+- **Emptying.** It takes no ticks, and withdraws all of a queue's frames, but for one on the wire that no legal cut can stop. If it returns 0, nothing has changed. A withdrawn picture frees the wire as soon as is legal, and no other transmission or queue changes. No withdrawn frame comes out of the receiver, whichever packets are lost.
+- **The counts.** In the report, a queue's `sent`, `dropped` and `withdrawn`, and the frames that it still holds, add up to the frames that it has accepted.
 - **Deadlines.** No command ends after its deadline. One is refused as too late, or dropped, only if no opening would let it end in time, and a refusal changes nothing but the report. Whenever `next` runs on from a free wire, it first drops any queue's oldest command that can't end in time, from the highest such queue. A drop gives the command's own queue, deadline and bytes, and takes no ticks.
-- **The promise.** A command that's given the promised time is never refused as too late or dropped, whatever the pictures do, if the port holds no other command and is offered none while it waits.
-- **Whole or not at all.** Between a port and a receiver whose buffer is big enough, a frame comes out byte for byte if none of its pieces was lost, and doesn't come out at all if any was. That's so whatever the frames hold, unless 2^48 bulk packets in a row are lost.
+- **The promise.** A command that's given the promised time is never refused as too late or dropped, whatever the pictures do and whichever queues are emptied, if the port holds no other command and is offered none while it waits.
+- **Whole or not at all.** Between a port and a receiver whose buffer is big enough, a frame that's sent comes out byte for byte if none of its pieces was lost, and doesn't come out at all if any was. That's so whatever the frames hold and whichever queues are emptied, unless 2^48 bulk packets in a row are lost.
 - **The clock.** A transmission starts no earlier than its frame was offered or the one before it ended, and is returned just as it ends. A cut never takes back bytes that have gone.
 - **A command's wait.** No bulk transmission starts at a tick when an express frame could. One that's already on the wire ends within 143 ticks of any tick at which a command is waiting, if that command's gate stays open for those ticks and then for long enough to send its queue's oldest frame.
 - **A command's opening.** No bulk transmission is on the wire at a tick when a queue's oldest command could start, if that command came before the transmission began, or at least 143 ticks before that tick.
 - **No needless silence.** The wire is never silent while a frame that may go next fits whole in its gate's opening, or while a piece of the suspended frame fits before the next protected window. The exception is a bulk frame whose shortest piece would run into a waiting command's opening.
 - **A damaged header.** Whatever happens to the header of a frame's first packet, a receiver with no frame half stitched never takes a picture for a command, a command for a picture, or a piece for a whole frame.
 - **The receiver.** It stitches any legal cutting of a frame that fits, even with an express frame after each piece. A piece that isn't the next in sequence, or whose checksum doesn't match all of its frame so far, empties the buffer and delivers nothing. No packet can make it read or write out of bounds.
-- **Work.** `next` always ends, picks at most four times, and looks up at most nine ticks in the timetable. `offer`, `next` and `receive` never allocate.
+- **Work.** `next` always ends, picks at most four times, and looks up at most nine ticks in the timetable. `offer`, `next`, `empty` and `receive` never allocate.
 
 The proofs read a packet with the receiver's own parser, so the header's exact bytes are only tested. They cover one port's packets being lost. Any other damage is left to the CRC-32, which misses about one random change in four billion, and doesn't stop a forgery.
 
 **Checked on every call:** the row that the timetable's index finds is the one for the present tick, the opening that the port skips to has room for a frame, a command that the timetable can carry has an opening, and the port stays inside its own buffers.
 
 **Only tested:**
-- Which frames `offer` accepts, apart from their deadlines, and which reason comes first. Also that each accepted one gets out, or is dropped, once the other traffic stops. Until then it can be starved, in the ways that NOTES.md lists.
+- Which frames `offer` accepts, apart from their deadlines, and which reason comes first. Also that each accepted one gets out, unless it's dropped or withdrawn, once the other traffic stops. Until then it can be starved, in the ways that NOTES.md lists.
 - The order among express queues and among bulk ones, and the exact byte at which a frame is cut.
 - That a frame which has to be cut for a protected window starts as soon as its turn has room for it.
 - That a frame also stays inside its own gate when a command shares a window with it, but doesn't hold it up or cut it.
 - That the promised time is no longer than it has to be, and doesn't take longer to work out for longer windows.
-- The report, and the receiver's count of discarded frames.
-- Constant time, beyond the counts above. test/constant_time.stet fails if 20,000 queued frames, or 20,000 windows in a cycle or in one turn, make a transmission ten times as slow as 8 do. So it does if 20,000 stale commands or windows slow a drop that much.
+- The rest of the report, and the receiver's count of discarded frames.
+- Constant time, beyond the counts above. test/constant_time.stet fails if 20,000 queued frames, or 20,000 windows in a cycle or in one turn, make a transmission ten times as slow as 8 do. So it does if 20,000 stale commands or windows slow a drop that much, or if 20,000 frames slow an emptying.
 
 The port is compared with a plain one that steps through every tick (tests/model.tests).
