@@ -169,36 +169,44 @@ With a million commands stale together, a drop took about 50 ns. `promised_time`
 Emptying a queue of a million frames took about a microsecond. It copies at most one frame, which is a picture that it withdraws from the wire.
 
 ## What's proved
-These hold for every timetable, and any order of calls. They're about the calls that return.
+These hold for every timetable, and any order of calls. They're about the calls that return: it isn't proved that the port never panics.
 
 - **Protected windows.** No bulk transmission overlaps one, even with the gap that follows it. A frame's first transmission is wholly inside its own gate's opening, and an express frame is never cut.
-- **A camera's own window.** No piece of a bulk frame is on the wire while its own gate is closed, unless a command that shares a window with it is queued at some time between the frame's start and its end. Commands that go only in protected windows, or in other queues' windows, make no difference.
+- **A camera's own window.** A picture is on the wire only while its own gate is open, unless a command that shares a window with it is queued at some time between the picture's start and its end. Commands that go only in protected windows, or in other queues' windows, make no difference.
 - **Cuts.** Every transmission carries at least 60 bytes of its frame, and a cut leaves at least 60 more. Its `offset`, `size` and `left` add up to the frame.
-- **Packets.** Each of the port's packets holds the next bytes of its queue's oldest frame, or of the picture that was withdrawn while the packet was on the wire, with the right numbers and checksum. A frame leaves its queue with its last byte, as a drop that `next` returns, or in the count that `empty` returns, and in no other way. So none is repeated, reordered, lost unreported, or both sent and dropped.
+- **Packets.** Each packet holds the next bytes of its frame, with the right numbers and checksum, and each queue's frames go oldest first. A frame leaves its queue only when its last byte is sent, `next` reports it dropped, or `empty` counts it. So none is repeated, lost unreported, or both sent and dropped.
 - **Emptying.** It takes no ticks, and withdraws all of a queue's frames, but for one on the wire that no legal cut can stop. If it returns 0, nothing has changed. A withdrawn picture frees the wire as soon as is legal, and no other transmission or queue changes. No withdrawn frame comes out of the receiver, whichever packets are lost.
-- **The counts.** In the report, a queue's `sent`, `dropped` and `withdrawn`, and the frames that it still holds, add up to the frames that it has accepted.
-- **Deadlines.** No command ends after its deadline. One is refused as too late, or dropped, only if no opening would let it end in time, and a refusal changes nothing but the report. Whenever `next` runs on from a free wire, it first drops any queue's oldest command that can't end in time, from the highest such queue. A drop gives the command's own queue, deadline and bytes, and takes no ticks.
+- **The counts.** In the report, a queue's `sent`, `dropped` and `withdrawn`, and the frames that it still holds, add up to the frames that it has accepted. That each frame is in the right one of those counts is only tested.
+- **Deadlines.** No command ends after its deadline. One is refused as too late, or dropped, only if no opening would let it end in time once the wire can be free. A refusal changes nothing but the report.
+- **Drops.** When the wire is free, `next` first drops any queue's oldest command that can't end in time, higher queues first. A drop gives the command's own queue, deadline and bytes, and takes no ticks.
 - **The promise.** A command that's given the promised time is never refused as too late or dropped, whatever the pictures do and whichever queues are emptied, if the port holds no other command and is offered none while it waits.
 - **Whole or not at all.** Between a port and a receiver whose buffer is big enough, a frame that's sent comes out byte for byte if none of its pieces was lost, and doesn't come out at all if any was. That's so whatever the frames hold and whichever queues are emptied, unless 2^48 bulk packets in a row are lost.
 - **The clock.** A transmission starts no earlier than its frame was offered or the one before it ended, and is returned just as it ends. A cut never takes back bytes that have gone.
-- **A command's wait.** No bulk transmission starts at a tick when an express frame could. One that's already on the wire ends within 143 ticks of any tick at which a command is waiting, if that command's gate stays open for those ticks and then for long enough to send its queue's oldest frame.
+- **A command's wait.** No bulk transmission starts at a tick when a queue's oldest command could. One that's already on the wire holds that command up for at most 143 ticks, if its gate stays open for those ticks and then for long enough to send it.
 - **A command's opening.** No bulk transmission is on the wire at a tick when a queue's oldest command could start, if that command came before the transmission began, or at least 143 ticks before that tick.
-- **No needless silence.** The wire is never silent while a frame that may go next fits whole in its gate's opening, or while a piece of the suspended frame fits before the next protected window. The exception is a bulk frame whose shortest piece would run into a waiting command's opening.
+- **No needless silence.** The wire is never silent while a queue's oldest frame fits whole in its gate's opening, or while a piece of the suspended picture fits before the next protected window. But a picture waits while another is suspended, or if its shortest piece would run into a waiting command's opening.
 - **A damaged header.** Whatever happens to the header of a frame's first packet, a receiver with no frame half stitched never takes a picture for a command, a command for a picture, or a piece for a whole frame.
-- **The receiver.** It stitches any legal cutting of a frame that fits, even with an express frame after each piece. A piece that isn't the next in sequence, or whose checksum doesn't match all of its frame so far, empties the buffer and delivers nothing. No packet can make it read or write out of bounds.
-- **Work.** `next` always ends, picks at most four times, and looks up at most nine ticks in the timetable. `offer`, `next`, `empty` and `receive` never allocate.
+- **The receiver.** It stitches a frame that fits its buffer, however that's legally cut, even with a command after each piece. A piece with a wrong checksum empties the buffer and delivers nothing. So does one that's out of sequence, unless it's a frame's first, which always starts afresh. No packet can make it read or write out of bounds.
+- **Work.** `next` always ends, and looks up at most nine ticks in the timetable. `offer`, `next`, `empty` and `receive` never allocate.
 
-The proofs read a packet with the receiver's own parser, so the header's exact bytes are only tested. They cover one port's packets being lost. Any other damage is left to the CRC-32, which misses about one random change in four billion, and doesn't stop a forgery.
+There are two gaps that several of those share:
+- **Only pictures are proved to make way for a command.** No proof limits how long other commands hold it up, even from a lower queue.
+- **The cable may lose packets, but is taken not to repeat or change them,** except in the rules on a damaged header and the receiver. A command or an uncut picture that arrives twice is delivered twice. Other damage is left to the CRC-32, which misses about one random change in four billion, and doesn't stop a forgery.
 
-**Checked on every call:** the row that the timetable's index finds is the one for the present tick, the opening that the port skips to has room for a frame, a command that the timetable can carry has an opening, and the port stays inside its own buffers.
+**Checked on every call,** with a panic if it's false:
+- The timetable finds the right window for a tick, and an opening for each command that it can carry.
+- The opening that the port skips to has room for a frame, so `next` needs at most four picks.
+- The port stays inside its own buffers.
 
 **Only tested:**
-- Which frames `offer` accepts, apart from their deadlines, and which reason comes first. Also that each accepted one gets out, unless it's dropped or withdrawn, once the other traffic stops. Until then it can be starved, in the ways that NOTES.md lists.
+- Which frames `offer` accepts, apart from their deadlines, and which reason comes first. That includes a queue having room again once it's emptied.
+- That each accepted frame gets out, unless it's dropped or withdrawn, once the other traffic stops. Until then it can be starved, in the ways that NOTES.md lists.
 - The order among express queues and among bulk ones, and the exact byte at which a frame is cut.
 - That a frame which has to be cut for a protected window starts as soon as its turn has room for it.
 - That a frame also stays inside its own gate when a command shares a window with it, but doesn't hold it up or cut it.
-- That the promised time is no longer than it has to be, and doesn't take longer to work out for longer windows.
-- The rest of the report, and the receiver's count of discarded frames.
-- Constant time, beyond the counts above. test/constant_time.stet fails if 20,000 queued frames, or 20,000 windows in a cycle or in one turn, make a transmission ten times as slow as 8 do. So it does if 20,000 stale commands or windows slow a drop that much, or if 20,000 frames slow an emptying.
+- That the promised time is no longer than NOTES.md defines it to be, and doesn't take longer to work out for longer windows.
+- The rest of the report, including the worst waits and wasted time, and the receiver's count of discarded frames.
+- A header's exact bytes, since the proofs read a packet with the receiver's own parser.
+- Constant time, beyond the limits on lookups and picks above. test/constant_time.stet fails if 20,000 queued frames, or 20,000 windows in a cycle or in one turn, make a transmission ten times as slow as 8 do. So it does if 20,000 stale commands or windows slow a drop that much, or if 20,000 frames slow an emptying.
 
 The port is compared with a plain one that steps through every tick (tests/model.tests).
