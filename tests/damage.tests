@@ -1,7 +1,7 @@
 // Damages packets between a real port and a real receiver. A frame may be lost that way, but
 // nothing may come out that wasn't sent.
 
-import express { Port, Receiver, Timetable, Window, last_tick }
+import express { Port, Receiver, Tick, Timetable, Window, last_tick }
 import ../helpers { frame_of }
 
 type Traffic { command: List<u8>, pictures: List<List<u8>>, packets: List<List<u8>> = [] }
@@ -46,5 +46,70 @@ test "a short run of inverted bytes doesn't make part of a picture look whole" {
     for at in 0..=traffic.packets[victim].size - length {
       traffic.expect_nothing_false(victim, at, List.filled(length, u8(0xff)))
     }
+  }
+}
+
+fn open_port() -> Port {
+  Port.new(Timetable.new([Window { ticks: 1000, open: [0, 7] }], express: [7]))
+}
+
+fn packets_until(edit egress: Port, until: Tick = last_tick) -> List<List<u8>> {
+  var packets = List<List<u8>>()
+  while egress.next(until) is not none { packets.push(copy egress.packet()) }
+  packets
+}
+
+// README.md's first example: three pieces of a picture, with a command after the first.
+fn cut_picture() -> List<List<u8>> {
+  windows = [Window { ticks: 1000, open: [0, 7] }, Window { ticks: 200, open: [7] }]
+  var egress = Port.new(Timetable.new(windows, express: [7]))
+  egress.offer(0, List.filled(1500, u8(0xaa)))
+  expect egress.next(300) is none
+  egress.offer(7, List.filled(60, u8(0x01)))
+  packets = packets_until(edit egress)
+  expect packets.map(bytes => bytes.size) == [304, 72, 588, 644]
+  packets
+}
+
+// A withdrawn picture's piece, and then a whole picture.
+fn withdrawn_picture() -> List<List<u8>> {
+  var egress = open_port()
+  egress.offer(0, List.filled(1500, u8(0xaa)))
+  expect egress.next(300) is none and egress.empty(0) == 1
+  egress.offer(0, List.filled(200, u8(0xbb)))
+  packets = packets_until(edit egress)
+  expect packets.map(bytes => bytes.size) == [304, 212]
+  packets
+}
+
+// What a new receiver makes of each packet, and how many frames it has then discarded.
+fn answers_to(packets: [List<u8>]) -> Text {
+  var receiver = Receiver.new(), answers = List<Text>()
+  for bytes in packets {
+    answers.push(match receiver.receive(bytes) {
+      :express(_) => "command"
+      :bulk => "picture of {receiver.bulk_frame().size}"
+      :partial => "piece"
+      :dropped(fault) => "{fault.name}"
+    })
+  }
+
+  "{answers.join(", ")}; {receiver.discarded} discarded"
+}
+
+const without_first_piece = "damaged, command, out_of_sequence, out_of_sequence; 0 discarded"
+const without_middle_piece = "piece, command, damaged, out_of_sequence; 1 discarded"
+const without_withdrawn_piece = "damaged, picture of 200; 0 discarded"
+
+fn padded(take packets: List<List<u8>>, victim: Size, zeros: Size) -> List<List<u8>> {
+  packets[victim].grow_by(zeros, 0)
+  packets
+}
+
+test "a padded first, middle or withdrawn piece is dropped as damaged" {
+  for zeros in 1..=64 {
+    expect answers_to(padded(cut_picture(), 0, zeros)) == without_first_piece
+    expect answers_to(padded(cut_picture(), 2, zeros)) == without_middle_piece
+    expect answers_to(padded(withdrawn_picture(), 0, zeros)) == without_withdrawn_piece
   }
 }
