@@ -183,6 +183,19 @@ pub fn send_with_any_header(
   Reading { sent, as_command: arrival is :express(_), as_picture: arrival is :bulk }
 }
 
+// Whatever its frame holds, and whatever was lost or withdrawn before it, a packet is dropped if it
+// arrives with 1 to 64 zero bytes after it. Returns false if it isn't.
+pub fn drops_padded(cable: Cable, until: Tick, zeros: Size) -> Bool {
+  require until >= cable.egress.now, 1 <= zeros <= 64
+  claim result
+
+  var egress = copy cable.egress, far_end = copy cable.far_end
+  some(:sent(_)) = egress.next(until) else return true
+  var bytes = copy egress.packet()
+  bytes.grow_by(zeros, 0)
+  far_end.receive(bytes) is :dropped(_)
+}
+
 // Sends a frame in pieces of any sizes, with any express packet after each, to a receiver in any
 // state. The frame comes out byte for byte.
 pub fn send_in_pieces(

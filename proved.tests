@@ -55,6 +55,17 @@ test "a cable delivers the frame after a withdrawn one, even if pieces of that w
   expect (try cable.next(10_000, is_lost: false)).delivered == frame_of(200, seed: 2)
 }
 
+test "a cable drops a padded command, and each padded piece of a picture" {
+  windows = [Window { ticks: 224, open: [0] }, Window { ticks: 84, open: [7] }]
+  var cable = Cable.new(Timetable.new(windows, express: [7]), Limits {})
+  cable.offer(0, frame_of(600))
+  cable.offer(7, frame_of(60))
+  for _ in 0..4 {
+    for zeros in 1..=64 { expect drops_padded(cable, 10_000, zeros) }
+    expect cable.next(10_000, is_lost: false) is not none
+  }
+}
+
 test "a command with the promised time is sent amid pictures" {
   var egress = Port.new(Timetable.new([Window { ticks: 1000, open: [0, 7] }], express: [7]))
   egress.offer(0, frame_of(119))
