@@ -113,3 +113,16 @@ test "a padded first, middle or withdrawn piece is dropped as damaged" {
     expect answers_to(padded(withdrawn_picture(), 0, zeros)) == without_withdrawn_piece
   }
 }
+
+// XORs one packet's bytes at the given positions with the given masks.
+fn flipped(take packets: List<List<u8>>, victim: Size, flips: [(Int, u8)]) -> List<List<u8>> {
+  for (at, mask) in flips { packets[victim][at] ^= mask }
+  packets
+}
+
+test "a first, middle or withdrawn piece with three flipped bits is dropped as damaged" {
+  expect answers_to(flipped(cut_picture(), 0, [(96, 0x18), (218, 0x10)])) == without_first_piece
+  expect answers_to(flipped(cut_picture(), 2, [(380, 0x18), (502, 0x10)])) == without_middle_piece
+  expect answers_to(flipped(withdrawn_picture(), 0, [(96, 0x18), (218, 0x10)]))
+    == without_withdrawn_piece
+}
