@@ -31,7 +31,7 @@ pub fn piece_packet(
   }
 
   sum = crc.crc32(0, frame[..to])
-  check = if to == frame.size { sum ^ 0xffff_0000 } else { sum ^ 0xffff }
+  check = if to == frame.size { sum ^ 0x5555_5555 } else { sum ^ 0xffff }
   concat([u64(serial).be_bytes()[2..], codes, frame[from..to], check.le_bytes()])
 }
 

@@ -6,8 +6,8 @@
 //     a later piece       SERIAL             FRAME PIECE  piece  checksum
 //
 // An express frame's checksum is its CRC-32. A piece's is the CRC-32 of the whole frame up to the
-// end of that piece, with its low half inverted if more pieces follow, and otherwise its high half.
-// No CRC covers the header, so that's what keeps a damaged one from passing a picture off as a
+// end of that piece, with its low half inverted if more pieces follow, and otherwise every other
+// bit. No CRC covers the header, so that's what keeps a damaged one from passing a picture off as a
 // command. A bulk frame that's never cut is just a first piece.
 
 must only panic explicitly
@@ -34,8 +34,10 @@ const express_preamble: Serial = 0x5555_5555_5555
 const express_code: u8 = 0xd5
 const count_codes: [u8; 4] = [0xe6, 0x4c, 0x7f, 0xb3]
 const resume_codes: [u8; 4] = [0x61, 0x52, 0x9e, 0x2a]
+
+// Not every pair of masks will do, since padding can turn one into another. See padding.stet.
 const more_follows: u32 = 0x0000_ffff
-const nothing_follows: u32 = 0xffff_0000
+const nothing_follows: u32 = 0x5555_5555
 
 pub fn next_count(count: Count) -> Count { (count + 1) % 4 }
 

@@ -28,9 +28,9 @@ test "a bulk packet starts with its serial number, high byte first" {
   expect sealed(header, [], 0)[..6] == [1, 2, 3, 4, 5, 6]
 }
 
-test "a checksum's first two bytes are inverted when more follows, and otherwise its last two" {
+test "a checksum's low half is inverted when more follows, and otherwise every other bit" {
   expect sealed(:first(0, 0), [], checksum(0x0412_8908, is_last: true))[8..]
-    == [0x08, 0x89, 0xed, 0xfb]
+    == [0x5d, 0xdc, 0x47, 0x51]
   expect sealed(:first(0, 0), [], checksum(0x0412_8908, is_last: false))[8..]
     == [0xf7, 0x76, 0x12, 0x04]
 }

@@ -3,6 +3,7 @@
 import crc
 import ./cuts { PieceSize, header_size }
 import ./packet { Count, Header, Serial, checksum, framing_size, next_count, next_serial }
+import ./padding { checks_out, padding_spoils_checksum }
 import ./receiver { Receiver }
 import ./switch_port { Limits, Port, Refusal, Tick, Transmission }
 import ./timetable { Queue, Timetable }
@@ -101,7 +102,7 @@ pub fn Cable.next(edit self, until: Tick, is_lost: Bool) -> Crossing? {
   }
 
   spec sum = crc.crc32_of(0, frame[..sent.offset + sent.size])
-  prove sum ^ 0xffff != sum ^ 0xffff_0000 by bits
+  prove sum ^ 0xffff != sum ^ 0x5555_5555 by bits
   prove before.bulk_sent() == frame[..sent.offset]
   prove if @has_lost_piece {
     sent.offset > 0 and @far_end.kept_for(before.next_bulk_header()) is none
@@ -177,8 +178,8 @@ pub fn send_with_any_header(
   bytes[..header_size].copy_from(header)
   spec sum = crc.crc32_of(0, bytes[8..bytes.size - 4])
   prove sum != sum ^ 0xffff
-    and sum != sum ^ 0xffff_0000
-    and sum ^ 0xffff != sum ^ 0xffff_0000 by bits
+    and sum != sum ^ 0x5555_5555
+    and sum ^ 0xffff != sum ^ 0x5555_5555 by bits
   arrival = far_end.receive(bytes)
   Reading { sent, as_command: arrival is :express(_), as_picture: arrival is :bulk }
 }
@@ -190,9 +191,22 @@ pub fn drops_padded(cable: Cable, until: Tick, zeros: Size) -> Bool {
   claim result
 
   var egress = copy cable.egress, far_end = copy cable.far_end
-  some(:sent(_)) = egress.next(until) else return true
+  some(:sent(sent)) = egress.next(until) else return true
   var bytes = copy egress.packet()
   bytes.grow_by(zeros, 0)
+
+  spec frame = cable.egress.current_frame(sent.queue)
+  spec earlier = frame[..sent.offset]
+  prove earlier + frame[sent.offset..sent.offset + sent.size] == frame[..sent.offset + sent.size]
+  prove packet.parse(egress.packet()) is some(parts) and checks_out(earlier, parts)
+  prove packet.parse(egress.packet()) is some(parts)
+    and if parts.header is :express {
+      earlier.size == 0
+    } else if far_end.kept_for(parts.header) is some(kept) {
+      kept == earlier
+    }
+
+  proof padding_spoils_checksum(earlier, egress.packet(), bytes)
   far_end.receive(bytes) is :dropped(_)
 }
 
@@ -223,7 +237,7 @@ pub fn send_in_pieces(
     _ = far_end.receive(sealed(header, frame[sent..sent + size], check))
 
     // The receiver can tell this from a last piece, and so awaits the next.
-    prove check != crc.crc32_of(0, frame[..sent + size]) ^ 0xffff_0000
+    prove check != crc.crc32_of(0, frame[..sent + size]) ^ 0x5555_5555
     _ = far_end.receive(sealed(:express, command, crc.crc32(0, command)))
     sent += size
     serial = next_serial(serial)

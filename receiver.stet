@@ -153,7 +153,7 @@ spec fn Receiver.has_stitched(self, kept: [u8], parts: Parts, arrival: Arrival) 
   frame = kept + parts.body
   sum = crc.crc32_of(0, frame)
   if frame.size > @buffer.size { return arrival == :dropped(:too_long) and @is_empty() }
-  if parts.check == sum ^ 0xffff_0000 { return arrival == :bulk and @bulk_frame() == frame }
+  if parts.check == sum ^ 0x5555_5555 { return arrival == :bulk and @bulk_frame() == frame }
   if parts.check != sum ^ 0xffff { return arrival == :dropped(:damaged) and @is_empty() }
 
   arrival == :partial
