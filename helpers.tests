@@ -31,7 +31,9 @@ pub fn piece_packet(
   }
 
   sum = crc.crc32(0, frame[..to])
-  check = if to == frame.size { sum ^ 0x5555_5555 } else { sum ^ 0xffff }
+  low_bits = (sum ^ if to == frame.size { 0x5555_5555 } else { 0xffff }) & 0x7fff_ffff
+  ones = low_bits.count_ones() + frame[from..to].sum(byte => byte.count_ones())
+  check = low_bits | (u32(ones % 2) << 31)
   concat([u64(serial).be_bytes()[2..], codes, frame[from..to], check.le_bytes()])
 }
 

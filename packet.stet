@@ -1,5 +1,5 @@
 // The bytes of one transmission, laid out as in IEEE 802.3br, but for the serial number and
-// the last piece's checksum.
+// a piece's checksum.
 //
 //     an express frame    55 55 55 55 55 55  55    d5     frame  checksum
 //     a first piece       SERIAL             55    FRAME  piece  checksum
@@ -9,6 +9,10 @@
 // end of that piece, with its low half inverted if more pieces follow, and otherwise every other
 // bit. No CRC covers the header, so that's what keeps a damaged one from passing a picture off as a
 // command. A bulk frame that's never cut is just a first piece.
+//
+// So a piece has two right checksums, and with a CRC-32 alone, three flipped bits could turn one
+// into the other. Its top bit is therefore a parity bit, which leaves the piece and its checksum
+// with an even number of ones. tests/flips.tests shows that the other 31 still catch any two flips.
 
 must only panic explicitly
 
@@ -38,14 +42,32 @@ const resume_codes: [u8; 4] = [0x61, 0x52, 0x9e, 0x2a]
 // Not every pair of masks will do, since padding can turn one into another. See padding.stet.
 const more_follows: u32 = 0x0000_ffff
 const nothing_follows: u32 = 0x5555_5555
+const parity_bit: u32 = 0x8000_0000
 
 pub fn next_count(count: Count) -> Count { (count + 1) % 4 }
 
 pub fn next_serial(serial: Serial) -> Serial { (serial + 1) % serial_count }
 
-// Returns the checksum that ends a bulk packet, given the CRC-32 of its frame so far.
-pub fn checksum(sum: u32, is_last: Bool) -> u32 {
-  sum ^ if is_last { nothing_follows } else { more_follows }
+// Returns the checksum that ends a bulk packet, given the CRC-32 of its frame to the piece's end.
+pub fn checksum(sum: u32, piece: [u8], is_last: Bool) -> u32 {
+  claim result == checksum_of(sum, piece, is_last)
+
+  masked = sum ^ if is_last { nothing_follows } else { more_follows }
+  if parity(piece) == masked.count_ones() % 2 { masked } else { masked ^ parity_bit }
+}
+
+fn parity(bytes: [u8]) -> Int {
+  claim result == ones_in(bytes) % 2
+
+  var folded: u8 = 0
+  for at, byte in bytes {
+    invariant folded.count_ones() % 2 == ones_in(bytes[..at]) % 2
+
+    prove (folded ^ byte).count_ones() % 2 == (folded.count_ones() + byte.count_ones()) % 2 by bits
+    folded ^= byte
+  }
+
+  folded.count_ones() % 2
 }
 
 // Writes the header and the checksum around a body that's already in place.
@@ -100,6 +122,28 @@ fn decode(codes: [u8; 4], code: u8) -> Count? {
   if code == codes[3] { return 3 }
   none
 }
+
+pub spec fn checksum_of(sum: u32, piece: [u8], is_last: Bool) -> u32 {
+  opaque
+
+  claim if is_last {
+    result == sum ^ 0x5555_5555 or result == sum ^ 0xd555_5555
+  } else {
+    result == sum ^ 0xffff or result == sum ^ 0x8000_ffff
+  }
+
+  masked = sum ^ if is_last { 0x5555_5555 } else { 0xffff }
+  if (ones_in(piece) + masked.count_ones()) % 2 == 0 { masked } else { masked ^ 0x8000_0000 }
+}
+
+// The same bytes never have the same checksum as a command, a last piece and an earlier one.
+pub proof fn checksums_differ(sum: u32, piece: [u8]) {
+  spec last = checksum_of(sum, piece, is_last: true)
+  spec earlier = checksum_of(sum, piece, is_last: false)
+  claim last != earlier and last != sum and earlier != sum
+}
+
+spec fn ones_in(bytes: [u8]) -> Int { bytes.sum(byte => byte.count_ones()) }
 
 // Whether `next` is the header of the piece that comes straight after one with `header`.
 pub spec fn follows(next: Header, header: Header) -> Bool {

@@ -29,10 +29,16 @@ test "a bulk packet starts with its serial number, high byte first" {
 }
 
 test "a checksum's low half is inverted when more follows, and otherwise every other bit" {
-  expect sealed(:first(0, 0), [], checksum(0x0412_8908, is_last: true))[8..]
+  expect sealed(:first(0, 0), [], checksum(0x0412_8908, [1], is_last: true))[8..]
     == [0x5d, 0xdc, 0x47, 0x51]
-  expect sealed(:first(0, 0), [], checksum(0x0412_8908, is_last: false))[8..]
+  expect sealed(:first(0, 0), [], checksum(0x0412_8908, [1], is_last: false))[8..]
     == [0xf7, 0x76, 0x12, 0x04]
+}
+
+test "a checksum's top bit makes the ones in it and its piece even" {
+  expect checksum(0, [0x30, 0x03], is_last: false) == 0x0000_ffff
+  expect checksum(0, [0x30, 0x01], is_last: false) == 0x8000_ffff
+  expect checksum(1, [0x30, 0x03], is_last: true) == 0xd555_5554
 }
 
 test "a packet reads back as it was sealed" (header: Header, extra: List<u8>, check: u32) {

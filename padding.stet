@@ -12,7 +12,15 @@ const polynomial: u32 = 0xedb8_8320
 // The packet's checksum is right for some kind of packet, after a frame's `earlier` bytes.
 pub spec fn checks_out(earlier: [u8], parts: Parts) -> Bool {
   sum = crc.crc32_of(0, earlier + parts.body)
-  parts.check == sum or parts.check == sum ^ 0xffff or parts.check == sum ^ 0x5555_5555
+  is_masked(sum, parts.check)
+}
+
+spec fn is_masked(sum: u32, check: u32) -> Bool {
+  check == sum
+    or check == sum ^ 0xffff
+    or check == sum ^ 0x8000_ffff
+    or check == sum ^ 0x5555_5555
+    or check == sum ^ 0xd555_5555
 }
 
 pub proof fn padding_spoils_checksum(earlier: [u8], bytes: [u8], padded: [u8]) {
@@ -38,7 +46,10 @@ spec fn mask_of(earlier: [u8], bytes: [u8]) -> u32 {
   crc.crc32_of(0, earlier + bytes[8..bytes.size - 4]) ^ bytes.load_le32(bytes.size - 4)
 }
 
-spec fn is_taken(mask: u32) -> Bool { mask == 0 or mask == 0xffff or mask == 0x5555_5555 }
+// A command has one mask. Each kind of piece has two, since its parity bit may be either way.
+spec fn is_taken(mask: u32) -> Bool {
+  mask == 0 or mask == 0xffff or mask == 0x8000_ffff or mask == 0x5555_5555 or mask == 0xd555_5555
+}
 
 proof fn mask_decides(earlier: [u8], bytes: [u8]) {
   claim if packet.parse(bytes) is some(parts) {
@@ -49,8 +60,7 @@ proof fn mask_decides(earlier: [u8], bytes: [u8]) {
     spec sum = crc.crc32_of(0, earlier + parts.body)
     spec check = parts.check
     prove mask_of(earlier, bytes) == sum ^ check
-    prove is_taken(sum ^ check)
-      == (check == sum or check == sum ^ 0xffff or check == sum ^ 0x5555_5555) by bits
+    prove is_taken(sum ^ check) == is_masked(sum, check) by bits
   }
 }
 
@@ -107,5 +117,7 @@ proof fn shifts_spoil_mask(mask: u32, count: Int) {
 
   prove not is_taken(after_zeros(0, count)) by { cases count }
   prove not is_taken(after_zeros(0xffff, count)) by { cases count }
+  prove not is_taken(after_zeros(0x8000_ffff, count)) by { cases count }
   prove not is_taken(after_zeros(0x5555_5555, count)) by { cases count }
+  prove not is_taken(after_zeros(0xd555_5555, count)) by { cases count }
 }

@@ -2,7 +2,9 @@
 
 import crc
 import ./cuts { PieceSize, header_size }
-import ./packet { Count, Header, Serial, checksum, framing_size, next_count, next_serial }
+import ./packet {
+  Count, Header, Serial, checksum, checksum_of, framing_size, next_count, next_serial,
+}
 import ./padding { checks_out, padding_spoils_checksum }
 import ./receiver { Receiver }
 import ./switch_port { Limits, Port, Refusal, Tick, Transmission }
@@ -102,7 +104,7 @@ pub fn Cable.next(edit self, until: Tick, is_lost: Bool) -> Crossing? {
   }
 
   spec sum = crc.crc32_of(0, frame[..sent.offset + sent.size])
-  prove sum ^ 0xffff != sum ^ 0x5555_5555 by bits
+  proof packet.checksums_differ(sum, frame[sent.offset..sent.offset + sent.size])
   prove before.bulk_sent() == frame[..sent.offset]
   prove if @has_lost_piece {
     sent.offset > 0 and @far_end.kept_for(before.next_bulk_header()) is none
@@ -177,9 +179,7 @@ pub fn send_with_any_header(
   var bytes = copy egress.packet()
   bytes[..header_size].copy_from(header)
   spec sum = crc.crc32_of(0, bytes[8..bytes.size - 4])
-  prove sum != sum ^ 0xffff
-    and sum != sum ^ 0x5555_5555
-    and sum ^ 0xffff != sum ^ 0x5555_5555 by bits
+  proof packet.checksums_differ(sum, bytes[8..bytes.size - 4])
   arrival = far_end.receive(bytes)
   Reading { sent, as_command: arrival is :express(_), as_picture: arrival is :bulk }
 }
@@ -232,19 +232,22 @@ pub fn send_in_pieces(
 
     if frame.size - sent - size < 60 { break }
     prove frame[..sent] + frame[sent..sent + size] == frame[..sent + size]
-    check = checksum(crc.crc32(0, frame[..sent + size]), is_last: false)
+    check = checksum(crc.crc32(0, frame[..sent + size]), frame[sent..sent + size], is_last: false)
     piece = if header is :later(_, _, count) { next_count(count) } else { 0 }
     _ = far_end.receive(sealed(header, frame[sent..sent + size], check))
 
     // The receiver can tell this from a last piece, and so awaits the next.
-    prove check != crc.crc32_of(0, frame[..sent + size]) ^ 0x5555_5555
+    prove check
+      != checksum_of(crc.crc32_of(0, frame[..sent + size]), frame[sent..sent + size], true)
     _ = far_end.receive(sealed(:express, command, crc.crc32(0, command)))
     sent += size
     serial = next_serial(serial)
     header = :later(serial, number, piece)
   }
 
-  _ = far_end.receive(sealed(header, frame[sent..], checksum(crc.crc32(0, frame), is_last: true)))
+  _ = far_end.receive(
+    sealed(header, frame[sent..], checksum(crc.crc32(0, frame), frame[sent..], is_last: true))
+  )
 }
 
 fn sealed(header: Header, body: [u8], check: u32) -> List<u8> {

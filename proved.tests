@@ -57,7 +57,7 @@ test "a cable delivers the frame after a withdrawn one, even if pieces of that w
 
 test "a cable drops a padded command, and each padded piece of a picture" {
   windows = [Window { ticks: 224, open: [0] }, Window { ticks: 84, open: [7] }]
-  var cable = Cable.new(Timetable.new(windows, express: [7]), Limits {})
+  var cable = Cable.new(Timetable.new(windows, express: [7]), Limits { queue_bytes: 600 })
   cable.offer(0, frame_of(600))
   cable.offer(7, frame_of(60))
   for _ in 0..4 {

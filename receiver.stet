@@ -5,7 +5,7 @@
 must only panic explicitly
 
 import crc
-import ./packet { Header, Parts, checksum, next_count, next_serial }
+import ./packet { Header, Parts, checksum, checksum_of, next_count, next_serial }
 
 // The largest Ethernet frame with a VLAN tag, not counting its checksum.
 pub const default_max_frame = 1518
@@ -117,8 +117,8 @@ fn Receiver.stitch(edit self, parts: Parts, next: Header, sum_so_far: u32) -> Ar
   }
 
   sum = crc.crc32(sum_so_far, parts.body)
-  is_last = parts.check == checksum(sum, is_last: true)
-  if not is_last and parts.check != checksum(sum, is_last: false) {
+  is_last = parts.check == checksum(sum, parts.body, is_last: true)
+  if not is_last and parts.check != checksum(sum, parts.body, is_last: false) {
     @clear()
     return :dropped(:damaged)
   }
@@ -153,8 +153,13 @@ spec fn Receiver.has_stitched(self, kept: [u8], parts: Parts, arrival: Arrival) 
   frame = kept + parts.body
   sum = crc.crc32_of(0, frame)
   if frame.size > @buffer.size { return arrival == :dropped(:too_long) and @is_empty() }
-  if parts.check == sum ^ 0x5555_5555 { return arrival == :bulk and @bulk_frame() == frame }
-  if parts.check != sum ^ 0xffff { return arrival == :dropped(:damaged) and @is_empty() }
+  if parts.check == checksum_of(sum, parts.body, is_last: true) {
+    return arrival == :bulk and @bulk_frame() == frame
+  }
+
+  if parts.check != checksum_of(sum, parts.body, is_last: false) {
+    return arrival == :dropped(:damaged) and @is_empty()
+  }
 
   arrival == :partial
     and @buffer[..@size] == frame

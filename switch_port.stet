@@ -10,7 +10,9 @@ import ./cuts {
   PieceSize, earliest_cut, header_size, largest_piece, least_room, min_piece, overhead,
 }
 import ./frame_queue { FrameQueue, Queued }
-import ./packet { Count, Header, Serial, checksum, framing_size, next_count, next_serial }
+import ./packet {
+  Count, Header, Serial, checksum, checksum_of, framing_size, next_count, next_serial,
+}
 import ./receiver { default_max_frame }
 import ./report { QueueReport, Report }
 import ./timetable {
@@ -472,7 +474,7 @@ fn Port.run_withdrawn(edit self, piece: Transmission, until: Tick) -> Event? {
 
   (header, sum_so_far, _) = @bulk_header()
   body = @withdrawn_buffer[piece.offset..piece.offset + piece.size]
-  check = checksum(crc.crc32(sum_so_far, body), is_last: false)
+  check = checksum(crc.crc32(sum_so_far, body), body, is_last: false)
   @packet_size = piece.size + framing_size
   @packet_buffer[header_size..header_size + piece.size].copy_from(body)
   packet.seal(edit @packet_buffer[..@packet_size], header, check)
@@ -920,7 +922,7 @@ fn Port.build_packet(edit self, sent: Transmission, header: Header, sum_so_far: 
   edit body = @packet_buffer[header_size..header_size + sent.size]
   @queues[sent.queue].read_first(sent.offset, edit body)
   sum = crc.crc32(sum_so_far, body)
-  check = if header is :express { sum } else { checksum(sum, is_last: sent.left == 0) }
+  check = if header is :express { sum } else { checksum(sum, body, is_last: sent.left == 0) }
   packet.seal(edit @packet_buffer[..@packet_size], header, check)
   sum
 }

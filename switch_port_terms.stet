@@ -466,7 +466,7 @@ spec fn carries(bytes: [u8], header: Header, frame: [u8], sent: Transmission) ->
     and parts.header == header
     and parts.body == frame[sent.offset..end]
     and parts.check
-      == sum ^ if header is :express { 0 } else if end == frame.size { 0x5555_5555 } else { 0xffff }
+      == if header is :express { sum } else { checksum_of(sum, parts.body, end == frame.size) }
 }
 
 // What the timetable and the minimum length ask of every transmission.
