@@ -126,3 +126,27 @@ test "a first, middle or withdrawn piece with three flipped bits is dropped as d
   expect answers_to(flipped(withdrawn_picture(), 0, [(96, 0x18), (218, 0x10)]))
     == without_withdrawn_piece
 }
+
+// Returns the packets that carry a picture, in pieces of 200 bytes.
+fn pieces_of(picture: [u8]) -> List<List<u8>> {
+  windows = [Window { ticks: 224, open: [0] }, Window { ticks: 100, open: [] }]
+  var egress = Port.new(Timetable.new(windows, express: []))
+  egress.offer(0, picture)
+  packets_until(edit egress)
+}
+
+// Its CRC-32 is 0 again after every four bytes, so a later piece has a first one's checksum.
+fn forgetful_frame(size: Size) -> List<u8> {
+  pattern: [u8; 4] = [0x9d, 0x0a, 0xd9, 0x6d]
+  List.filled_by(size, i => pattern[i % 4])
+}
+
+test "three flipped bits in a last piece's header don't make it a whole picture" {
+  packets = flipped(pieces_of(forgetful_frame(400)), 1, [(6, 0x34)])
+  expect answers_to(packets) == "piece, unreadable; 0 discarded"
+}
+
+test "a flipped bit in a serial number doesn't hide four lost pieces" {
+  packets = flipped(pieces_of(forgetful_frame(1200)), 0, [(5, 0x04)])
+  expect answers_to([packets[0], packets[5]]) == "unreadable, out_of_sequence; 0 discarded"
+}
