@@ -47,6 +47,32 @@ test "a packet reads back as it was sealed" (header: Header, extra: List<u8>, ch
   expect parse(packet) == Parts { header, body, check }
 }
 
+// Whether the packet reads as another header, with up to `flips` of its first `bits` bits flipped.
+fn can_be_misread(edit packet: [u8], header: Header, flips: Int, bits: Size) -> Bool {
+  if parse(packet) is some(parts) and parts.header != header { return true }
+  if flips == 0 { return false }
+  for bit in 0..bits {
+    packet[bit / 8] ^= u8(1 << (bit % 8))
+    if can_be_misread(edit packet, header, flips - 1, bit) { return true }
+    packet[bit / 8] ^= u8(1 << (bit % 8))
+  }
+
+  false
+}
+
+test "no flips of up to three bits turn one header into another" (serial: Serial) {
+  var headers: List<Header> = [:express]
+  for frame in u8(0)..4 {
+    headers.push(:first(serial, frame))
+    for piece in u8(0)..4 { headers.push(:later(serial, frame, piece)) }
+  }
+
+  for header in headers {
+    var packet = sealed(header, [u8(0); 60], 0)
+    expect not can_be_misread(edit packet, header, flips: 3, bits: 64)
+  }
+}
+
 test "a packet below the minimum length isn't read" {
   expect parse(sealed(:express, [u8(0); 59], 0)) is none
   expect parse([]) is none

@@ -1,7 +1,7 @@
 // Damages packets between a real port and a real receiver. A frame may be lost that way, but
 // nothing may come out that wasn't sent.
 
-import express { Port, Receiver, Tick, Timetable, Window, last_tick }
+import express { Limits, Port, Receiver, Tick, Timetable, Window, last_tick }
 import ../helpers { frame_of }
 
 type Traffic { command: List<u8>, pictures: List<List<u8>>, packets: List<List<u8>> = [] }
@@ -149,4 +149,69 @@ test "three flipped bits in a last piece's header don't make it a whole picture"
 test "a flipped bit in a serial number doesn't hide four lost pieces" {
   packets = flipped(pieces_of(forgetful_frame(1200)), 0, [(5, 0x04)])
   expect answers_to([packets[0], packets[5]]) == "unreadable, out_of_sequence; 0 discarded"
+}
+
+// Each flip is in the header half of the time, since it seldom would be by chance.
+data Flip { is_in_header: Bool, bit: u16 }
+
+type Flips = List<Flip> where it.size <= 3
+type Zeros = Int where 1 <= it <= 64
+type Fate = arrives | lost | padded(Zeros) | flipped(Flips)
+
+fn Fate.applied_to(self, take bytes: List<u8>) -> List<u8>? {
+  match self {
+    :arrives => {}
+    :lost => return none
+    :padded(zeros) => bytes.grow_by(zeros, 0)
+    :flipped(flips) => {
+      for flip in flips {
+        at = Int(flip.bit) / 8 % if flip.is_in_header { 8 } else { bytes.size }
+        bytes[at] ^= u8(1) << (flip.bit % 8)
+      }
+    }
+  }
+
+  bytes
+}
+
+type FrameSize = Int where 60 <= it <= 1518
+
+// In `run`, the port goes on for up to that many ticks, and the fate is that of any packet it
+// sends.
+type Step = picture(FrameSize) | command(FrameSize) | restart | run(u16, Fate)
+
+test "a frame comes out only as it was offered, and a picture just if no piece was harmed" (
+  first_size: FrameSize,
+  steps: List<Step>,
+) {
+  windows = [Window { ticks: 224, open: [0, 7] }, Window { ticks: 1, open: [7] }]
+  var egress =
+    Port.new(Timetable.new(windows, express: [7]), Limits { queue_bytes: 1518 * (steps.size + 1) })
+  var receiver = Receiver.new(), is_picture_intact = true
+  egress.offer(0, forgetful_frame(first_size))
+  for step in steps + List.filled(8, Step.run(2000, :arrives)) {
+    match step {
+      :picture(size) => egress.offer(0, forgetful_frame(size))
+      :command(size) => egress.offer(7, forgetful_frame(size))
+      :restart => _ = egress.empty(0)
+      :run(ticks, fate) => {
+        some(:sent(sent)) = egress.next(egress.now + ticks) else continue
+        seen = fate.applied_to(egress.packet())
+        is_intact = seen == copy egress.packet()
+        is_command = sent.queue == 7
+        if not is_command {
+          is_picture_intact = is_intact and (is_picture_intact or sent.offset == 0)
+        }
+
+        frame = forgetful_frame(sent.offset + sent.size + sent.left)
+        is_due = if is_command { is_intact } else { is_picture_intact and sent.left == 0 }
+        bytes = seen else continue
+        match receiver.receive(bytes) {
+          :express(command) => expect is_command and command == frame
+          :bulk => expect not is_command and is_due and receiver.bulk_frame() == frame
+          :partial | :dropped(_) => expect not is_due
+        }
+      }
+    }
+  }
 }
