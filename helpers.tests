@@ -22,19 +22,26 @@ pub fn piece_packet(
   piece: Size,
   serial: Size,
 ) -> List<u8> {
-  starts: [u8; 4] = [0xe6, 0x4c, 0x7f, 0xb3]
-  resumes: [u8; 4] = [0x61, 0x52, 0x9e, 0x2a]
-  codes: [u8; 2] = if piece == 0 {
-    [0x55, starts[number % 4]]
-  } else {
-    [resumes[number % 4], starts[(piece - 1) % 4]]
-  }
+  code = if piece == 0 { 0xb8 + number % 4 } else { 0xa0 + number % 4 * 4 + (piece - 1) % 4 }
+  lead = concat([u64(serial).be_bytes()[2..], [u8(code)]])
 
   sum = crc.crc32(0, frame[..to])
   low_bits = (sum ^ if to == frame.size { 0x5555_5555 } else { 0xffff }) & 0x7fff_ffff
   ones = low_bits.count_ones() + frame[from..to].sum(byte => byte.count_ones())
   check = low_bits | (u32(ones % 2) << 31)
-  concat([u64(serial).be_bytes()[2..], codes, frame[from..to], check.le_bytes()])
+  concat([lead, [crc8(lead)], frame[from..to], check.le_bytes()])
+}
+
+fn crc8(bytes: [u8]) -> u8 {
+  var sum: u8 = 0
+  for byte in bytes {
+    sum ^= byte
+    for _ in 0..8 {
+      sum = (sum >> 1) ^ if sum & 1 == 1 { 0xe0 } else { 0 }
+    }
+  }
+
+  sum
 }
 
 // The packets of a frame that's cut at each of the given positions.

@@ -1,21 +1,25 @@
-// The bytes of one transmission, laid out as in IEEE 802.3br, but for the serial number and
-// a piece's checksum.
+// The bytes of one transmission. An express packet is ordinary Ethernet. A bulk one is as long as
+// in IEEE 802.3br, but has its own header and checksum.
 //
-//     an express frame    55 55 55 55 55 55  55    d5     frame  checksum
-//     a first piece       SERIAL             55    FRAME  piece  checksum
-//     a later piece       SERIAL             FRAME PIECE  piece  checksum
+//     an express frame    55 55 55 55 55 55  55                      d5     frame  checksum
+//     a first piece       SERIAL             b8 + FRAME              CRC-8  piece  checksum
+//     a later piece       SERIAL             a0 + 4 * FRAME + PIECE  CRC-8  piece  checksum
+//
+// It takes four flipped bits to turn one header into another: the CRC-8 covers the seven bytes
+// before it, and each code for the seventh differs from 55 in at least four bits.
 //
 // An express frame's checksum is its CRC-32. A piece's is the CRC-32 of the whole frame up to the
 // end of that piece, with its low half inverted if more pieces follow, and otherwise every other
-// bit. No CRC covers the header, so that's what keeps a damaged one from passing a picture off as a
-// command. A bulk frame that's never cut is just a first piece.
+// bit. So no damage to a first piece's header can pass it off as a command. A bulk frame that's
+// never cut is just a first piece.
 //
-// So a piece has two right checksums, and with a CRC-32 alone, three flipped bits could turn one
-// into the other. Its top bit is therefore a parity bit, which leaves the piece and its checksum
+// A piece has two right checksums, and with a CRC-32 alone, three flipped bits could turn one
+// into the other. So the top bit is a parity bit instead, which leaves the piece and its checksum
 // with an even number of ones. tests/flips.tests shows that the other 31 still catch any two flips.
 
 must only panic explicitly
 
+import crc
 import ./cuts { checksum_size, header_size, min_piece }
 
 // Bulk frames are numbered in turn, and so are the later pieces of each. Both counts wrap around.
@@ -36,8 +40,11 @@ pub const framing_size = header_size + checksum_size
 const preamble: u8 = 0x55
 const express_preamble: Serial = 0x5555_5555_5555
 const express_code: u8 = 0xd5
-const count_codes: [u8; 4] = [0xe6, 0x4c, 0x7f, 0xb3]
-const resume_codes: [u8; 4] = [0x61, 0x52, 0x9e, 0x2a]
+const first_code: u8 = 0xb8
+const later_code: u8 = 0xa0
+
+// The polynomial is x^8 + x^2 + x + 1, as in an ATM cell's header.
+const header_crc = crc.Crc.of(0xe0)
 
 // Not every pair of masks will do, since padding can turn one into another. See padding.stet.
 const more_follows: u32 = 0x0000_ffff
@@ -80,15 +87,16 @@ pub fn seal(edit packet: [u8], header: Header, check: u32) {
       and parts.check == check
   }
 
-  (lead, first, second) = match header {
-    :express => (express_preamble, preamble, express_code)
-    :first(serial, frame) => (serial, preamble, count_codes[frame])
-    :later(serial, frame, piece) => (serial, resume_codes[frame], count_codes[piece])
+  (lead, code) = match header {
+    :express => (express_preamble, preamble)
+    :first(serial, frame) => (serial, first_code + frame)
+    :later(serial, frame, piece) => (serial, later_code + 4 * frame + piece)
   }
 
   packet.store_be16(0, u16(lead / (1 << 32)))
   packet.store_be32(2, u32(lead % (1 << 32)))
-  (packet[6], packet[7]) = (first, second)
+  packet[6] = code
+  packet[7] = if header is :express { express_code } else { header_check(packet[..7]) }
   packet.store_le32(packet.size - checksum_size, check)
 }
 
@@ -98,30 +106,30 @@ pub data Parts { header: Header, body: [u8], check: u32 }
 pub fn parse(packet: [u8]) -> Parts? {
   if packet.size < framing_size + min_piece { return none }
   body_end = packet.size - checksum_size
-  serial = Int(packet.load_be16(0)) * (1 << 32) + packet.load_be32(2)
 
   Parts {
-    header: try parse_header(serial, packet[6], packet[7]),
+    header: try parse_header(packet[..header_size]),
     body: packet[header_size..body_end],
     check: packet.load_le32(body_end),
   }
 }
 
-fn parse_header(serial: Serial, first: u8, second: u8) -> Header? {
-  if first != preamble {
-    return :later(serial, try decode(resume_codes, first), try decode(count_codes, second))
-  }
+fn parse_header(bytes: [u8]) -> Header? {
+  require bytes.size == header_size
 
-  if second == express_code { :express } else { :first(serial, try decode(count_codes, second)) }
-}
+  code = bytes[6]
+  if code == preamble and bytes[7] == express_code { return :express }
+  if bytes[7] != header_check(bytes[..7]) { return none }
 
-fn decode(codes: [u8; 4], code: u8) -> Count? {
-  if code == codes[0] { return 0 }
-  if code == codes[1] { return 1 }
-  if code == codes[2] { return 2 }
-  if code == codes[3] { return 3 }
+  serial = Int(bytes.load_be16(0)) * (1 << 32) + bytes.load_be32(2)
+  if code & 0xfc == first_code { return :first(serial, code % 4) }
+  if code & 0xf0 == later_code { return :later(serial, code / 4 % 4, code % 4) }
   none
 }
+
+fn header_check(bytes: [u8]) -> u8 { u8.wrap(header_crc.update_raw(0, bytes)) }
+
+// The claims are written in terms of these definitions, which are never compiled.
 
 pub spec fn checksum_of(sum: u32, piece: [u8], is_last: Bool) -> u32 {
   opaque

@@ -6,7 +6,7 @@ fn sealed(header: Header, body: [u8], check: u32) -> List<u8> {
   packet
 }
 
-fn last_two_of(header: Header) -> List<u8> { copy sealed(header, [], 0)[6..8] }
+fn code_of(header: Header) -> u8 { sealed(header, [], 0)[6] }
 
 test "an express packet is an ordinary Ethernet one" {
   zeros = [u8(0); 60]
@@ -15,12 +15,15 @@ test "an express packet is an ordinary Ethernet one" {
   expect packet[68..] == [0x08, 0x89, 0x12, 0x04]
 }
 
-test "pieces have the codes of 802.3br" {
+test "a piece's code has its frame's number, and a later piece's count" {
   counts: List<Count> = [0, 1, 2, 3]
-  expect counts.flat_map(n => last_two_of(:first(0, n)))
-    == [0x55, 0xe6, 0x55, 0x4c, 0x55, 0x7f, 0x55, 0xb3]
-  expect counts.flat_map(n => last_two_of(:later(0, n, 3 - n)))
-    == [0x61, 0xb3, 0x52, 0x7f, 0x9e, 0x4c, 0x2a, 0xe6]
+  expect counts.map(n => code_of(:first(0, n))) == [0xb8, 0xb9, 0xba, 0xbb]
+  expect counts.map(n => code_of(:later(0, n, 3 - n))) == [0xa3, 0xa6, 0xa9, 0xac]
+}
+
+test "a bulk header ends with the CRC-8 of the rest" {
+  expect sealed(:first(0x0102_0304_0506, 0), [], 0)[7] == 0xc1
+  expect sealed(:later(0x0102_0304_0506, 0, 0), [], 0)[7] == 0xd3
 }
 
 test "a bulk packet starts with its serial number, high byte first" {
@@ -82,7 +85,7 @@ test "only 21 headers are known" {
   var known = 0
   for first in 0..256 {
     for second in 0..256 {
-      known += Int(parse_header(0, u8(first), u8(second)) is not none)
+      known += Int(parse_header([0, 0, 0, 0, 0, 0, u8(first), u8(second)]) is not none)
     }
   }
 

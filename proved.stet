@@ -2,9 +2,7 @@
 
 import crc
 import ./cuts { PieceSize, header_size }
-import ./packet {
-  Count, Header, Serial, checksum, checksum_of, framing_size, next_count, next_serial,
-}
+import ./packet { Count, Header, Serial, checksum, framing_size, next_count, next_serial }
 import ./padding { checks_out, padding_spoils_checksum }
 import ./receiver { Receiver }
 import ./switch_port { Limits, Port, Refusal, Tick, Transmission }
@@ -237,8 +235,7 @@ pub fn send_in_pieces(
     _ = far_end.receive(sealed(header, frame[sent..sent + size], check))
 
     // The receiver can tell this from a last piece, and so awaits the next.
-    prove check
-      != checksum_of(crc.crc32_of(0, frame[..sent + size]), frame[sent..sent + size], true)
+    proof packet.checksums_differ(crc.crc32_of(0, frame[..sent + size]), frame[sent..sent + size])
     _ = far_end.receive(sealed(:express, command, crc.crc32(0, command)))
     sent += size
     serial = next_serial(serial)

@@ -21,7 +21,7 @@ test "a packet whose header is unharmed comes out as what it is" {
   for queue in [0, 7] { egress.offer(queue, frame_of(60)) }
 
   express: [u8; 8] = [0x55, 0x55, 0x55, 0x55, 0x55, 0x55, 0x55, 0xd5]
-  first: [u8; 8] = [0, 0, 0, 0, 0, 0, 0x55, 0xe6]
+  first: [u8; 8] = [0, 0, 0, 0, 0, 0, 0xb8, 0xca]
   expect (try send_with_any_header(edit egress, edit far_end, 1000, express)).as_command
   expect (try send_with_any_header(edit egress, edit far_end, 1000, first)).as_picture
 }

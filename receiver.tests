@@ -1,4 +1,4 @@
-import ./helpers { cut_at, express_packet, frame_of }
+import ./helpers { cut_at, express_packet, frame_of, piece_packet }
 
 // Feeds the packets in, and returns the bulk frames that come out.
 fn Receiver.bulk_from(edit self, packets: [List<u8>]) -> List<List<u8>> {
@@ -61,12 +61,12 @@ test "a frame comes out only if none of its pieces is lost" {
 
 test "a piece is refused if its serial number is off in any bit, and the numbers wrap around" {
   frame = frame_of(120)
-  pieces = cut_at(frame, [60], first_serial: each(0, (1 << 32) - 1, (1 << 48) - 1))
+  serial = each(0, (1 << 32) - 1, (1 << 48) - 1)
+  pieces = cut_at(frame, [60], first_serial: serial)
   var receiver = Receiver.new()
   expect receiver.bulk_from(pieces) == [frame]
   for bit in 0..48 {
-    var wrong = copy pieces[1]
-    wrong[bit / 8] ^= u8(1 << (bit % 8))
+    wrong = piece_packet(frame, 60, 120, number: 0, piece: 1, serial: (serial + 1) ^ (1 << bit))
     expect receiver.receive(pieces[0]) == :partial
     expect receiver.receive(wrong) == :dropped(:out_of_sequence)
   }
