@@ -49,7 +49,7 @@ the command waited 16, and 248 were wasted
 |-|-|
 | `Timetable.new(windows, express)` | Makes a cycle that starts at tick 0. The queues that aren't listed in `express` are bulk. |
 | `promised_time(queue, size)` | Returns how long after its offer a timetable can promise that a command will end. It's none for a bulk queue, or a size that the queue can't carry. |
-| `Port.new(timetable, limits)` | Makes a port. `Limits` sets the largest frame (1,518 bytes by default) and each queue's memory (64 KiB). |
+| `Port.new(timetable, limits)` | Makes a port. `Limits` sets the largest frame (1,518 bytes by default) and the bytes of frames that each queue holds (`queue_bytes`, 64 KiB). |
 | `offer(queue, frame, deadline)` | Queues a frame at the present tick. It fails if the frame is under 60 bytes, is too long, might never get through its gate, or finds its queue full. After those, it fails if it's a bulk frame with a deadline, or a command that's too late for its own. The deadline may be left out. |
 | `next(until)` | Runs the wire until a transmission ends or a command is dropped, and returns `:sent(transmission)` or `:dropped(drop)`. If there's neither by `until`, it stops there and returns none. Time can't go backward. |
 | `empty(queue)` | Withdraws all the frames that it can from a queue, at the present tick, and returns how many. It never fails. |
@@ -168,6 +168,9 @@ With a million commands stale together, a drop took about 50 ns. `promised_time`
 
 Emptying a queue of a million frames took about a microsecond. It copies at most one frame, which is a picture that it withdraws from the wire.
 
+## Memory
+A port takes about 1.4 times `queue_bytes` for each queue that's opened, and allocates it all when it's made. That's 90 KiB each by default, and a program with two queues of 64 MiB took 184 MiB once they were full. A queue that no window opens takes no memory for frames, and nor does one that's never open for the 84 ticks of the shortest frame. Apart from its queues and its timetable, a port has three buffers of about `max_frame` bytes.
+
 ## What's proved
 These hold for every timetable, and any order of calls. They're about the calls that return: it isn't proved that the port never panics.
 
@@ -208,5 +211,6 @@ There are two gaps that several of those share:
 - The rest of the report, including the worst waits and wasted time, and the receiver's count of discarded frames.
 - A header's exact bytes, since the proofs read a packet with the receiver's own parser.
 - Constant time, beyond the limits on lookups and picks above. test/constant_time.stet fails if 20,000 queued frames, or 20,000 windows in a cycle or in one turn, make a transmission ten times as slow as 8 do. So it does if 20,000 stale commands or windows slow a drop that much, or if 20,000 frames slow an emptying.
+- How much memory a port takes (test/memory.stet).
 
 The port is compared with a plain one that steps through every tick (tests/model.tests).

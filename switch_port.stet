@@ -136,10 +136,16 @@ pub fn Port.new(take timetable: Timetable, limits: Limits = Limits {}) -> Port {
 
   max_frame = min(limits.max_frame, limits.queue_bytes)
 
+  // A queue that can't carry the shortest frame can't carry any, so it needs no room.
+  var queues = [FrameQueue.new(0); queue_count]
+  for queue in 0..queue_count {
+    if timetable.can_carry(queue, min_piece) { queues[queue] = FrameQueue.new(limits.queue_bytes) }
+  }
+
   Port {
     timetable,
     max_frame,
-    queues: [FrameQueue.new(limits.queue_bytes); queue_count],
+    queues,
     withdrawn_buffer: List.filled(max_frame, u8(0)),
     packet_buffer: List.filled(max_frame + framing_size, u8(0)),
     dropped_buffer: List.filled(max_frame, u8(0)),

@@ -82,6 +82,17 @@ test "a frame is refused, and only counted, if it can't be sent or stored" {
   expect egress.report().queues[0].refused == 2 and egress.report().queues[7].refused == 2
 }
 
+test "an opened queue has all its room, and one that's never opened gives the usual refusals" {
+  var egress = port_with([window(1000, [0, 7]), window(200, [7])], Limits { queue_bytes: 64 << 20 })
+  picture = frame_of(1500)
+  for _ in 0..44_739 { egress.offer(0, picture) }
+  expect egress.offer(0, picture) fails :queue_full
+  expect egress.offer(3, frame_of(59)) fails :too_short
+  expect egress.offer(3, frame_of(1519)) fails :too_long
+  expect egress.offer(3, frame_of(100)) fails :never_fits
+  expect egress.empty(3) == 0
+}
+
 test "the clock can jump to its very end" {
   var egress = port_with([window(100, [7]), window(28, [])])
   expect egress.run(until: last_tick - 129).is_empty()
