@@ -33,7 +33,7 @@ None.
 - If a waiting command's gate has yet to open, a bulk frame is cut as late as it can be before that, and doesn't start if no piece would be over in time. That costs up to 142 silent ticks for each opening.
 - A lower queue needn't make room for the opening of a higher one of its own class, express or bulk.
 - Only a protected window keeps the wire clear for a command that hasn't come yet. In any other, one that comes at the last moment may miss a short opening, and take the next.
-- Priority is strict, so a busy queue can starve a lower one. Commands that are always waiting starve a bulk frame if no piece of it fits between their openings. The worst waits include frames that are still queued.
+- Priority is strict, so a busy queue can starve a lower one. Commands that are always waiting starve a bulk frame if no piece of it fits between their openings. If that frame is suspended, every other picture waits too, until it resumes or its queue is emptied. The worst waits include frames that are still queued.
 - A short frame is refused and not padded, since it then wouldn't come out byte for byte.
 - A bulk frame that would have to be cut is refused unless some run of unprotected ticks has room for any rest that can't be cut again. That's 143 ticks, for a last 119 bytes, or fewer for a frame of under 179 bytes.
 - A frame takes up room in its queue until its last piece has been sent, or it's dropped or withdrawn.

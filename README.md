@@ -141,9 +141,16 @@ A picture that's on the wire is cut as soon as is legal. `next` still returns th
 ### Giving each camera its own window
 A bulk queue's *turn* is an unbroken run of windows that each open its gate or are protected. A frame that would have to be cut for a protected window starts only if it's sure to end within its turn. Otherwise it waits for a turn with enough room, and if there's none, `offer` refuses it as `never_fits`. A queue whose gate is open in every unprotected window has a turn that never ends.
 
-Each of a turn's openings holds as many bytes as it has ticks left, less 24. There are two limits:
+Each of a turn's openings holds as many bytes as it has ticks left, less 24. There are three limits:
 - **A later opening of under 143 ticks counts as nothing,** since a cut can leave 119 bytes that can't be cut again.
 - **Express traffic isn't counted.** A frame that has started resumes in any window that isn't protected. So a command that cuts it or holds it up can still push its end into another queue's window. To rule that out, open express queues only in protected windows.
+- **One stuck picture stops every camera,** even one whose own window has no commands. Commands go first, and every other picture waits for the suspended one, since the receiver has one buffer. So if commands keep taking each opening that's long enough for that picture's next piece, no picture goes at all, however silent the wire is.
+
+For example, take windows of 100 ticks for queue 0, 100 for queues 0 and 7, 100 for none, 110 for queue 1 and 100 for none, with a command at the start of each cycle. A 176-byte picture in queue 0 is cut after 76 bytes. Its other 100 need 124 ticks together, and never get them, so queue 1 sends nothing either. Lay the timetable out in either of these ways to avoid that:
+- **Open express queues only in protected windows.** Commands then never hold a picture up, and each camera keeps its own window.
+- **Give each cycle an unbroken run of at least 143 ticks in which some bulk queue is open and no express queue is.** A suspended picture can always send a piece there, though it may take that time from another camera.
+
+If a picture does get stuck, `empty` on its queue withdraws it and frees the others. It's the queue of the last bulk transmission that `next` returned, which had bytes `left`.
 
 ## The demo
 `stet build demo/main.stet -o tmp/demo && tmp/demo` sends one second of a baggage sorter's traffic down a 100 Mb/s cable, through four differently configured ports. Commands come on a schedule, and emergency stops at any time.
