@@ -152,6 +152,11 @@ For example, take windows of 100 ticks for queue 0, 100 for queues 0 and 7, 100 
 
 If a picture does get stuck, `empty` on its queue withdraws it and frees the others. It's the queue of the last bulk transmission that `next` returned, which had bytes `left`.
 
+### Counting lost frames
+The receiver's `discarded` counts only the frames that it had begun to stitch, and then gave up. **It can stay 0 while pictures are lost,** so it doesn't show that the cable is sound. It leaves out any frame whose first or only packet was lost or damaged. It also includes pictures that were withdrawn partway, which the cable didn't lose.
+
+To learn the true loss, count the frames that come out of `receive`, as `:express` or `:bulk`. Subtract that from the frames that the port sent, which is the sum of `sent` over `report().queues`. Do it when no packet is on its way. For pictures alone, use just `:bulk` and the bulk queues. `sent` counts a frame once, however it was cut, and leaves out those that were dropped or withdrawn.
+
 ## The demo
 `stet build demo/main.stet -o tmp/demo && tmp/demo` sends one second of a baggage sorter's traffic down a 100 Mb/s cable, through four differently configured ports. Commands come on a schedule, and emergency stops at any time.
 

@@ -31,7 +31,7 @@ pub type Receiver {
   awaited: Awaited? = none,
 
   // How many frames were begun and then thrown away, as a later piece was missing or was dropped.
-  // That includes those that the port withdrew partway.
+  // That includes those that the port withdrew partway, but no frame whose first packet was lost.
   pub readonly discarded: Size = 0,
 } where size <= buffer.size
   claim if @awaited is some(awaited) { awaited.sum == crc.crc32_of(0, @buffer[..@size]) }

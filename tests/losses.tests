@@ -53,3 +53,24 @@ test "the start of one frame is never joined to the end of another" {
     }
   }
 }
+
+test "a lost picture isn't counted as discarded unless it was begun, but the report shows it" {
+  // The second picture is cut only in the shorter window.
+  (ticks, lost, discarded) = each((1000, 1, 0), (224, 1, 0), (224, 2, 1))
+  var windows: List<Window> = [Window { ticks, open: [0, 7] }]
+  if ticks < 1000 { windows.push(Window { ticks: 100, open: [7] }) }
+  var egress = Port.new(Timetable.new(windows, express: [7]))
+  for size in [100, 200, 300] { egress.offer(0, blank_frame(size)) }
+
+  var receiver = Receiver.new(), sizes = List<Int>(), position = 0
+  while egress.next(last_tick) is not none {
+    if position != lost and receiver.receive(egress.packet()) is :bulk {
+      sizes.push(receiver.bulk_frame().size)
+    }
+
+    position += 1
+  }
+
+  expect sizes == [100, 300] and egress.report().queues[0].sent == 3
+  expect receiver.discarded == discarded
+}
