@@ -18,6 +18,10 @@ None.
 12. No frame that's counted as withdrawn ever comes out of the receiver. Each accepted frame is counted once: as sent, dropped or withdrawn, unless it's still queued.
 13. Emptying a queue never loses another queue's frame, or one that's offered afterward.
 14. Emptying takes constant time, however many frames the queue holds. Its work has a bound that depends only on one frame's size.
+15. A packet with 1 to 64 zero bytes added to its end is dropped, whatever its frame holds, and even if that was withdrawn.
+16. One, two or three flipped bits, anywhere in one packet of a frame of up to 1,518 bytes, never make a wrong frame come out, or make a picture a command or the reverse. That's so whatever the frame holds, even if it was withdrawn or other packets are lost.
+17. A bulk packet is 12 bytes longer than its piece, and the bytes that have gone before a cut don't depend on that cut.
+18. A queue that no window opens takes no memory for frames.
 
 ## Other rules
 - A protected window is any window that opens no bulk queue.
@@ -50,7 +54,8 @@ None.
 - The *promised time* is the longest from an offer to its first end, over every tick of the cycle, if pictures first hold the wire for 143 ticks, or until a protected window if that's sooner. It's the timetable's answer, so it takes no account of a port's limits.
 - A command *meets* another if that's in any queue, or on the wire, at some time between its own offer and its start.
 - A bulk packet has a 48-bit serial number in place of six bytes of 802.3br's preamble. The standard's counts wrap at four, so with those alone no receiver could keep rule 4.
-- A bulk frame's last piece has half of its checksum inverted, unlike 802.3br's, so that slight damage can't turn a picture into a command or a piece into a whole frame. Express packets are ordinary Ethernet.
+- A bulk header ends with a CRC-8 of its own. A piece's checksum is a masked CRC-32 whose top bit is a parity bit. packet.stet gives the layout. Express packets are ordinary Ethernet.
+- A bulk packet whose header fails its CRC-8 is dropped as unreadable. Like a lost one, it leaves a half-stitched frame to be discarded at the next bulk packet.
 - Each port starts its serial numbers at 0, so a new port needs a new receiver.
 - The receiver has no clock. It discards a frame whose last piece was lost, or that was withdrawn partway, when the next bulk packet arrives.
 - A cycle lasts at most 2^48 ticks, and the clock stops at 2^61.

@@ -1,7 +1,7 @@
 # express
 A switch port, as a Stet package, for a cable that carries both urgent commands and bulky pictures. It opens and closes eight queues on a repeating timetable, and cuts a bulk frame partway to let an express frame through. A command may have a deadline, and is then never sent late. A queue can be emptied when its camera or controller restarts. A simulated receiver stitches the pieces together in one buffer, and the port reports its worst waits and wasted wire time.
 
-It's modeled on Ethernet's timed gates (IEEE 802.1Qbv) and frame preemption (802.3br). It isn't compatible with real hardware: it has no link handshake, and its bulk packets have a serial number and a slightly different checksum, since the standard's can hide a lost piece or a damaged header.
+It's modeled on Ethernet's timed gates (IEEE 802.1Qbv) and frame preemption (802.3br). It isn't compatible with real hardware: it has no link handshake, and its bulk packets have their own header and checksum, since the standard's can hide a lost piece or slight damage.
 
 ## Using it
 Add it with `stet add DIR airport/express`, where DIR is this folder. Time is counted in *ticks*. A tick is the time that one byte takes on the wire: 80 ns at 100 Mb/s, or 8 ns at 1 Gb/s. A transmission takes 24 ticks more than the bytes that it carries, for its header, checksum and gap.
@@ -152,6 +152,16 @@ For example, take windows of 100 ticks for queue 0, 100 for queues 0 and 7, 100 
 
 If a picture does get stuck, `empty` on its queue withdraws it and frees the others. It's the queue of the last bulk transmission that `next` returned, which had bytes `left`.
 
+### Damage on the way
+This damage is always caught, whatever the frame holds, and even if it was withdrawn:
+
+| Damage to a packet | What the receiver does | How that's known |
+|-|-|-|
+| 1 to 64 zero bytes are added to its end | It drops the packet. | Proved |
+| One, two or three bits are flipped anywhere in it, and its frame has up to 1,518 bytes | It drops the packet, unless that's a command with flips only in its first six bytes, which still comes out right. So no wrong frame comes out, and no picture becomes a command or the reverse. | Only tested, by a search of every such set of bits |
+
+All other damage is left to chance. That includes four or more flips, flips in a longer frame, other padding, padding and flips in the same packet, and a packet that's cut short. The checksum misses about one random change in four billion to a command, and one in two billion to a piece, which has two right checksums. Those odds don't hold for a forgery, or for a frame that holds its own checksum just where its packet is cut short.
+
 ### Counting lost frames
 The receiver's `discarded` counts only the frames that it had begun to stitch, and then gave up. **It can stay 0 while pictures are lost,** so it doesn't show that the cable is sound. It leaves out any frame whose first or only packet was lost or damaged. It also includes pictures that were withdrawn partway, which the cable didn't lose.
 
@@ -200,13 +210,14 @@ These hold for every timetable, and any order of calls. They're about the calls 
 - **A command's wait.** No bulk transmission starts at a tick when a queue's oldest command could. One that's already on the wire holds that command up for at most 143 ticks, if its gate stays open for those ticks and then for long enough to send it.
 - **A command's opening.** No bulk transmission is on the wire at a tick when a queue's oldest command could start, if that command came before the transmission began, or at least 143 ticks before that tick.
 - **No needless silence.** The wire is never silent while a queue's oldest frame fits whole in its gate's opening, or while a piece of the suspended picture fits before the next protected window. But a picture waits while another is suspended, or if its shortest piece would run into a waiting command's opening.
+- **Padding.** Any packet that a port sends is dropped if it arrives with 1 to 64 zero bytes after it. That's on the same terms as "Whole or not at all", so each earlier packet was either unchanged or lost.
 - **A damaged header.** Whatever happens to the header of a frame's first packet, a receiver with no frame half stitched never takes a picture for a command, a command for a picture, or a piece for a whole frame.
 - **The receiver.** It stitches a frame that fits its buffer, however that's legally cut, even with a command after each piece. A piece with a wrong checksum empties the buffer and delivers nothing. So does one that's out of sequence, unless it's a frame's first, which always starts afresh. No packet can make it read or write out of bounds.
 - **Work.** `next` always ends, and looks up at most nine ticks in the timetable. `offer`, `next`, `empty` and `receive` never allocate.
 
 There are two gaps that several of those share:
 - **Only pictures are proved to make way for a command.** No proof limits how long other commands hold it up, even from a lower queue.
-- **The cable may lose packets, but is taken not to repeat or change them,** except in the rules on a damaged header and the receiver. A command or an uncut picture that arrives twice is delivered twice. Other damage is left to the CRC-32, which misses about one random change in four billion, and doesn't stop a forgery.
+- **The cable may lose packets, but is taken not to repeat or change them,** except in the rules on padding, a damaged header and the receiver. A command or an uncut picture that arrives twice is delivered twice.
 
 **Checked on every call,** with a panic if it's false:
 - The timetable finds the right window for a tick, and an opening for each command that it can carry.
@@ -221,6 +232,7 @@ There are two gaps that several of those share:
 - That a frame also stays inside its own gate when a command shares a window with it, but doesn't hold it up or cut it.
 - That the promised time is no longer than NOTES.md defines it to be, and doesn't take longer to work out for longer windows.
 - The rest of the report, including the worst waits and wasted time, and the receiver's count of discarded frames.
+- That up to three flipped bits are caught. packet.tests tries every such set in each kind of header, with drawn serial numbers. tests/flips.tests searches every set in the rest of the longest packet, by each bit's effect on the checksum, and checks on drawn frames that those effects don't vary. tests/damage.tests mixes flips, padding, losses and emptyings in one run.
 - A header's exact bytes, since the proofs read a packet with the receiver's own parser.
 - Constant time, beyond the limits on lookups and picks above. test/constant_time.stet fails if 20,000 queued frames, or 20,000 windows in a cycle or in one turn, make a transmission ten times as slow as 8 do. So it does if 20,000 stale commands or windows slow a drop that much, or if 20,000 frames slow an emptying.
 - How much memory a port takes (test/memory.stet).
