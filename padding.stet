@@ -33,8 +33,9 @@ pub proof fn padding_spoils_checksum(earlier: [u8], bytes: [u8], padded: [u8]) {
   }
 
   if packet.parse(bytes) is not none {
-    mask_decides(earlier, bytes)
+    // Each packet checks out just if its mask is one that's taken.
     mask_decides(earlier, padded)
+    mask_decides(earlier, bytes)
     zeros_shift_mask(earlier, padded, bytes.size)
     shifts_spoil_mask(mask_of(earlier, bytes), padded.size - bytes.size)
   }
@@ -59,7 +60,6 @@ proof fn mask_decides(earlier: [u8], bytes: [u8]) {
   if packet.parse(bytes) is some(parts) {
     spec sum = crc.crc32_of(0, earlier + parts.body)
     spec check = parts.check
-    prove mask_of(earlier, bytes) == sum ^ check
     prove is_taken(sum ^ check) == is_masked(sum, check) by bits
   }
 }
@@ -82,11 +82,9 @@ proof fn zero_shifts_mask(earlier: [u8], padded: [u8]) {
 
   spec end = padded.size - 5
   spec frame = earlier + padded[8..end + 1]
-  prove frame[..frame.size - 1] == earlier + padded[..padded.size - 1][8..end]
   crc.register_after_prefix(~u32(0), polynomial, frame, frame.size - 1, frame.size - 1)
   spec sum = crc.crc32_of(0, frame[..frame.size - 1])
   spec check = padded[..padded.size - 1].load_le32(end)
-  prove u8.wrap(check) == padded[end] and padded.load_le32(end + 1) == check >> 8
   prove crc.crc32_of(0, frame) == ~Crc.shift_bits(~sum ^ u32(padded[end]), polynomial, 8)
   byte_joins_frame(sum, check)
 }
@@ -97,12 +95,8 @@ proof fn byte_joins_frame(sum: u32, check: u32) {
     == after_zero(sum ^ check)
 
   crc.shift_bits_xor(~sum, check, polynomial, 8)
-  crc.shift_bits_xor(~sum, u32(u8.wrap(check)), polynomial, 8)
   crc.shift_byte_splits(check, polynomial)
   prove ~(sum ^ check) == ~sum ^ check by bits
-  prove every a: u32 {
-    every b: u32 { ~(a ^ b) ^ (check >> 8) == ~(a ^ ((check >> 8) ^ b)) }
-  }
 }
 
 spec fn after_zero(mask: u32) -> u32 { ~Crc.shift_bits(~mask, polynomial, 8) }
@@ -115,9 +109,9 @@ proof fn shifts_spoil_mask(mask: u32, count: Int) {
   require 1 <= count <= 64
   claim if is_taken(mask) { not is_taken(after_zeros(mask, count)) }
 
-  prove not is_taken(after_zeros(0, count)) by { cases count }
-  prove not is_taken(after_zeros(0xffff, count)) by { cases count }
-  prove not is_taken(after_zeros(0x8000_ffff, count)) by { cases count }
-  prove not is_taken(after_zeros(0x5555_5555, count)) by { cases count }
-  prove not is_taken(after_zeros(0xd555_5555, count)) by { cases count }
+  prove not is_taken(after_zeros(0, count))
+  prove not is_taken(after_zeros(0xffff, count))
+  prove not is_taken(after_zeros(0x8000_ffff, count))
+  prove not is_taken(after_zeros(0x5555_5555, count))
+  prove not is_taken(after_zeros(0xd555_5555, count))
 }
