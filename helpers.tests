@@ -9,6 +9,8 @@ pub fn frame_of(size: Size, seed: Int = 1) -> List<u8> {
   rng.bytes(size)
 }
 
+pub fn command() -> List<u8> { frame_of(60) }
+
 pub fn express_packet(frame: [u8]) -> List<u8> {
   concat([[u8(0x55); 7], [u8(0xd5)], frame, crc.crc32(0, frame).le_bytes()])
 }

@@ -1,6 +1,5 @@
 import random
-
-fn window(ticks: Int, take open: List<Queue>) -> Window { Window { ticks, open } }
+import ./fixtures { window }
 
 test "a window that opens no bulk queue is protected, in every cycle" {
   timetable = Timetable.new([window(100, [7]), window(300, [0, 7]), window(50, [])], express: [7])

@@ -1,30 +1,8 @@
 // A command with a deadline is never sent late, and its caller hears when it won't be sent.
 
-import express { Drop, Limits, Port, Queue, Tick, Timetable, Window, last_tick }
-import ../helpers { express_packet, frame_of }
-
-fn window(ticks: Int, take open: List<Queue>) -> Window { Window { ticks, open } }
-
-fn port_with(windows: [Window], limits: Limits = Limits {}) -> Port {
-  Port.new(Timetable.new(windows, express: [6, 7]), limits)
-}
-
-fn open_port() -> Port { port_with([window(1000, [0, 6, 7])]) }
-
-fn command() -> List<u8> { frame_of(60) }
-
-// Runs to `until`, and says what happened.
-fn run(edit egress: Port, until: Tick = 100_000) -> List<Text> {
-  var log = List<Text>()
-  while egress.next(until) is some(event) {
-    log.push(match event {
-      :sent(sent) => "{sent.queue} sends {sent.size} from {sent.start} to {sent.end()}"
-      :dropped(drop) => "{drop.queue} drops at {drop.tick}, due {drop.deadline}"
-    })
-  }
-
-  log
-}
+import express { Drop, Limits, Port, Tick, last_tick }
+import ../fixtures { open_port, port_with, run, window }
+import ../helpers { command, express_packet, frame_of }
 
 test "a command that has missed its window is refused, and the next is on time" {
   var egress = port_with([window(84, [7]), window(12_416, [0])])

@@ -1,47 +1,8 @@
 // Emptying a queue withdraws all the frames that it can, and harms no other.
 
-import express { Limits, Port, Queue, QueueReport, Receiver, Tick, Timetable, Window }
-import ../helpers { express_packet, frame_of, piece_packet }
-
-fn window(ticks: Int, take open: List<Queue>) -> Window { Window { ticks, open } }
-
-fn command() -> List<u8> { frame_of(60) }
-
-// A port, its receiver, and the frames that have come out of that.
-type Link { egress: Port, receiver: Receiver = Receiver.new(), delivered: List<List<u8>> = [] }
-
-fn link_with(windows: [Window], limits: Limits = Limits {}) -> Link {
-  Link { egress: Port.new(Timetable.new(windows, express: [6, 7]), limits) }
-}
-
-fn open_link() -> Link { link_with([window(1000, [0, 1, 6, 7])]) }
-
-// Runs to `until`, and says what happened.
-fn Link.run(edit self, until: Tick = 100_000) -> List<Text> {
-  var log = List<Text>()
-  while @egress.next(until) is some(event) {
-    match event {
-      :sent(sent) => {
-        log.push("{sent.queue} sends {sent.size} from {sent.start} to {sent.end()}")
-        @receive()
-      }
-      :dropped(drop) => log.push("{drop.queue} drops at {drop.tick}")
-    }
-  }
-
-  log
-}
-
-fn Link.receive(edit self) {
-  match @receiver.receive(@egress.packet()) {
-    :express(frame) => @delivered.push(frame)
-    :bulk => @delivered.push(@receiver.bulk_frame())
-    :partial => {}
-    :dropped(fault) => panic("{fault.meaning}")
-  }
-}
-
-fn Link.line(self, queue: Queue) -> QueueReport { @egress.report().queues[queue] }
+import express { Limits, QueueReport }
+import ../fixtures { link_with, open_link, window }
+import ../helpers { command, express_packet, frame_of, piece_packet }
 
 test "a frame that's offered just after an emptying goes at once" {
   var link = link_with([window(1000, [0, 6, 7])])
@@ -95,7 +56,7 @@ test "a stale command is either withdrawn or dropped, whichever comes first" {
   for _ in 0..3 { link.egress.offer(7, command(), deadline: 500) }
   log = link.run(until)
   expect log[..2] == ["7 sends 60 from 0 to 84", "7 sends 60 from 84 to 168"]
-  expect log.size == 2 + dropped and log[2..].all(line => line == "7 drops at 168")
+  expect log.size == 2 + dropped and log[2..].all(line => line == "7 drops at 168, due 500")
   expect link.egress.empty(7) == withdrawn
   expect link.run().is_empty()
 

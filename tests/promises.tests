@@ -2,8 +2,7 @@
 
 import express { Limits, Port, Queue, Tick, Timetable, Window }
 import random
-
-fn window(ticks: Int, take open: List<Queue>) -> Window { Window { ticks, open } }
+import ../fixtures { window }
 
 // Returns queue 7's promised times for 60 bytes and for 61.
 fn promises(windows: [Window]) -> (Int?, Int?) {

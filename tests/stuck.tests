@@ -1,9 +1,8 @@
 // Every other picture waits for a suspended one, even if commands never let that resume.
 
-import express { Port, Queue, Receiver, Tick, Timetable, Transmission, Window, last_tick }
+import express { Port, Queue, Receiver, Tick, Transmission, Window, last_tick }
+import ../fixtures { port_with, window }
 import ../helpers { frame_of }
-
-fn window(ticks: Int, take open: List<Queue>) -> Window { Window { ticks, open } }
 
 type Sorter {
   egress: Port,
@@ -13,13 +12,13 @@ type Sorter {
 }
 
 fn Sorter.new(windows: [Window]) -> Sorter {
-  var egress = Port.new(Timetable.new(windows, express: [7]))
+  var egress = port_with(windows)
   egress.offer(0, frame_of(176))
   Sorter { egress }
 }
 
 // Each cycle starts with a command, and a picture for queue 1.
-fn Sorter.run(edit self, until: Tick) {
+fn Sorter.run_cycles(edit self, until: Tick) {
   while @egress.now < until {
     @egress.offer(7, frame_of(60))
     @egress.offer(1, frame_of(80))
@@ -37,12 +36,12 @@ fn crowded_windows() -> List<Window> {
 
 test "a stuck picture stops the other camera, until its queue is emptied" {
   var sorter = Sorter.new(crowded_windows())
-  sorter.run(until: 5100)
+  sorter.run_cycles(until: 5100)
   expect sorter.pieces == [Transmission { queue: 0, start: 0, offset: 0, size: 76, left: 100 }]
   expect sorter.pieces[0].end() == 100 and sorter.pictures_out == 0
   expect sorter.egress.empty(0) == 1
 
-  sorter.run(until: 51_000)
+  sorter.run_cycles(until: 51_000)
   first = sorter.pieces[1]
   expect (first.queue, first.start, first.end()) == (1, 5400, 5504)
   expect sorter.egress.report().queues[1].sent == 90 and sorter.pictures_out == 90
@@ -53,7 +52,7 @@ test "it isn't stuck if commands go only in protected windows" {
   var windows = crowded_windows()
   (windows[1].open, windows[2].open) = ([0], [7])
   var sorter = Sorter.new(windows)
-  sorter.run(until: 51_000)
+  sorter.run_cycles(until: 51_000)
   expect sorter.pictures_out == 1 + 100
 }
 
@@ -75,7 +74,7 @@ test "a suspended picture sends a piece in each cycle that has 143 ticks free of
   }
 
   windows.push(window(143, [0]))
-  var egress = Port.new(Timetable.new(windows, express: [7])), last_piece_end = 0
+  var egress = port_with(windows), last_piece_end = 0
   egress.offer(0, frame_of(size))
   egress.offer(7, frame_of(60))
   while egress.report().queues[0].sent == 0 {
