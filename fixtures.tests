@@ -1,7 +1,9 @@
 // The ports that tests use, and the ways to run them. These call the package, so what a test
 // compares it with belongs in helpers.tests, which doesn't.
 
-import ./express { Event, Limits, Port, Queue, Receiver, Tick, Timetable, Transmission, Window }
+import ./express {
+  Event, Limits, Port, Queue, Receiver, Tick, Timetable, Transmission, Window, last_tick,
+}
 
 // By this tick, the traffic of most tests is long over.
 const much_later = 100_000
@@ -39,6 +41,43 @@ pub fn transmissions(edit egress: Port) -> List<Transmission> {
   }
 
   all
+}
+
+// Runs a port until it has nothing left to send, and returns its packets.
+pub fn all_packets(edit egress: Port) -> List<List<u8>> {
+  var packets = List<List<u8>>()
+  while egress.next(last_tick) is some(event) {
+    if event is :sent(_) { packets.push(copy egress.packet()) }
+  }
+
+  packets
+}
+
+// Returns the packets that carry these pictures, in pieces of 200 bytes.
+pub fn pieces_of(pictures: [List<u8>]) -> List<List<u8>> {
+  var egress = port_with([window(224, [0]), window(100, [])])
+  for picture in pictures { egress.offer(0, picture) }
+  all_packets(edit egress)
+}
+
+// Returns the packets that are left, when those at some positions are lost.
+pub fn without(packets: [List<u8>], is_lost: fn(Int) -> Bool) -> List<List<u8>> {
+  var kept = List<List<u8>>()
+  for position, bytes in packets {
+    if not is_lost(position) { kept.push(bytes) }
+  }
+
+  kept
+}
+
+// Feeds the packets in, and returns the bulk frames that come out.
+pub fn bulk_from(edit receiver: Receiver, packets: [List<u8>]) -> List<List<u8>> {
+  var frames = List<List<u8>>()
+  for bytes in packets {
+    if receiver.receive(bytes) is :bulk { frames.push(copy receiver.bulk_frame()) }
+  }
+
+  frames
 }
 
 // A port, its receiver, and the frames that have come out of that.

@@ -1,14 +1,5 @@
+import ./fixtures { bulk_from, without }
 import ./helpers { cut_at, express_packet, frame_of, piece_packet }
-
-// Feeds the packets in, and returns the bulk frames that come out.
-fn Receiver.bulk_from(edit self, packets: [List<u8>]) -> List<List<u8>> {
-  var frames = List<List<u8>>()
-  for bytes in packets {
-    if @receive(bytes) is :bulk { frames.push(copy @bulk_frame()) }
-  }
-
-  frames
-}
 
 test "an express frame passes between two pieces" {
   picture = frame_of(300)
@@ -34,7 +25,7 @@ test "a frame comes out byte for byte, however it was cut" (extras: Extras, last
 
   frame = frame_of(size + 60 + Int(last))
   var receiver = Receiver.new(frame.size)
-  expect receiver.bulk_from(cut_at(frame, positions, number)) == [frame]
+  expect bulk_from(edit receiver, cut_at(frame, positions, number)) == [frame]
 }
 
 // Two frames in a row, and every choice of pieces to lose. That includes runs of four, which the
@@ -48,14 +39,11 @@ test "a frame comes out only if none of its pieces is lost" {
   packets = cut_at(first, [60, 120, 180, 240, 300, 360])
     + cut_at(second, [60, 120, 180], number, first_serial: 6 + number)
   for lost in 0..1 << 11 {
-    var receiver = Receiver.new(), kept = List<List<u8>>(), expected = List<List<u8>>()
-    for i, bytes in packets {
-      if (lost >> i) & 1 == 0 { kept.push(bytes) }
-    }
-
+    var receiver = Receiver.new(), expected = List<List<u8>>()
+    kept = without(packets, position => (lost >> position) & 1 == 1)
     if lost & 0x7f == 0 { expected.push(first) }
     if lost >> 7 == 0 { expected.push(second) }
-    expect receiver.bulk_from(kept) == expected
+    expect bulk_from(edit receiver, kept) == expected
   }
 }
 
@@ -64,7 +52,7 @@ test "a piece is refused if its serial number is off in any bit, and the numbers
   serial = each(0, (1 << 32) - 1, (1 << 48) - 1)
   pieces = cut_at(frame, [60], first_serial: serial)
   var receiver = Receiver.new()
-  expect receiver.bulk_from(pieces) == [frame]
+  expect bulk_from(edit receiver, pieces) == [frame]
   for bit in 0..48 {
     wrong = piece_packet(frame, 60, 120, number: 0, piece: 1, serial: (serial + 1) ^ (1 << bit))
     expect receiver.receive(pieces[0]) == :partial
@@ -84,14 +72,15 @@ test "a gap in the pieces discards the frame, once" {
 test "a lost last piece is noticed when the next frame starts" {
   next = frame_of(60, seed: 2)
   var receiver = Receiver.new()
-  expect receiver.bulk_from([cut_at(frame_of(120), [60])[0], cut_at(next, [], 1)[0]]) == [next]
+  expect bulk_from(edit receiver, [cut_at(frame_of(120), [60])[0], cut_at(next, [], 1)[0]])
+    == [next]
   expect receiver.discarded == 1
 }
 
 test "a piece that arrives twice isn't stitched in twice" {
   pieces = cut_at(frame_of(180), [60, 120])
   var receiver = Receiver.new()
-  expect receiver.bulk_from([pieces[0], pieces[1], pieces[1], pieces[2]]).is_empty()
+  expect bulk_from(edit receiver, [pieces[0], pieces[1], pieces[1], pieces[2]]).is_empty()
 }
 
 test "any one flipped bit loses the frame" {
@@ -100,7 +89,7 @@ test "any one flipped bit loses the frame" {
   for bit in 0..72 * 8 {
     var receiver = Receiver.new(), packets = copy pieces
     packets[victim][bit / 8] ^= u8(1 << (bit % 8))
-    expect receiver.bulk_from(packets).is_empty()
+    expect bulk_from(edit receiver, packets).is_empty()
   }
 }
 

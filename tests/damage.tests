@@ -1,29 +1,45 @@
 // Damages packets between a real port and a real receiver. A frame may be lost that way, but
 // nothing may come out that wasn't sent.
 
-import express { Limits, Port, Receiver, Tick, Timetable, Window, last_tick }
+import express { Limits, Receiver }
+import ../fixtures { all_packets, open_port, pieces_of, port_with, window }
 import ../helpers { frame_of }
+
+// Zeros are added to a packet's end, or its bytes at some positions are XORed with masks.
+type Harm = padded(Size) | flipped(List<(Int, u8)>)
+
+fn Harm.apply(self, edit bytes: List<u8>) {
+  match self {
+    :padded(zeros) => bytes.grow_by(zeros, 0)
+    :flipped(masks) => {
+      for (at, mask) in masks { bytes[at] ^= mask }
+    }
+  }
+}
+
+fn harmed(take packets: List<List<u8>>, victim: Size, harm: Harm) -> List<List<u8>> {
+  harm.apply(edit packets[victim])
+  packets
+}
 
 type Traffic { command: List<u8>, pictures: List<List<u8>>, packets: List<List<u8>> = [] }
 
 // Three pieces of a picture, with a command after the first, and then a picture that isn't cut.
 fn Traffic.new() -> Traffic {
   var traffic = Traffic { command: frame_of(60), pictures: [frame_of(300, 2), frame_of(60, 3)] }
-  windows = [Window { ticks: 144, open: [0] }, Window { ticks: 84, open: [7] }]
-  var egress = Port.new(Timetable.new(windows, express: [7]))
+  windows = [window(144, [0]), window(84, [7])]
+  var egress = port_with(windows)
   egress.offer(7, traffic.command)
   for picture in traffic.pictures { egress.offer(0, picture) }
-  while egress.next(last_tick) is not none { traffic.packets.push(copy egress.packet()) }
+  traffic.packets = all_packets(edit egress)
   expect traffic.packets.size == 5
   traffic
 }
 
-// Flips the bits of `flips` in one packet, from byte `at` on.
-fn Traffic.expect_nothing_false(self, victim: Size, at: Size, flips: [u8]) {
-  var receiver = Receiver.new(), damaged = copy @packets[victim]
-  for i, bits in flips { damaged[at + i] ^= bits }
-  for position, bytes in @packets {
-    match receiver.receive(if position == victim { damaged[..] } else { bytes[..] }) {
+fn Traffic.expect_nothing_false(self, victim: Size, harm: Harm) {
+  var receiver = Receiver.new()
+  for bytes in harmed(@packets, victim, harm) {
+    match receiver.receive(bytes) {
       :express(frame) => expect frame == @command
       :bulk => expect @pictures.has(copy receiver.bulk_frame())
       :partial | :dropped(_) => {}
@@ -35,7 +51,9 @@ test "no damage to one byte of a header turns a picture into a command, or the r
   traffic = Traffic.new()
   victim = each(0..5)
   for at in 0..8 {
-    for bits in 1..256 { traffic.expect_nothing_false(victim, at, [u8(bits)]) }
+    for bits in 1..256 {
+      traffic.expect_nothing_false(victim, :flipped([(at, u8(bits))]))
+    }
   }
 }
 
@@ -44,29 +62,22 @@ test "a short run of inverted bytes doesn't make part of a picture look whole" {
   victim = each(0..5)
   for length in 1..=3 {
     for at in 0..=traffic.packets[victim].size - length {
-      traffic.expect_nothing_false(victim, at, List.filled(length, u8(0xff)))
+      traffic.expect_nothing_false(
+        victim,
+        :flipped(List.filled_by(length, i => (at + i, u8(0xff)))),
+      )
     }
   }
 }
 
-fn open_port() -> Port {
-  Port.new(Timetable.new([Window { ticks: 1000, open: [0, 7] }], express: [7]))
-}
-
-fn packets_until(edit egress: Port, until: Tick = last_tick) -> List<List<u8>> {
-  var packets = List<List<u8>>()
-  while egress.next(until) is not none { packets.push(copy egress.packet()) }
-  packets
-}
-
 // README.md's first example: three pieces of a picture, with a command after the first.
 fn cut_picture() -> List<List<u8>> {
-  windows = [Window { ticks: 1000, open: [0, 7] }, Window { ticks: 200, open: [7] }]
-  var egress = Port.new(Timetable.new(windows, express: [7]))
+  windows = [window(1000, [0, 7]), window(200, [7])]
+  var egress = port_with(windows)
   egress.offer(0, List.filled(1500, u8(0xaa)))
   expect egress.next(300) is none
   egress.offer(7, List.filled(60, u8(0x01)))
-  packets = packets_until(edit egress)
+  packets = all_packets(edit egress)
   expect packets.map(bytes => bytes.size) == [304, 72, 588, 644]
   packets
 }
@@ -77,7 +88,7 @@ fn withdrawn_picture() -> List<List<u8>> {
   egress.offer(0, List.filled(1500, u8(0xaa)))
   expect egress.next(300) is none and egress.empty(0) == 1
   egress.offer(0, List.filled(200, u8(0xbb)))
-  packets = packets_until(edit egress)
+  packets = all_packets(edit egress)
   expect packets.map(bytes => bytes.size) == [304, 212]
   packets
 }
@@ -101,38 +112,21 @@ const without_first_piece = "damaged, command, out_of_sequence, out_of_sequence;
 const without_middle_piece = "piece, command, damaged, out_of_sequence; 1 discarded"
 const without_withdrawn_piece = "damaged, picture of 200; 0 discarded"
 
-fn padded(take packets: List<List<u8>>, victim: Size, zeros: Size) -> List<List<u8>> {
-  packets[victim].grow_by(zeros, 0)
-  packets
-}
-
 test "a padded first, middle or withdrawn piece is dropped as damaged" {
   for zeros in 1..=64 {
-    expect answers_to(padded(cut_picture(), 0, zeros)) == without_first_piece
-    expect answers_to(padded(cut_picture(), 2, zeros)) == without_middle_piece
-    expect answers_to(padded(withdrawn_picture(), 0, zeros)) == without_withdrawn_piece
+    expect answers_to(harmed(cut_picture(), 0, :padded(zeros))) == without_first_piece
+    expect answers_to(harmed(cut_picture(), 2, :padded(zeros))) == without_middle_piece
+    expect answers_to(harmed(withdrawn_picture(), 0, :padded(zeros))) == without_withdrawn_piece
   }
 }
 
-// XORs one packet's bytes at the given positions with the given masks.
-fn flipped(take packets: List<List<u8>>, victim: Size, flips: [(Int, u8)]) -> List<List<u8>> {
-  for (at, mask) in flips { packets[victim][at] ^= mask }
-  packets
-}
-
 test "a first, middle or withdrawn piece with three flipped bits is dropped as damaged" {
-  expect answers_to(flipped(cut_picture(), 0, [(96, 0x18), (218, 0x10)])) == without_first_piece
-  expect answers_to(flipped(cut_picture(), 2, [(380, 0x18), (502, 0x10)])) == without_middle_piece
-  expect answers_to(flipped(withdrawn_picture(), 0, [(96, 0x18), (218, 0x10)]))
+  expect answers_to(harmed(cut_picture(), 0, :flipped([(96, 0x18), (218, 0x10)])))
+    == without_first_piece
+  expect answers_to(harmed(cut_picture(), 2, :flipped([(380, 0x18), (502, 0x10)])))
+    == without_middle_piece
+  expect answers_to(harmed(withdrawn_picture(), 0, :flipped([(96, 0x18), (218, 0x10)])))
     == without_withdrawn_piece
-}
-
-// Returns the packets that carry a picture, in pieces of 200 bytes.
-fn pieces_of(picture: [u8]) -> List<List<u8>> {
-  windows = [Window { ticks: 224, open: [0] }, Window { ticks: 100, open: [] }]
-  var egress = Port.new(Timetable.new(windows, express: []))
-  egress.offer(0, picture)
-  packets_until(edit egress)
 }
 
 // Its CRC-32 is 0 again after every four bytes, so a later piece has a first one's checksum.
@@ -142,36 +136,36 @@ fn forgetful_frame(size: Size) -> List<u8> {
 }
 
 test "three flipped bits in a last piece's header don't make it a whole picture" {
-  packets = flipped(pieces_of(forgetful_frame(400)), 1, [(6, 0x34)])
+  packets = harmed(pieces_of([forgetful_frame(400)]), 1, :flipped([(6, 0x34)]))
   expect answers_to(packets) == "piece, unreadable; 0 discarded"
 }
 
 test "a flipped bit in a serial number doesn't hide four lost pieces" {
-  packets = flipped(pieces_of(forgetful_frame(1200)), 0, [(5, 0x04)])
+  packets = harmed(pieces_of([forgetful_frame(1200)]), 0, :flipped([(5, 0x04)]))
   expect answers_to([packets[0], packets[5]]) == "unreadable, out_of_sequence; 0 discarded"
 }
 
 // Each flip is in the header half of the time, since it seldom would be by chance.
 data Flip { is_in_header: Bool, bit: u16 }
 
+fn Flip.position_and_mask(self, packet_size: Size) -> (Int, u8) {
+  (Int(@bit) / 8 % if @is_in_header { 8 } else { packet_size }, u8(1) << (@bit % 8))
+}
+
 type Flips = List<Flip> where it.size <= 3
 type Zeros = Int where 1 <= it <= 64
+
+// A drawn run has only the kinds of harm that are always caught. Each is drawn before its packet's
+// size is known.
 type Fate = arrives | lost | padded(Zeros) | flipped(Flips)
 
-fn Fate.applied_to(self, take bytes: List<u8>) -> List<u8>? {
+// Returns the harm that's done to a packet of this size, if there's any.
+fn Fate.harm(self, size: Size) -> Harm? {
   match self {
-    :arrives => {}
-    :lost => return none
-    :padded(zeros) => bytes.grow_by(zeros, 0)
-    :flipped(flips) => {
-      for flip in flips {
-        at = Int(flip.bit) / 8 % if flip.is_in_header { 8 } else { bytes.size }
-        bytes[at] ^= u8(1) << (flip.bit % 8)
-      }
-    }
+    :arrives | :lost => none
+    :padded(zeros) => :padded(zeros)
+    :flipped(flips) => :flipped(flips.map(flip => flip.position_and_mask(size)))
   }
-
-  bytes
 }
 
 type FrameSize = Int where 60 <= it <= 1518
@@ -184,9 +178,8 @@ test "a frame comes out only as it was offered, and a picture just if no piece w
   first_size: FrameSize,
   steps: List<Step>,
 ) {
-  windows = [Window { ticks: 224, open: [0, 7] }, Window { ticks: 1, open: [7] }]
-  var egress =
-    Port.new(Timetable.new(windows, express: [7]), Limits { queue_bytes: 1518 * (steps.size + 1) })
+  windows = [window(224, [0, 7]), window(1, [7])]
+  var egress = port_with(windows, Limits { queue_bytes: 1518 * (steps.size + 1) })
   var receiver = Receiver.new(), is_picture_intact = true
   egress.offer(0, forgetful_frame(first_size))
   for step in steps + List.filled(8, Step.run(2000, :arrives)) {
@@ -196,8 +189,9 @@ test "a frame comes out only as it was offered, and a picture just if no piece w
       :restart => _ = egress.empty(0)
       :run(ticks, fate) => {
         some(:sent(sent)) = egress.next(egress.now + ticks) else continue
-        seen = fate.applied_to(egress.packet())
-        is_intact = seen == copy egress.packet()
+        var bytes = copy egress.packet()
+        if fate.harm(bytes.size) is some(harm) { harm.apply(edit bytes) }
+        is_intact = fate is not :lost and bytes == egress.packet()
         is_command = sent.queue == 7
         if not is_command {
           is_picture_intact = is_intact and (is_picture_intact or sent.offset == 0)
@@ -205,7 +199,7 @@ test "a frame comes out only as it was offered, and a picture just if no piece w
 
         frame = forgetful_frame(sent.offset + sent.size + sent.left)
         is_due = if is_command { is_intact } else { is_picture_intact and sent.left == 0 }
-        bytes = seen else continue
+        if fate is :lost { continue }
         match receiver.receive(bytes) {
           :express(command) => expect is_command and command == frame
           :bulk => expect not is_command and is_due and receiver.bulk_frame() == frame

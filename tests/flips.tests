@@ -5,7 +5,8 @@
 // flipped bit has a fixed *effect* on the checksum, which depends only on how far it is from the
 // packet's end. So this measures each effect on a real port, and searches those.
 
-import express { Limits, Port, Queue, Timetable, Window, last_tick }
+import express { Limits, Queue }
+import ../fixtures { all_packets, port_with, window }
 import ../helpers { frame_of }
 
 const camera: Queue = 0
@@ -14,16 +15,10 @@ const max_frame = 1518
 
 // Returns the checksums of a frame's packets, if each opening holds `piece_size` bytes.
 fn checksums(queue: Queue, frame: [u8], piece_size: Size = max_frame) -> List<u32> {
-  windows = [Window { ticks: piece_size + 24, open: [queue] }, Window { ticks: 1, open: [] }]
-  var egress =
-    Port.new(Timetable.new(windows, express: [controller]), Limits { queue_bytes: max_frame })
-  var checks = List<u32>()
+  windows = [window(piece_size + 24, [queue]), window(1, [])]
+  var egress = port_with(windows, Limits { queue_bytes: max_frame })
   egress.offer(queue, frame)
-  while egress.next(last_tick) is not none {
-    checks.push(egress.packet().last_items(4).load_le32(0))
-  }
-
-  checks
+  all_packets(edit egress).map(bytes => bytes.last_items(4).load_le32(0))
 }
 
 // Flips the bit that's `distance` bits back from the end of the frame's first `end` bytes.

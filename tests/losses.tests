@@ -2,27 +2,13 @@
 // CRC-32 is the same for `ff ff ff ff` and any number of zeros, so it can't show that some are
 // gone.
 
-import express { Port, Receiver, Timetable, Window, last_tick }
+import express { Receiver, Window }
+import ../fixtures { all_packets, bulk_from, pieces_of, port_with, window, without }
 
-// Returns the packets that carry these frames, in pieces of 200 bytes.
-fn packets_of(frames: [List<u8>]) -> List<List<u8>> {
-  windows = [Window { ticks: 224, open: [0] }, Window { ticks: 100, open: [] }]
-  var egress = Port.new(Timetable.new(windows, express: [])), packets = List<List<u8>>()
-  for frame in frames { egress.offer(0, frame) }
-  while egress.next(last_tick) is not none { packets.push(copy egress.packet()) }
-  packets
-}
-
-// Returns the frames that come out, when the packets at some positions are lost.
+// Returns the frames that come out of a new receiver, when the packets at some positions are lost.
 fn delivered(packets: [List<u8>], is_lost: fn(Int) -> Bool) -> List<List<u8>> {
-  var receiver = Receiver.new(), frames = List<List<u8>>()
-  for position, bytes in packets {
-    if not is_lost(position) and receiver.receive(bytes) is :bulk {
-      frames.push(copy receiver.bulk_frame())
-    }
-  }
-
-  frames
+  var receiver = Receiver.new()
+  bulk_from(edit receiver, without(packets, is_lost))
 }
 
 fn blank_frame(size: Size) -> List<u8> {
@@ -30,7 +16,7 @@ fn blank_frame(size: Size) -> List<u8> {
 }
 
 test "a blank frame is discarded, whichever of its seven pieces are lost" {
-  packets = packets_of([blank_frame(1400)])
+  packets = pieces_of([blank_frame(1400)])
   expect packets.size == 7 and delivered(packets, _ => false) == [blank_frame(1400)]
   for lost in 1..1 << 7 {
     expect delivered(packets, position => (lost >> position) & 1 == 1).is_empty()
@@ -45,7 +31,7 @@ test "the start of one frame is never joined to the end of another" {
     frame
   })
 
-  packets = packets_of(frames)
+  packets = pieces_of(frames)
   for from in 0..packets.size {
     for to in from + 1..=packets.size {
       untouched = frames[..from / 3] + frames[to.ceil_div(3)..]
@@ -57,20 +43,14 @@ test "the start of one frame is never joined to the end of another" {
 test "a lost picture isn't counted as discarded unless it was begun, but the report shows it" {
   // The second picture is cut only in the shorter window.
   (ticks, lost, discarded) = each((1000, 1, 0), (224, 1, 0), (224, 2, 1))
-  var windows: List<Window> = [Window { ticks, open: [0, 7] }]
-  if ticks < 1000 { windows.push(Window { ticks: 100, open: [7] }) }
-  var egress = Port.new(Timetable.new(windows, express: [7]))
+  var windows: List<Window> = [window(ticks, [0, 7])]
+  if ticks < 1000 { windows.push(window(100, [7])) }
+  var egress = port_with(windows)
   for size in [100, 200, 300] { egress.offer(0, blank_frame(size)) }
 
-  var receiver = Receiver.new(), sizes = List<Int>(), position = 0
-  while egress.next(last_tick) is not none {
-    if position != lost and receiver.receive(egress.packet()) is :bulk {
-      sizes.push(receiver.bulk_frame().size)
-    }
-
-    position += 1
-  }
-
+  var receiver = Receiver.new()
+  packets = without(all_packets(edit egress), position => position == lost)
+  sizes = bulk_from(edit receiver, packets).map(frame => frame.size)
   expect sizes == [100, 300] and egress.report().queues[0].sent == 3
   expect receiver.discarded == discarded
 }
