@@ -81,6 +81,15 @@ test "an opened queue has all its room, and one that's never opened gives the us
   expect egress.empty(3) == 0
 }
 
+test "a port whose queues hold nothing refuses every frame, and stays idle" {
+  var egress = port_with([window(1000, [0, 7])], Limits { queue_bytes: 0 })
+  expect egress.offer(0, frame_of(59)) fails :too_short
+  expect egress.offer(0, frame_of(60)) fails :too_long
+  expect egress.offer(7, frame_of(60), deadline: 0) fails :too_long
+  expect egress.empty(0) == 0
+  expect run(edit egress, until: 1000).is_empty() and egress.report().idle == 1000
+}
+
 test "the clock can jump to its very end" {
   var egress = port_with([window(100, [7]), window(28, [])])
   expect run(edit egress, until: last_tick - 129).is_empty()

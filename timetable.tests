@@ -22,6 +22,19 @@ test "a timetable that can't run is refused" {
   expect Timetable.new([window(max_cycle, [])], []).cycle == max_cycle
 }
 
+fn complaint_about(windows: [Window]) -> Text? {
+  _ = Timetable.new(windows, express: [7]) catch reason { return "{reason}" }
+  none
+}
+
+test "a refused timetable says what's wrong with it" {
+  expect complaint_about([]) == "the timetable has no windows"
+  expect complaint_about([window(5, []), window(0, [])])
+    == "window 1 has to last for at least one tick"
+  expect complaint_about([window(1 << 48, []), window(1, [])])
+    == "the windows add up to more than 281474976710656 ticks"
+}
+
 type Brief = Int where 1 <= it <= 5
 type Queues = List<Queue> where it.size <= 8
 type Plan = List<(Brief, Queues)> where 1 <= it.size <= 6

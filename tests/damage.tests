@@ -2,7 +2,7 @@
 // nothing may come out that wasn't sent.
 
 import express { Limits, Receiver }
-import ../fixtures { all_packets, open_port, pieces_of, port_with, window }
+import ../fixtures { all_packets, bulk_from, open_port, pieces_of, port_with, window }
 import ../helpers { frame_of }
 
 // Zeros are added to a packet's end, or its bytes at some positions are XORed with masks.
@@ -127,6 +127,29 @@ test "a first, middle or withdrawn piece with three flipped bits is dropped as d
     == without_middle_piece
   expect answers_to(harmed(withdrawn_picture(), 0, :flipped([(96, 0x18), (218, 0x10)])))
     == without_withdrawn_piece
+}
+
+test "a piece with an unreadable header counts as lost, so a sound copy can take its place" {
+  packets = harmed(cut_picture(), 2, :flipped([(5, 1)]))
+  expect answers_to(packets[..3]) == "piece, command, unreadable; 0 discarded"
+  expect answers_to(packets) == "piece, command, unreadable, out_of_sequence; 1 discarded"
+
+  var receiver = Receiver.new(), resent = copy packets
+  resent.insert(3, cut_picture()[2])
+  expect answers_to(resent) == "piece, command, unreadable, piece, picture of 1500; 0 discarded"
+  expect bulk_from(edit receiver, resent) == [List.filled(1500, u8(0xaa))]
+}
+
+test "commands that swap places or repeat on the way come out as they arrive" {
+  var egress = port_with([window(1000, [0, 7])]), receiver = Receiver.new()
+  commands = [frame_of(60), frame_of(61)]
+  for command in commands { egress.offer(7, command) }
+  packets = all_packets(edit egress)
+  for number in [1, 0, 0] {
+    expect receiver.receive(packets[number]) == :express(commands[number])
+  }
+
+  expect receiver.discarded == 0
 }
 
 // Its CRC-32 is 0 again after every four bytes, so a later piece has a first one's checksum.

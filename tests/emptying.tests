@@ -221,3 +221,42 @@ test "a deadline counts on the end of a withdrawn piece" {
   link.egress.offer(7, command(), deadline: 400)
   expect link.run() == ["0 sends 292 from 0 to 316", "7 sends 60 from 316 to 400"]
 }
+
+test "a queue can be emptied while another queue's withdrawn piece is on the wire" {
+  var link = link_with([window(1000, [0, 1, 7])])
+  for queue in [1, 0] { link.egress.offer(queue, frame_of(1000)) }
+  expect link.run(until: 300).is_empty() and link.egress.empty(1) == 1
+  expect link.run(until: 310).is_empty() and link.egress.empty(0) == 1
+  link.egress.offer(0, frame_of(500))
+  expect link.run(until: 320) == ["1 sends 292 from 0 to 316"] and link.egress.empty(0) == 1
+  link.egress.offer(1, frame_of(100))
+  expect link.run(until: 1000) == ["0 sends 60 from 316 to 400", "1 sends 100 from 400 to 524"]
+  expect link.delivered == [frame_of(100)] and link.receiver.discarded == 2
+  expect link.egress.report().cuts == 2 and link.egress.report().wasted() == 48
+}
+
+test "the picture that follows a withdrawn one also makes way for a waiting command" {
+  var link = link_with([window(500, [0]), window(1500, [0, 7])])
+  link.egress.offer(7, command(), deadline: 584)
+  link.egress.offer(0, frame_of(1000))
+  expect link.run(until: 200).is_empty() and link.egress.empty(0) == 1
+  link.egress.offer(0, frame_of(400))
+  expect link.run() == [
+    "0 sends 192 from 0 to 216",
+    "0 sends 260 from 216 to 500",
+    "7 sends 60 from 500 to 584",
+    "0 sends 140 from 584 to 748",
+  ]
+
+  expect link.line(7).least_margin == 0
+  expect link.delivered == [command(), frame_of(400)] and link.receiver.discarded == 1
+}
+
+test "the bytes that a withdrawn picture had sent count as useful time" {
+  var link = link_with([window(1000, [0, 7])])
+  link.egress.offer(0, frame_of(1500))
+  expect link.run(until: 1448).is_empty() and link.egress.empty(0) == 1
+  expect link.run(until: 1464) == ["0 sends 1440 from 0 to 1464"]
+  expect link.delivered.is_empty() and link.receiver.discarded == 0
+  expect link.egress.report().useful() == 1440 and link.egress.report().wasted() == 24
+}
