@@ -235,11 +235,11 @@ fn Model.step(edit self) -> (Transmission, List<u8>)? {
   (sending, @finish(sending))
 }
 
+// Counts a transmission that has ended, and returns its packet.
 fn Model.finish(edit self, sent: Transmission) -> List<u8> {
-  if @withdrawn.take() is some(picture) { return @finish_withdrawn(picture, sent) }
-
+  is_withdrawn = @withdrawn is not none
+  var frame = @withdrawn.take() else @queues[sent.queue].remove(0)
   is_express = @express.has(sent.queue)
-  edit frame = @queues[sent.queue][0]
   bytes = if is_express {
     express_packet(frame.bytes)
   } else {
@@ -249,30 +249,25 @@ fn Model.finish(edit self, sent: Transmission) -> List<u8> {
 
   frame.sent += sent.size
   frame.pieces += 1
+  is_cut = frame.sent < frame.bytes.size
+  if is_cut { @report.cuts += 1 } else { @count_sent(sent.queue, frame.deadline) }
   if not is_express { @bulk_packets += 1 }
-  if frame.sent < frame.bytes.size {
-    @report.cuts += 1
-  } else {
-    edit line = @report.queues[sent.queue]
-    if @queues[sent.queue].remove(0).deadline is some(deadline) {
-      margin = deadline - @report.ticks
-      if line.least_margin is not some(least) or margin < least { line.least_margin = margin }
-    }
-
-    line.sent += 1
-    if not is_express { @bulk_frames += 1 }
+  if is_cut and not is_withdrawn {
+    @queues[sent.queue].insert(0, frame)
+  } else if not is_express {
+    @bulk_frames += 1
   }
 
   bytes
 }
 
-fn Model.finish_withdrawn(edit self, frame: Frame, sent: Transmission) -> List<u8> {
-  end = frame.sent + sent.size
-  bytes = piece_packet(frame.bytes, frame.sent, end, @bulk_frames, frame.pieces, @bulk_packets)
-  @bulk_packets += 1
-  @bulk_frames += 1
-  @report.cuts += 1
-  bytes
+fn Model.count_sent(edit self, queue: Int, deadline: Int?) {
+  edit line = @report.queues[queue]
+  line.sent += 1
+  if deadline is some(due) {
+    margin = due - @report.ticks
+    if line.least_margin is not some(least) or margin < least { line.least_margin = margin }
+  }
 }
 
 // Lengths and sizes gather around the limits, where one tick decides what happens.
@@ -292,9 +287,20 @@ fn some_of(edit rng: random.Rng, queues: [Int], chance: F64) -> List<express.Que
   chosen
 }
 
+// Draws a few windows, each of which opens most of these queues.
+fn any_windows(edit rng: random.Rng, queues: [Int]) -> List<Window> {
+  var windows = List<Window>()
+  for _ in 0..rng.between(1, 6) {
+    ticks = edge_or_any(edit rng, edge_lengths, 500)
+    windows.push(Window { ticks, open: some_of(edit rng, queues, 0.65) })
+  }
+
+  windows
+}
+
 // A port and a model with the same timetable, and the frames that have yet to come out of each
 // queue.
-type Bench {
+type Trial {
   egress: Port,
   model: Model,
   receiver: Receiver = Receiver.new(),
@@ -314,19 +320,19 @@ type Bench {
   was_held_up: [Bool; 8] = [false; 8],
 }
 
-fn Bench.new(windows: [Window], express_queues: [express.Queue]) -> Bench {
+fn Trial.new(windows: [Window], express_queues: [express.Queue]) -> Trial {
   var open = List<List<Int>>()
   for window in windows {
     open.grow_by(window.ticks, window.open.map(queue => Int(queue)))
   }
 
-  Bench {
+  Trial {
     egress: Port.new(Timetable.new(windows, express_queues), Limits { queue_bytes: 1000 }),
     model: Model { open, express: express_queues.map(queue => Int(queue)) },
   }
 }
 
-fn Bench.offer(edit self, queue: Int, frame: [u8], deadline: Int? = none) {
+fn Trial.offer(edit self, queue: Int, frame: [u8], deadline: Int? = none) {
   is_full = @model.queues[queue].sum(queued => queued.bytes.size) + frame.size > 1000
   @egress.offer(queue, frame, deadline) catch reason {
     if reason == :never_fits {
@@ -347,7 +353,7 @@ fn Bench.offer(edit self, queue: Int, frame: [u8], deadline: Int? = none) {
 }
 
 // The frames that the port counts are the newest, and from now on they mustn't come out.
-fn Bench.empty(edit self, queue: Int) {
+fn Trial.empty(edit self, queue: Int) {
   count = @egress.empty(queue)
   expect count == @model.empty(queue) and @egress.report() == @model.report
 
@@ -371,7 +377,7 @@ fn Bench.empty(edit self, queue: Int) {
 }
 
 // It never fits whole. Nor can it start and be cut, unless its rest could be stuck for good.
-fn Bench.expect_never_fits(self, queue: Int, size: Int) {
+fn Trial.expect_never_fits(self, queue: Int, size: Int) {
   var open_for = 0, unprotected_for = 0, can_start = false, can_finish = false
   for tick in 0..@model.open.size + size + 24 {
     open_for = if @model.is_open(queue, tick) { open_for + 1 } else { 0 }
@@ -384,7 +390,7 @@ fn Bench.expect_never_fits(self, queue: Int, size: Int) {
   expect @model.express.has(queue) or not (can_start and can_finish)
 }
 
-fn Bench.run_for(edit self, ticks: Int) {
+fn Trial.run_for(edit self, ticks: Int) {
   until = @egress.now + ticks
   for _ in 0..ticks {
     for (drop, command) in @model.drop_stale() {
@@ -409,14 +415,14 @@ fn Bench.run_for(edit self, ticks: Int) {
 }
 
 // Counts the ticks of bulk traffic that a command waited for, since its gate last opened.
-fn Bench.bulk_ticks_before(self, command: Transmission, offered_at: Int) -> Int {
+fn Trial.bulk_ticks_before(self, command: Transmission, offered_at: Int) -> Int {
   var from = Int(command.start)
   while from > offered_at and @model.is_open(command.queue, from - 1) { from -= 1 }
   @was_bulk[from..command.start].count(is_bulk => is_bulk)
 }
 
 // No command could have started during a bulk transmission, unless it had only just come.
-fn Bench.expect_no_opening_taken(self, sent: Transmission) {
+fn Trial.expect_no_opening_taken(self, sent: Transmission) {
   for queue in @model.express {
     command = @expected[queue].first() else continue
     ticks = command.bytes.size + 24
@@ -428,7 +434,7 @@ fn Bench.expect_no_opening_taken(self, sent: Transmission) {
 }
 
 // A frame is on the wire only while its own gate is open, unless a command has held it up.
-fn Bench.expect_own_gate_open(edit self, sent: Transmission) {
+fn Trial.expect_own_gate_open(edit self, sent: Transmission) {
   for tick in sent.start..sent.end() {
     expect @model.is_open(sent.queue, tick) or @was_held_up[sent.queue]
   }
@@ -436,14 +442,14 @@ fn Bench.expect_own_gate_open(edit self, sent: Transmission) {
   if @model.express.has(sent.queue) { @note_command_time(sent.start, sent.end()) }
 }
 
-fn Bench.note_command_time(edit self, from: Int, to: Int) {
+fn Trial.note_command_time(edit self, from: Int, to: Int) {
   for tick in from..to {
     for queue in @model.open[tick % @model.open.size] { @was_held_up[queue] = true }
   }
 }
 
 // These hold whatever the model would have chosen.
-fn Bench.expect_no_harm(edit self, sent: Transmission, bytes: [u8]) {
+fn Trial.expect_no_harm(edit self, sent: Transmission, bytes: [u8]) {
   expect bytes.size >= 8 + 64
 
   // It starts after the one before it and after its frame's arrival, and it has just ended.
@@ -486,7 +492,7 @@ fn drop_count(report: Report) -> Int { report.queues.sum(line => line.dropped) }
 
 // Runs until every frame has come out or been dropped. Something is sent or dropped in every two
 // cycles, or the port is stuck.
-fn Bench.drain(edit self) {
+fn Trial.drain(edit self) {
   while @withdrawn is not none { @run_for(1) }
   while @egress.has_frames() {
     before = @egress.report()
@@ -504,20 +510,15 @@ test "the port agrees with a plain one, and every frame that it accepts comes ou
   var rng = random.new(seed)
   queues = rng.sample([0, 1, 2, 3, 4, 5, 6, 7], 4)
   express_queues = some_of(edit rng, queues, 0.45)
-  var windows = List<Window>()
-  for _ in 0..rng.between(1, 6) {
-    ticks = edge_or_any(edit rng, edge_lengths, 500)
-    windows.push(Window { ticks, open: some_of(edit rng, queues, 0.65) })
-  }
-
-  var bench = Bench.new(windows, express_queues)
+  windows = any_windows(edit rng, queues)
+  var trial = Trial.new(windows, express_queues)
   for number in 0..30 {
     size = edge_or_any(edit rng, edge_sizes, 500)
-    bench.offer(queues[rng.below(4)], frame_of(size, seed: number))
-    bench.run_for(edge_or_any(edit rng, [0, 1, 8, 68, 84], 400))
+    trial.offer(queues[rng.below(4)], frame_of(size, seed: number))
+    trial.run_for(edge_or_any(edit rng, [0, 1, 8, 68, 84], 400))
   }
 
-  bench.drain()
+  trial.drain()
 }
 
 test "it also agrees where most openings are too short, and are skipped" (seed: u64) {
@@ -533,14 +534,14 @@ test "it also agrees where most openings are too short, and are skipped" (seed: 
     windows.push(Window { ticks, open: some_of(edit rng, [0, 1, 6, 7], 0.55) })
   }
 
-  var bench = Bench.new(windows, express_queues: [6, 7])
+  var trial = Trial.new(windows, express_queues: [6, 7])
   for number in 0..8 {
     size = edge_or_any(edit rng, edge_sizes, 250)
-    bench.offer([0, 1, 6, 7][rng.below(4)], frame_of(size, seed: number))
-    bench.run_for(rng.below(1500))
+    trial.offer([0, 1, 6, 7][rng.below(4)], frame_of(size, seed: number))
+    trial.run_for(rng.below(1500))
   }
 
-  bench.drain()
+  trial.drain()
 }
 
 test "it also agrees where cameras take turns, and protected windows break those up" (seed: u64) {
@@ -556,19 +557,19 @@ test "it also agrees where cameras take turns, and protected windows break those
     }
   }
 
-  var bench = Bench.new(windows, express_queues: [7])
+  var trial = Trial.new(windows, express_queues: [7])
   for number in 0..16 {
     queue = [0, 0, 1, 1, 7][rng.below(5)]
     size = if queue == 7 { 60 } else { edge_or_any(edit rng, edge_sizes, 500) }
-    bench.offer(queue, frame_of(size, seed: number))
-    bench.run_for(rng.below(600))
+    trial.offer(queue, frame_of(size, seed: number))
+    trial.run_for(rng.below(600))
   }
 
-  bench.drain()
+  trial.drain()
 }
 
 // Most deadlines are within a tick of the command's first end, or of one command's time after it.
-fn Bench.any_deadline(self, edit rng: random.Rng, queue: Int, size: Int) -> Int? {
+fn Trial.any_deadline(self, edit rng: random.Rng, queue: Int, size: Int) -> Int? {
   if rng.chance(if @model.express.has(queue) { 0.2 } else { 0.95 }) { return none }
   if not @egress.timetable.can_carry(queue, size) or not @model.express.has(queue) {
     return @egress.now + rng.below(2000)
@@ -582,43 +583,35 @@ test "it also agrees where commands have deadlines, and each is sent in time or 
   seed: u64,
 ) {
   set_time_limit(120s)
-  var rng = random.new(seed), windows = List<Window>()
-  for _ in 0..rng.between(1, 6) {
-    ticks = edge_or_any(edit rng, edge_lengths, 500)
-    windows.push(Window { ticks, open: some_of(edit rng, [0, 1, 6, 7], 0.65) })
-  }
-
-  var bench = Bench.new(windows, express_queues: [6, 7])
+  var rng = random.new(seed)
+  windows = any_windows(edit rng, [0, 1, 6, 7])
+  var trial = Trial.new(windows, express_queues: [6, 7])
   for number in 0..40 {
     queue = [0, 1, 6, 6, 7, 7][rng.below(6)]
     size = edge_or_any(edit rng, edge_sizes, if queue < 6 { 500 } else { 130 })
-    bench.offer(queue, frame_of(size, seed: number), bench.any_deadline(edit rng, queue, size))
-    bench.run_for(edge_or_any(edit rng, [0, 0, 1, 8, 68, 84], 300))
+    trial.offer(queue, frame_of(size, seed: number), trial.any_deadline(edit rng, queue, size))
+    trial.run_for(edge_or_any(edit rng, [0, 0, 1, 8, 68, 84], 300))
   }
 
-  bench.drain()
+  trial.drain()
 }
 
 test "it also agrees where queues are emptied, and just the other frames come out" (seed: u64) {
   set_time_limit(120s)
-  var rng = random.new(seed), windows = List<Window>()
-  for _ in 0..rng.between(1, 6) {
-    ticks = edge_or_any(edit rng, edge_lengths, 500)
-    windows.push(Window { ticks, open: some_of(edit rng, [0, 1, 6, 7], 0.65) })
-  }
-
-  var bench = Bench.new(windows, express_queues: [6, 7])
+  var rng = random.new(seed)
+  windows = any_windows(edit rng, [0, 1, 6, 7])
+  var trial = Trial.new(windows, express_queues: [6, 7])
   for number in 0..80 {
     queue = [0, 1, 6, 7][rng.below(4)]
     if rng.chance(0.3) {
-      bench.empty(if rng.chance(0.4) { bench.model.on_wire?.queue else queue } else { queue })
+      trial.empty(if rng.chance(0.4) { trial.model.on_wire?.queue else queue } else { queue })
     } else {
       size = edge_or_any(edit rng, edge_sizes, if queue < 6 { 500 } else { 130 })
-      bench.offer(queue, frame_of(size, seed: number), bench.any_deadline(edit rng, queue, size))
+      trial.offer(queue, frame_of(size, seed: number), trial.any_deadline(edit rng, queue, size))
     }
 
-    bench.run_for(edge_or_any(edit rng, [0, 0, 1, 8, 68, 69, 84], 200))
+    trial.run_for(edge_or_any(edit rng, [0, 0, 1, 8, 68, 69, 84], 200))
   }
 
-  bench.drain()
+  trial.drain()
 }
