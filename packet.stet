@@ -37,9 +37,13 @@ pub type Header = express | first(Serial, Count) | later(Serial, Count, Count)
 // The bytes that a packet has around the frame's own.
 pub const framing_size = header_size + checksum_size
 
-const preamble: u8 = 0x55
+// An express header is Ethernet's. Its first six bytes are where a bulk one has its serial number,
+// and the start delimiter is its eighth.
 const express_preamble: Serial = 0x5555_5555_5555
-const express_code: u8 = 0xd5
+const start_delimiter: u8 = 0xd5
+
+// A header's seventh byte is its *code*, which says what kind of packet it is.
+const express_code: u8 = 0x55
 const first_code: u8 = 0xb8
 const later_code: u8 = 0xa0
 
@@ -88,7 +92,7 @@ pub fn seal(edit packet: [u8], header: Header, check: u32) {
   }
 
   (lead, code) = match header {
-    :express => (express_preamble, preamble)
+    :express => (express_preamble, express_code)
     :first(serial, frame) => (serial, first_code + frame)
     :later(serial, frame, piece) => (serial, later_code + 4 * frame + piece)
   }
@@ -96,7 +100,7 @@ pub fn seal(edit packet: [u8], header: Header, check: u32) {
   packet.store_be16(0, u16(lead / (1 << 32)))
   packet.store_be32(2, u32(lead % (1 << 32)))
   packet[6] = code
-  packet[7] = if header is :express { express_code } else { header_check(packet[..7]) }
+  packet[7] = if header is :express { start_delimiter } else { header_check(packet[..7]) }
   packet.store_le32(packet.size - checksum_size, check)
 }
 
@@ -118,7 +122,7 @@ fn parse_header(bytes: [u8]) -> Header? {
   require bytes.size == header_size
 
   code = bytes[6]
-  if code == preamble and bytes[7] == express_code { return :express }
+  if code == express_code and bytes[7] == start_delimiter { return :express }
   if bytes[7] != header_check(bytes[..7]) { return none }
 
   serial = Int(bytes.load_be16(0)) * (1 << 32) + bytes.load_be32(2)

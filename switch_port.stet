@@ -155,7 +155,7 @@ pub fn Port.new(take timetable: Timetable, limits: Limits = Limits {}) -> Port {
 // Whether any frame is waiting, or is only partly sent. A withdrawn one doesn't count.
 pub fn Port.has_frames(self) -> Bool { @waiting != 0 }
 
-// Returns the bytes of the transmission that `next` last returned, from preamble to checksum.
+// Returns the bytes of the transmission that `next` last returned, from header to checksum.
 pub fn Port.packet(self) -> [u8] { @packet_buffer[..@packet_size] }
 
 // Returns the bytes of the command that `next` last dropped, as they were offered.
@@ -349,7 +349,7 @@ pub fn Port.next(edit self, until: Tick) -> Event? {
 
   // Silence never makes a command later, since it ends as soon as one can start.
   if @on_wire is none and @first_stale() is some(drop) {
-    @discard(drop.queue)
+    @drop_oldest(drop.queue)
     return :dropped(drop)
   }
 
@@ -545,7 +545,7 @@ fn Port.first_stale(self) -> Drop? {
 }
 
 // Takes a queue's oldest command out unsent, and keeps its bytes for the caller.
-fn Port.discard(edit self, queue: Queue) {
+fn Port.drop_oldest(edit self, queue: Queue) {
   proved require @on_wire is none and @has_command(queue)
 
   command = @queues[queue].first()
