@@ -15,6 +15,7 @@ pub spec fn checks_out(earlier: [u8], parts: Parts) -> Bool {
   is_masked(sum, parts.check)
 }
 
+// A command has one mask. Each kind of piece has two, since its parity bit may be either way.
 spec fn is_masked(sum: u32, check: u32) -> Bool {
   check == sum
     or check == sum ^ 0xffff
@@ -47,10 +48,8 @@ spec fn mask_of(earlier: [u8], bytes: [u8]) -> u32 {
   crc.crc32_of(0, earlier + bytes[8..bytes.size - 4]) ^ bytes.load_le32(bytes.size - 4)
 }
 
-// A command has one mask. Each kind of piece has two, since its parity bit may be either way.
-spec fn is_taken(mask: u32) -> Bool {
-  mask == 0 or mask == 0xffff or mask == 0x8000_ffff or mask == 0x5555_5555 or mask == 0xd555_5555
-}
+// With a CRC-32 of 0, a checksum is just its mask.
+spec fn is_taken(mask: u32) -> Bool { is_masked(0, mask) }
 
 proof fn mask_decides(earlier: [u8], bytes: [u8]) {
   claim if packet.parse(bytes) is some(parts) {
@@ -109,6 +108,8 @@ proof fn shifts_spoil_mask(mask: u32, count: Int) {
   require 1 <= count <= 64
   claim if is_taken(mask) { not is_taken(after_zeros(mask, count)) }
 
+  // The prover can work the shifts out only for a mask that it's given. If one were left out here,
+  // the proof would fail.
   prove not is_taken(after_zeros(0, count))
   prove not is_taken(after_zeros(0xffff, count))
   prove not is_taken(after_zeros(0x8000_ffff, count))

@@ -17,8 +17,8 @@ import ./receiver { default_max_frame }
 import ./report { QueueReport, Report }
 import ./timetable {
   Gate, GateSet, Gates, Queue, Timetable, bulk_gate, gate_bit, gates_show_all_room, has_gate,
-  no_room_before_change, queue_count, gates_show_turn, has_wire_alone, open_until_protected,
-  room_is_real, turn_goes_on, waiting_costs_nothing,
+  max_room, no_change, no_room_before_change, queue_count, gates_show_turn, has_wire_alone,
+  open_until_protected, room_is_real, turn_goes_on, waiting_costs_nothing,
 }
 
 // At 10 Gb/s, that's 58 years.
@@ -29,6 +29,10 @@ pub type Tick = Int where 0 <= it <= last_tick
 // Most silences end once a gate has closed and opened again. So the port follows that many changes
 // of the gates, which is cheap, before it searches the timetable.
 const short_steps = 2
+
+// The port picks at once, after each short step, and after the search. That last pick can't miss,
+// since the search stops only where something can go.
+const max_picks = 1 + short_steps + 1
 
 // The size of the largest frame, and how many bytes of frames each queue can hold.
 pub data Limits { max_frame: Size = default_max_frame, queue_bytes: Size = 65_536 }
@@ -595,7 +599,7 @@ fn Port.pick_by(edit self, until: Tick) -> Transmission? {
   claim (old self).is_blocked(old @now, @now)
   claim Port.pick.calls.size <= 4 and Timetable.gates_at.calls.size <= 8
 
-  for steps in 0..short_steps + 2 {
+  for steps in 0..max_picks {
     invariant identical(self, Port { ..old self, now: @now, totals: @totals })
       and old @now <= @now < until
 
@@ -663,11 +667,11 @@ fn Port.next_chance(self, gates: Gates) -> Int {
   first
 }
 
-// The same, but only for express frames. If there's no such window, it's past `last_tick`.
+// The same, but only for express frames. If there's no such window, it returns `no_change`.
 fn Port.next_express_chance(self, gates: Gates) -> Int {
-  proved require @timetable.gave(gates) and gates.tick < 2 * last_tick
+  proved require @timetable.gave(gates) and gates.tick < no_change
   claim result > gates.tick
-  claim result >= 2 * last_tick or not @is_clear(result, result + 1)
+  claim result == no_change or not @is_clear(result, result + 1)
   claim every queue: Queue {
     ticks = @first_frame(queue).size + 24
     if @has_command(queue) and not gates.has_room(queue, ticks) {
@@ -675,7 +679,7 @@ fn Port.next_express_chance(self, gates: Gates) -> Int {
     }
   }
 
-  var first = Int.max_value()
+  var first = no_change
   for queue in 0..queue_count {
     if not has_gate(@waiting & @timetable.express, queue) { continue }
     first = min(first, @timetable.next_room(gates, queue, @first_size(queue) + overhead))
@@ -740,7 +744,7 @@ fn Port.pick(self, gates: Gates) -> Transmission? {
 
   prove every queue: Queue {
     if @is_unrivaled(queue) {
-      @now + min(@timetable.room_from(queue, @now), 1 << 57)
+      @now + min(@timetable.room_from(queue, @now), max_room)
         <= min(gates.changes_at(queue), min(protected_at, command_at))
     }
   } by {
@@ -767,7 +771,7 @@ fn Port.pick(self, gates: Gates) -> Transmission? {
       }
     }
 
-    if candidates & gate_bit(queue) == 0 { continue }
+    if not has_gate(candidates, queue) { continue }
 
     // A cut frame doesn't wait for its own gate, so it mustn't start unless it can end in its turn.
     if not @timetable.fits_turn(gates, queue, @first_size(queue)) { continue }
@@ -804,7 +808,7 @@ fn Port.ready_express(self, gates: Gates) -> Queue? {
 
   candidates = @waiting & gates.open() & @timetable.express
   for queue in reverse 0..queue_count {
-    if candidates & gate_bit(queue) == 0 { continue }
+    if not has_gate(candidates, queue) { continue }
     if gates.tick + @first_size(queue) + overhead <= gates.changes_at(queue) { return queue }
   }
 

@@ -150,8 +150,7 @@ proof fn command_is_due(egress: Port, due: Int, from: Int, to: Int) {
 // would be over by then.
 proof fn waits_for_room(egress: Port, gates: Gates, gate: Gate, ticks: Int, start: Int, due: Int) {
   require egress.is_bulk(gate)
-  require egress.is_clear(gates.tick, due),
-    due >= 2 * last_tick or not egress.is_clear(due, due + 1)
+  require egress.is_clear(gates.tick, due), due == no_change or not egress.is_clear(due, due + 1)
   require ticks > 0, start > gates.tick
   require egress.is_held(gate, ticks, gates.tick)
     or egress.timetable.lacks_room(gate, ticks, gates.tick, start)
@@ -372,9 +371,9 @@ proof fn full_piece_keeps_to_turn(egress: Port, sent: Transmission) {
 proof fn opening_is_free(egress: Port, gates: Gates, queue: Queue, due: Int) {
   require egress.is_unrivaled(queue), egress.timetable.gave(gates), gates.is_open(bulk_gate)
   require gates.tick == egress.now, due > gates.tick
-  require due >= 2 * last_tick or not egress.is_clear(due, due + 1)
+  require due == no_change or not egress.is_clear(due, due + 1)
 
-  spec room = min(egress.timetable.room_from(queue, gates.tick), 1 << 57)
+  spec room = min(egress.timetable.room_from(queue, gates.tick), max_room)
   claim gates.tick + room <= min(gates.changes_at(queue), min(gates.changes_at(bulk_gate), due))
 
   gates_show_turn(egress.timetable, gates, queue)

@@ -36,8 +36,9 @@ pub fn with_gate(set: GateSet, gate: Gate) -> GateSet {
   set | gate_bit(gate)
 }
 
-// Stands for the offset at which a gate changes, if it never does. It's later than any tick.
-const no_change = 1 << 62
+// Stands for "never", as the time of a change or an opening that doesn't come. It's later than any
+// tick, and unlike the largest Int, it can have a tick added to it.
+internal const no_change = 1 << 62
 
 // For `ticks` ticks, the gates of the queues in `open` are open and all the others are closed. A
 // window that opens no bulk queue is protected.
@@ -245,7 +246,7 @@ internal fn Gates.first_change(self, among: GateSet) -> Int {
 // Returns the start of the first window after that of `gates` from which a gate stays open for
 // `ticks` ticks. If there's none, it returns `no_change`.
 internal fn Timetable.next_room(self, gates: Gates, gate: Gate, ticks: Int) -> Int {
-  proved require @gave(gates) and gates.tick < no_change and 0 < ticks <= 1 << 57
+  proved require @gave(gates) and gates.tick < no_change and 0 < ticks <= max_room
   claim result > gates.tick
   claim if not gates.has_room(gate, ticks) { @lacks_room(gate, ticks, gates.tick, result) }
   claim result == no_change or @stays_open(gate, result, result + ticks)

@@ -56,7 +56,7 @@ test "every gate agrees with a timetable that's written out tick by tick" (
 
     for tick in 0..2 * timetable.cycle {
       gates = timetable.gates_at(tick)
-      expect (gates.open() & gate_bit(gate) != 0) == states[tick]
+      expect has_gate(gates.open(), gate) == states[tick]
       match states[tick..].find(not states[tick]) {
         some(later) => expect gates.changes_at(gate) == tick + later
         none => expect gates.changes_at(gate) >= no_change

@@ -3,6 +3,11 @@
 
 part of timetable
 
+// The most ticks of room that the claims ask about. They need a limit, since a row shows a gate
+// that never closes as closing at `no_change`. This one is far below that, and is more than any
+// frame needs, since a Size is at most 2^56. No code uses it.
+internal const max_room = 1 << 57
+
 // No window that closes the gate comes round at any tick in `from..to`.
 internal spec fn Timetable.stays_open(self, gate: Gate, from: Int, to: Int) -> Bool {
   every tick in from..to {
@@ -86,7 +91,7 @@ spec fn position_of(rows: [Row], cycle: Int, offset: Int) -> Int {
 
 // A row shows all the room that a gate has.
 proof fn room_is_listed(timetable: Timetable, gate: Gate, tick: Int, ticks: Int, position: Int) {
-  require tick >= 0, 0 < ticks <= 1 << 57, 0 <= position < timetable.rows.size
+  require tick >= 0, 0 < ticks <= max_room, 0 <= position < timetable.rows.size
   require timetable.rows[position].start <= tick % timetable.cycle < timetable.rows[position].end
   claim if timetable.stays_open(gate, tick, tick + ticks) {
     timetable.rows[position].is_open(gate)
@@ -152,7 +157,7 @@ proof fn is_open_at(
 }
 
 internal proof fn gates_show_all_room(timetable: Timetable, gates: Gates, gate: Gate, ticks: Int) {
-  require timetable.gave(gates), 0 < ticks <= 1 << 57
+  require timetable.gave(gates), 0 < ticks <= max_room
   claim if timetable.stays_open(gate, gates.tick, gates.tick + ticks) {
     gates.has_room(gate, ticks)
   }
@@ -168,7 +173,7 @@ internal proof fn no_room_before_change(
   ticks: Int,
 ) {
   require timetable.gave(gates), timetable.agrees_with(gates, gates.tick)
-  require 0 < ticks <= 1 << 57, not gates.has_room(gate, ticks)
+  require 0 < ticks <= max_room, not gates.has_room(gate, ticks)
   claim timetable.lacks_room(gate, ticks, gates.tick, gates.cycle_start + gates.row.changes[gate])
 
   gates_show_all_room(timetable, gates, gate, ticks)

@@ -6,7 +6,9 @@
 
 part of timetable
 
-// What a turn holds if it never ends. It's more than any frame's size.
+// What a turn holds if it never ends. It's more than any frame's size, which is at most 2^56.
+// `no_change` won't do here, since adding that to the room of a gate that never closes would
+// overflow.
 const endless = 1 << 57
 
 // One queue's turns.
