@@ -67,8 +67,48 @@ pub data Drop { queue: Queue, tick: Tick, deadline: Int }
 
 pub type Event = sent(Transmission) | dropped(Drop)
 
-// A bulk frame that has been cut. `sum` is the CRC-32 of the `sent` bytes that have gone.
-data Suspended { queue: Queue, sent: PieceSize, left: PieceSize, sum: u32, next_piece: Count }
+// What the wire is carrying. With `sending`, that's part or all of its queue's oldest frame. With
+// `withdrawn`, it's the last piece that will go of a picture that has already left its queue.
+type Wire = free | sending(Transmission) | withdrawn(Transmission)
+
+fn Port.on_wire(self) -> Transmission? {
+  match @wire {
+    :free => none
+    :sending(transmission) | :withdrawn(transmission) => transmission
+  }
+}
+
+// A queue's oldest frame, which has been cut after `sent` bytes and is to resume.
+data Suspended { queue: Queue, sent: PieceSize, left: PieceSize }
+
+// How far the bulk traffic had got when its last transmission ended.
+data BulkProgress {
+  suspended: Suspended? = none,
+
+  // The next packet's numbers. A frame's first piece has no `piece_number`.
+  serial: Serial = 0,
+  frame_number: Count = 0,
+  piece_number: Count? = none,
+
+  // The CRC-32 of the frame's earlier pieces.
+  sum: u32 = 0,
+}
+
+fn BulkProgress.header(self) -> Header {
+  piece = @piece_number else return :first(@serial, @frame_number)
+  :later(@serial, @frame_number, piece)
+}
+
+fn BulkProgress.suspend(edit self, sent: Transmission, sum: u32) {
+  @suspended = Suspended { queue: sent.queue, sent: sent.offset + sent.size, left: sent.left }
+  @piece_number = if @piece_number is some(piece) { next_count(piece) } else { 0 }
+  @sum = sum
+}
+
+// Moves on from a frame that has been sent or withdrawn, so that the next packet starts a new one.
+fn BulkProgress.end_frame(edit self) {
+  self = BulkProgress { serial: @serial, frame_number: next_count(@frame_number) }
+}
 
 pub type Port {
   pub readonly timetable: Timetable,
@@ -82,20 +122,17 @@ pub type Port {
   // The queues that have been given a deadline since they were last empty. Only these are searched
   // for stale commands, so a port without deadlines doesn't pay for that.
   timed: GateSet = 0,
-  on_wire: Transmission? = none,
-
-  // Whether that's a piece of a withdrawn picture. The picture's room in its queue may have been
-  // taken since, so its bytes are in `withdrawn_buffer`. It keeps any `suspended` until it ends.
-  is_withdrawn: Bool = false,
-  withdrawn_buffer: List<u8>,
-  suspended: Suspended? = none,
-  bulk_frame_number: Count = 0,
-  serial: Serial = 0,
+  wire: Wire = :free,
+  bulk: BulkProgress = BulkProgress {},
   packet_buffer: List<u8>,
   packet_size: Size = 0,
   dropped_buffer: List<u8>,
   dropped_size: Size = 0,
   totals: Report = Report {},
+
+  // The last picture that was withdrawn from the wire, since its room in its queue is free at once.
+  // It's here and not in `Wire`, so that emptying needn't allocate.
+  withdrawn_buffer: List<u8>,
 
   // The queue of each frame that was ever accepted. Only proofs can see it.
   accepted: ProofOnly<List<Queue>> = proof_only([]),
@@ -111,24 +148,20 @@ pub type Port {
       frame.offered_at <= @now and (frame.deadline is none or has_gate(@timed, queue))
     }
   }
-  claim if @suspended is some(frame) {
+  claim if @bulk.suspended is some(frame) {
     not @timetable.is_express(frame.queue)
-      and (@is_withdrawn or @queued(frame.queue).size > 0)
-      and frame.sent + frame.left == @current_frame(frame.queue).size
-      and frame.sum == crc.crc32_of(0, @current_frame(frame.queue)[..frame.sent])
+      and @queued(frame.queue).size > 0
+      and frame.sent + frame.left == @first_frame(frame.queue).size
   }
-  claim if @on_wire is some(sending) {
-    @may_send(sending)
-      and @gives_way(sending)
-      and sending.start < @now < sending.end()
-      and (@is_withdrawn or is_on_time(sending, @queued(sending.queue)[0]))
+  claim @bulk.sum == crc.crc32_of(0, @bulk_sent())
+  claim (@bulk.piece_number is none) == (@bulk_sent().size == 0)
+  claim if @on_wire() is some(sending) {
+    @gives_way(sending) and sending.start < @now < sending.end()
   }
-  // A withdrawn frame's last byte never goes, and no legal cut could free the wire any sooner.
-  claim if @is_withdrawn {
-    @on_wire is some(piece)
-      and not @timetable.is_express(piece.queue)
-      and piece.left > 0
-      and piece.end() == @earliest_free()
+  claim match @wire {
+    :free => true
+    :sending(sending) => @may_send(sending) and is_on_time(sending, @queued(sending.queue)[0])
+    :withdrawn(piece) => @may_send_withdrawn(piece) and piece.end() == @earliest_free()
   }
 
 // Makes a port whose clock is at tick 0. It never allocates after this.
@@ -181,8 +214,8 @@ pub fn Port.offer(edit self, queue: Queue, frame: [u8], deadline: Int? = none) f
 
   // All that it can do to a transmission is cut it, and never behind the byte that's on the wire.
   claim @now == old @now and @free_since() == (old self).free_since()
-  claim if @on_wire is some(sending) {
-    old @on_wire is some(before)
+  claim if @on_wire() is some(sending) {
+    (old self).on_wire() is some(before)
       and sending.queue == before.queue
       and (sending == before or @now - sending.start - 8 <= sending.size < before.size)
   }
@@ -222,8 +255,11 @@ pub fn Port.offer(edit self, queue: Queue, frame: [u8], deadline: Int? = none) f
   if deadline is not none { @timed |= gate_bit(queue) }
 
   // A withdrawn picture's piece is already as short as it can be.
-  may_cut = is_first and @timetable.is_express(queue) and not @is_withdrawn
-  if may_cut and @on_wire.take() is some(sending) { @on_wire = @make_way(sending) }
+  if is_first and @timetable.is_express(queue) and @wire is :sending(sending) {
+    // Until it has made way, it would break the port's claims, so it's off the wire for the call.
+    @wire = :free
+    @wire = :sending(@make_way(sending))
+  }
 }
 
 fn Port.refusal(self, queue: Queue, size: Size, deadline: Int?) -> Refusal? {
@@ -244,7 +280,7 @@ fn Port.refusal(self, queue: Queue, size: Size, deadline: Int?) -> Refusal? {
 fn Port.first_free(self) -> Int {
   claim result == @earliest_free()
 
-  sending = @on_wire else return @now
+  sending = @on_wire() else return @now
   @cut_soonest(sending).end()
 }
 
@@ -271,35 +307,35 @@ pub fn Port.next(edit self, until: Tick) -> Event? {
 
   // Time only moves forward, and the wire carries one transmission at a time.
   claim old @now <= @now <= until
-  claim if old @on_wire is some(sending) {
-    result == :sent(sending) or (result is none and @on_wire == sending)
+  claim if (old self).on_wire() is some(sending) {
+    result == :sent(sending) or (result is none and @on_wire() == sending)
   }
 
   claim match result {
     some(:sent(sent)) =>
       sent.start >= (old self).free_since() and sent.end() == @now and @free_since() == @now
     some(:dropped(drop)) =>
-      drop.tick == old @now and @now == old @now and @now < until and @on_wire is none
+      drop.tick == old @now and @now == old @now and @now < until and @wire is :free
     none => @now == until and @free_since() >= (old self).free_since()
   }
 
   // A transmission is the next part of its queue's current frame, and a drop is all of one. Nothing
   // else leaves a queue.
   claim match result {
-    some(:sent(sent)) => (old self).may_send(sent) and @has_sent(old self, sent)
+    some(:sent(sent)) => (old self).is_next_piece(sent) and @has_sent(old self, sent)
     some(:dropped(drop)) => @has_dropped(old self, drop)
     none => @has_same_frames(old self) and @has_same_withdrawn(old self)
   }
 
   // No command ends late. One is dropped just when the wire is free and it can't make its deadline,
   // and those in higher queues go first.
-  claim if result is some(:sent(sent)) and not old @is_withdrawn {
+  claim if result is some(:sent(sent)) and old @wire is not :withdrawn(_) {
     is_on_time(sent, (old self).queued(sent.queue)[0])
   }
 
   claim if result is some(:dropped(drop)) { (old self).is_stale(drop.queue, @now) }
   claim every queue: Queue {
-    if old @on_wire is none and old @now < until and (old self).is_stale(queue, old @now) {
+    if old @wire is :free and old @now < until and (old self).is_stale(queue, old @now) {
       result is some(:dropped(drop)) and drop.queue >= queue
     }
   }
@@ -349,19 +385,19 @@ pub fn Port.next(edit self, until: Tick) -> Event? {
   claim Port.pick.calls.size <= 4 and Timetable.gates_at.calls.size <= 9
 
   if @now == until { return none }
-  if @is_withdrawn and @on_wire is some(piece) { return @run_withdrawn(piece, until) }
 
   // Silence never makes a command later, since it ends as soon as one can start.
-  if @on_wire is none and @first_stale() is some(drop) {
+  if @wire is :free and @first_stale() is some(drop) {
     @drop_oldest(drop.queue)
     return :dropped(drop)
   }
 
-  sent = @on_wire.take() else @start(try @pick_by(until))
+  sent = @on_wire() else @start(try @pick_by(until))
+  prove @wire is :withdrawn(_) or is_on_time(sent, @queued(sent.queue)[0])
   prove every queue: Queue {
     if (old self).is_on_course(queue) and (old self).is_unrivaled(queue) {
       if sent.queue == queue {
-        keeps_to_turn(sent, @timetable)
+        @keeps_course(sent)
       } else {
         @rest_fits(queue, sent.start) and @rest_fits(queue, sent.end())
       }
@@ -371,7 +407,7 @@ pub fn Port.next(edit self, until: Tick) -> Event? {
   }
 
   if sent.end() > until {
-    @on_wire = sent
+    if @wire is :free { @wire = :sending(sent) }
     @now = until
     return none
   }
@@ -384,7 +420,6 @@ pub fn Port.next(edit self, until: Tick) -> Event? {
     clear_opening_spares(sent, @queued(queue)[0], queue, @timetable)
   }
 
-  @now = sent.end()
   @finish(sent)
   :sent(sent)
 }
@@ -412,12 +447,15 @@ pub fn Port.empty(edit self, queue: Queue) -> Size {
       and piece.end() == (old self).earliest_free()
       and @current_frame(queue) == (old self).first_frame(queue)
   } else {
-    @on_wire == old @on_wire and @has_same_withdrawn(old self)
+    @wire == old @wire and @has_same_withdrawn(old self)
   }
 
   // Only this queue's suspended frame is given up. The serial numbers run on past it.
   claim if (old self).is_between_pieces(queue) {
-    @next_bulk_header() == :first(old @serial, (old @bulk_frame_number + 1) % 4)
+    @next_bulk_header() == :first((old @bulk).serial, ((old @bulk).frame_number + 1) % 4)
+  } else if (old @bulk).suspended?.queue == queue and @queued(queue).size == 0 {
+    @bulk == BulkProgress { ..old @bulk, suspended: none }
+      and @bulk_sent() == (old self).bulk_sent()
   } else {
     @has_same_bulk_progress(old self)
   }
@@ -445,11 +483,12 @@ pub fn Port.empty(edit self, queue: Queue) -> Size {
 
   if piece is some(last) {
     @queues[queue].read_first(0, edit @withdrawn_buffer[..last.offset + last.size + last.left])
-    @on_wire = last
-    @is_withdrawn = true
-  } else if @suspended?.queue == queue and not @is_withdrawn {
-    @suspended = none
-    @bulk_frame_number = next_count(@bulk_frame_number)
+    @wire = :withdrawn(last)
+
+    // It won't resume. Its piece still needs its numbers, so it's `finish` that ends the frame.
+    @bulk.suspended = none
+  } else if @bulk.suspended?.queue == queue {
+    @bulk.end_frame()
   }
 
   @queues[queue].clear()
@@ -460,43 +499,7 @@ pub fn Port.empty(edit self, queue: Queue) -> Size {
 
 // Returns the transmission on the wire, if it's of the frame that's first in this queue.
 fn Port.sending_from(self, queue: Queue) -> Transmission? {
-  if @on_wire?.queue == queue and not @is_withdrawn { @on_wire } else { none }
-}
-
-// Does the work of `next` while a withdrawn picture's piece is on the wire. Its checksum says that
-// more follows, so the receiver delivers nothing, and gives the picture up at the next bulk packet.
-fn Port.run_withdrawn(edit self, piece: Transmission, until: Tick) -> Event? {
-  proved require @withdrawn_piece() == piece and until > @now
-  claim if piece.end() > until {
-    result is none and identical(self, Port { ..old self, now: until })
-  } else {
-    result == :sent(piece)
-      and identical(@timetable, old @timetable)
-      and @now == piece.end()
-      and @on_wire is none
-      and @has_sent(old self, piece)
-  }
-
-  if piece.end() > until {
-    @now = until
-    return none
-  }
-
-  (header, sum_so_far, _) = @bulk_header()
-  body = @withdrawn_buffer[piece.offset..piece.offset + piece.size]
-  check = checksum(crc.crc32(sum_so_far, body), body, is_last: false)
-  @packet_size = piece.size + framing_size
-  @packet_buffer[header_size..header_size + piece.size].copy_from(body)
-  packet.seal(edit @packet_buffer[..@packet_size], header, check)
-
-  @now = piece.end()
-  @on_wire = none
-  @is_withdrawn = false
-  @suspended = none
-  @serial = next_serial(@serial)
-  @bulk_frame_number = next_count(@bulk_frame_number)
-  @totals.cuts += 1
-  :sent(piece)
+  if @wire is :sending(sending) and sending.queue == queue { sending } else { none }
 }
 
 // Returns the worst waits and the use of the wire, from tick 0 until now.
@@ -514,7 +517,7 @@ fn Port.queue_report(self, queue: Queue) -> QueueReport {
   oldest = @queues[queue].get(0) else return line
   line.worst_delay = max(line.worst_delay, @now - oldest.offered_at)
 
-  has_started = not @is_withdrawn and (@on_wire?.queue == queue or @suspended?.queue == queue)
+  has_started = @sending_from(queue) is not none or @bulk.suspended?.queue == queue
   unstarted = @queues[queue].get(Int(has_started)) else return line
   line.worst_wait = max(line.worst_wait, @now - unstarted.offered_at)
   line
@@ -550,7 +553,7 @@ fn Port.first_stale(self) -> Drop? {
 
 // Takes a queue's oldest command out unsent, and keeps its bytes for the caller.
 fn Port.drop_oldest(edit self, queue: Queue) {
-  proved require @on_wire is none and @has_command(queue)
+  proved require @wire is :free and @has_command(queue)
 
   command = @queues[queue].first()
   edit line = @totals.queues[queue]
@@ -577,7 +580,7 @@ fn Port.start(edit self, picked: Transmission) -> Transmission {
 // Moves the clock to the first tick at which something can be sent, and chooses that. If there's
 // none before `until`, it moves the clock there.
 fn Port.pick_by(edit self, until: Tick) -> Transmission? {
-  proved require @on_wire is none and @now < until
+  proved require @wire is :free and @now < until
   claim identical(self, Port { ..old self, now: @now, totals: @totals }) and old @now <= @now
   claim match result {
     some(picked) =>
@@ -640,7 +643,7 @@ fn Port.next_chance(self, gates: Gates) -> Int {
   // If a bulk frame's first chance comes too close to a command's, so do its later ones.
   command_at = @next_express_chance(gates)
   prove @is_clear(@now, command_at)
-  if @suspended is some(frame) {
+  if @bulk.suspended is some(frame) {
     start = @timetable.next_room(gates, bulk_gate, least_room(frame.left))
     proof waits_for_room(self, gates, bulk_gate, least_room(frame.left), start, command_at)
     return if start + least_room(frame.left) <= command_at { start } else { command_at }
@@ -690,7 +693,7 @@ fn Port.next_express_chance(self, gates: Gates) -> Int {
 
 // `open_ticks` of the ticks up to `until` have an awaited gate open.
 fn Port.stay_silent(edit self, until: Tick, open_ticks: Int) {
-  proved require @on_wire is none and until >= @now
+  proved require @wire is :free and until >= @now
 
   ticks = until - @now
   if @waiting == 0 {
@@ -706,13 +709,16 @@ fn Port.stay_silent(edit self, until: Tick, open_ticks: Int) {
 // The gates that matter to the frames that could go next. The receiver has one buffer, so no other
 // bulk frame can start while one is suspended. That one therefore doesn't wait for its own gate.
 fn Port.awaited_gates(self) -> GateSet {
-  if @suspended is none { @waiting } else { (@waiting & @timetable.express) | gate_bit(bulk_gate) }
+  if @bulk.suspended is none {
+    @waiting
+  } else {
+    (@waiting & @timetable.express) | gate_bit(bulk_gate)
+  }
 }
 
 // Chooses what to send now: an express frame, or else the suspended one, or else a new bulk frame.
 // Higher queues go before lower ones.
 fn Port.pick(self, gates: Gates) -> Transmission? {
-  proved require not @is_withdrawn
   proved require @timetable.agrees_with(gates, @now)
     and @timetable.gave(gates)
     and gates.tick == @now
@@ -751,7 +757,7 @@ fn Port.pick(self, gates: Gates) -> Transmission? {
     opening_is_free(self, gates, queue, command_at)
   }
 
-  if @suspended is some(frame) {
+  if @bulk.suspended is some(frame) {
     size = try largest_piece(frame.left, min(protected_at, command_at) - @now)
     return Transmission {
       queue: frame.queue,
@@ -818,7 +824,7 @@ fn Port.ready_express(self, gates: Gates) -> Queue? {
 // Shortens a bulk transmission, so that the wire is free at the first tick at which a waiting
 // express frame could start after a legal cut. If it's over by then anyway, it's left as it is.
 fn Port.make_way(self, sending: Transmission) -> Transmission {
-  proved require not @is_withdrawn and @may_send(sending) and sending.start < @now
+  proved require @may_send(sending) and sending.start < @now
   claim @may_send(result) and result.start == sending.start and result.queue == sending.queue
   claim result == sending or (result.size < sending.size and result.start + 8 + result.size >= @now)
   claim result.size + result.left == sending.size + sending.left
@@ -863,39 +869,33 @@ fn Port.first_piece(self, queue: Queue, size: Size) -> Transmission {
   Transmission { queue, start: @now, offset: 0, size, left: @first_size(queue) - size }
 }
 
-// Builds the packet of a transmission that has ended, and suspends its frame or is done with it.
+// Moves the clock to a transmission's end, builds its packet, and suspends its frame or is done
+// with it.
 fn Port.finish(edit self, sent: Transmission) {
-  proved require @on_wire is none and @may_send(sent)
-  claim identical(@timetable, old @timetable) and @now == old @now and @on_wire is none
+  proved require @is_next_piece(sent) and @now <= sent.end() <= last_tick
+  claim identical(@timetable, old @timetable) and @now == sent.end() and @wire is :free
   claim @has_sent(old self, sent)
 
-  is_last = sent.left == 0
   if @timetable.is_express(sent.queue) {
     _ = @build_packet(sent, :express, 0)
   } else {
-    (header, sum_so_far, next_piece) = @bulk_header()
-    sum = @build_packet(sent, header, sum_so_far)
-    @serial = next_serial(@serial)
-    if is_last {
-      @suspended = none
-      @bulk_frame_number = next_count(@bulk_frame_number)
+    sum = @build_packet(sent, @bulk.header(), @bulk.sum)
+    @bulk.serial = next_serial(@bulk.serial)
+    if sent.left == 0 or @wire is :withdrawn(_) {
+      @bulk.end_frame()
     } else {
-      @suspended = Suspended {
-        queue: sent.queue,
-        sent: sent.offset + sent.size,
-        left: sent.left,
-        sum,
-        next_piece,
-      }
+      @bulk.suspend(sent, sum)
     }
   }
 
-  if is_last { @remove_first(sent.queue, was_sent: true) } else { @totals.cuts += 1 }
+  @wire = :free
+  @now = sent.end()
+  if sent.left == 0 { @remove_first(sent.queue, was_sent: true) } else { @totals.cuts += 1 }
 }
 
 // Counts a queue's oldest frame as sent or dropped, and takes it out.
 fn Port.remove_first(edit self, queue: Queue, was_sent: Bool) {
-  proved require @on_wire is none and @suspended?.queue != queue
+  proved require @wire is :free and @bulk.suspended?.queue != queue
 
   frame = @queues[queue].first()
   edit line = @totals.queues[queue]
@@ -909,28 +909,28 @@ fn Port.remove_first(edit self, queue: Queue, was_sent: Bool) {
   }
 }
 
-// Returns the next bulk piece's header, its frame's CRC-32 so far, and the count that follows it.
-fn Port.bulk_header(self) -> (Header, u32, Count) {
-  frame = @suspended else return (:first(@serial, @bulk_frame_number), 0, 0)
-  (:later(@serial, @bulk_frame_number, frame.next_piece), frame.sum, next_count(frame.next_piece))
-}
-
-// Returns the CRC-32 of the frame up to the end of this packet.
+// Returns the CRC-32 of the frame up to the end of this packet. A withdrawn picture's piece has
+// bytes `left`, so its checksum says that more follows, and the receiver delivers nothing.
 fn Port.build_packet(edit self, sent: Transmission, header: Header, sum_so_far: u32) -> u32 {
-  proved require not @is_withdrawn and @may_send(sent)
-  proved require sum_so_far == crc.crc32_of(0, @first_frame(sent.queue)[..sent.offset])
+  proved require @is_next_piece(sent)
+  proved require sum_so_far == crc.crc32_of(0, @current_frame(sent.queue)[..sent.offset])
   claim identical(self, Port {
     ..old self,
     packet_buffer: @packet_buffer,
     packet_size: @packet_size,
   })
 
-  claim carries(@packet(), header, @first_frame(sent.queue), sent)
-  claim result == crc.crc32_of(0, @first_frame(sent.queue)[..sent.offset + sent.size])
+  claim carries(@packet(), header, @current_frame(sent.queue), sent)
+  claim result == crc.crc32_of(0, @current_frame(sent.queue)[..sent.offset + sent.size])
 
   @packet_size = sent.size + framing_size
   edit body = @packet_buffer[header_size..header_size + sent.size]
-  @queues[sent.queue].read_first(sent.offset, edit body)
+  if @wire is :withdrawn(_) {
+    body.copy_from(@withdrawn_buffer[sent.offset..sent.offset + sent.size])
+  } else {
+    @queues[sent.queue].read_first(sent.offset, edit body)
+  }
+
   sum = crc.crc32(sum_so_far, body)
   check = if header is :express { sum } else { checksum(sum, body, is_last: sent.left == 0) }
   packet.seal(edit @packet_buffer[..@packet_size], header, check)

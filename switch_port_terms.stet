@@ -11,13 +11,13 @@ internal spec fn Port.first_frame(self, queue: Queue) -> [u8] {
 }
 
 internal spec fn Port.withdrawn_piece(self) -> Transmission? {
-  if @is_withdrawn { @on_wire } else { none }
+  if @wire is :withdrawn(piece) { piece } else { none }
 }
 
 // The frame that a queue's next transmission is part of. That's its oldest, unless a picture that
 // was withdrawn from it is still on the wire.
 internal spec fn Port.current_frame(self, queue: Queue) -> [u8] {
-  if @withdrawn_piece() is some(piece) and piece.queue == queue {
+  if @wire is :withdrawn(piece) and piece.queue == queue {
     @withdrawn_buffer[..min(piece.offset + piece.size + piece.left, @withdrawn_buffer.size)]
   } else {
     @first_frame(queue)
@@ -31,66 +31,83 @@ spec fn Port.counts_each_once(self, queue: Queue, line: QueueReport) -> Bool {
 }
 
 // The earliest tick at which the next transmission to be returned may have started.
-internal spec fn Port.free_since(self) -> Int { @on_wire?.start else @now }
+internal spec fn Port.free_since(self) -> Int { @on_wire()?.start else @now }
 
-// The bytes of the suspended frame that have gone, if there is one.
+// The bytes that earlier packets carried of the bulk frame that's partly sent, if there is one.
 internal spec fn Port.bulk_sent(self) -> [u8] {
-  frame = @suspended else return []
-  bytes = @current_frame(frame.queue)
+  if @wire is :withdrawn(piece) {
+    return @withdrawn_buffer[..min(piece.offset, @withdrawn_buffer.size)]
+  }
+
+  frame = @bulk.suspended else return []
+  bytes = @first_frame(frame.queue)
   bytes[..min(frame.sent, bytes.size)]
 }
 
 internal spec fn Port.next_bulk_header(self) -> Header {
-  frame = @suspended else return :first(@serial, @bulk_frame_number)
-  :later(@serial, @bulk_frame_number, frame.next_piece)
+  piece = @bulk.piece_number else return :first(@bulk.serial, @bulk.frame_number)
+  :later(@bulk.serial, @bulk.frame_number, piece)
 }
 
 spec fn Port.has_same_bulk_progress(self, before: Port) -> Bool {
-  @suspended == before.suspended
-    and @bulk_sent() == before.bulk_sent()
-    and @next_bulk_header() == before.next_bulk_header()
+  @bulk == before.bulk and @bulk_sent() == before.bulk_sent()
 }
 
 spec fn Port.has_same_withdrawn(self, before: Port) -> Bool {
   @withdrawn_piece() == before.withdrawn_piece()
-    and if @is_withdrawn { @withdrawn_buffer == before.withdrawn_buffer }
+    and if @wire is :withdrawn(_) { @withdrawn_buffer == before.withdrawn_buffer }
 }
 
 // The queue has a suspended frame, none of which is on the wire.
 internal spec fn Port.is_between_pieces(self, queue: Queue) -> Bool {
-  @suspended?.queue == queue and @on_wire?.queue != queue
+  @bulk.suspended?.queue == queue and @on_wire()?.queue != queue
 }
 
 spec fn Port.has_same_frames(self, before: Port) -> Bool {
   @has_same_bulk_progress(before) and every queue: Queue { @queued(queue) == before.queued(queue) }
 }
 
-// `sent` takes up its queue's current frame where the last piece left off, and its three sizes add
+// `sent` is the next part of its queue's current frame.
+spec fn Port.is_next_piece(self, sent: Transmission) -> Bool {
+  if @wire is :withdrawn(piece) {
+    sent == piece and @may_send_withdrawn(piece)
+  } else {
+    @may_send(sent)
+  }
+}
+
+// `sent` takes up its queue's oldest frame where the last piece left off, and its three sizes add
 // up to that frame. No other bulk frame goes while one is suspended.
 spec fn Port.may_send(self, sent: Transmission) -> Bool {
   is_allowed(sent, @timetable)
-    and (if @is_withdrawn {
-      @on_wire == sent
-    } else {
-      @queued(sent.queue).size > 0 and @queued(sent.queue)[0].offered_at <= sent.start
-    })
-    and sent.offset + sent.size + sent.left == @current_frame(sent.queue).size
-    and if @suspended is some(frame) and not @timetable.is_express(sent.queue) {
+    and @queued(sent.queue).size > 0
+    and @queued(sent.queue)[0].offered_at <= sent.start
+    and sent.offset + sent.size + sent.left == @first_frame(sent.queue).size
+    and if @bulk.suspended is some(frame) and not @timetable.is_express(sent.queue) {
       sent.queue == frame.queue and sent.offset == frame.sent
     } else {
       sent.offset == 0
     }
 }
 
+// A withdrawn picture's last byte never goes, and it isn't kept to be resumed.
+spec fn Port.may_send_withdrawn(self, piece: Transmission) -> Bool {
+  is_allowed(piece, @timetable)
+    and not @timetable.is_express(piece.queue)
+    and piece.left > 0
+    and piece.offset + piece.size + piece.left <= @withdrawn_buffer.size
+    and @bulk.suspended is none
+}
+
 // How long a gate has to stay open for its queue's oldest frame to go whole, or for the suspended
 // frame to go on. It's none if no frame that may go next is waiting for that gate.
 spec fn Port.room_needed(self, gate: Gate) -> Int? {
   if gate == bulk_gate {
-    frame = try @suspended
+    frame = try @bulk.suspended
     return 24 + if frame.left >= 120 { 60 } else { frame.left }
   }
 
-  if @queued(gate).size == 0 or (@suspended is not none and not @timetable.is_express(gate)) {
+  if @queued(gate).size == 0 or (@bulk.suspended is not none and not @timetable.is_express(gate)) {
     return none
   }
 
@@ -274,7 +291,7 @@ spec fn Port.is_stale(self, queue: Queue, from: Int) -> Bool {
 
 // The queue's oldest frame is on the wire, or can meet any deadline once what's on the wire ends.
 internal spec fn Port.is_in_time(self, queue: Queue) -> Bool {
-  sending = @on_wire else return not @is_stale(queue, @now)
+  sending = @on_wire() else return not @is_stale(queue, @now)
   sending.queue == queue or not @is_stale(queue, sending.end())
 }
 
@@ -289,7 +306,7 @@ internal spec fn Port.has_only_commands(self, queue: Queue, count: Int) -> Bool 
 
 // When the wire can first be free, if a bulk transmission is cut as soon as is legal.
 spec fn Port.earliest_free(self) -> Int {
-  sending = @on_wire else return @now
+  sending = @on_wire() else return @now
   earliest_end(sending, @now, @timetable)
 }
 
@@ -303,7 +320,7 @@ spec fn earliest_end(sending: Transmission, now: Int, timetable: Timetable) -> I
 
 // The queue's oldest frame is on the wire up to its last byte, and no legal cut can stop it.
 spec fn Port.must_finish(self, queue: Queue) -> Bool {
-  @on_wire is some(sending)
+  @on_wire() is some(sending)
     and sending.queue == queue
     and sending.left == 0
     and @earliest_free() == sending.end()
@@ -318,20 +335,25 @@ spec fn Port.is_unrivaled(self, queue: Queue) -> Bool {
 
 // If the queue has started a frame, that's still sure to end within its turn.
 spec fn Port.is_on_course(self, queue: Queue) -> Bool {
-  if @on_wire is some(sending) and sending.queue == queue {
-    if @is_withdrawn {
-      @timetable.stays_open(queue, sending.start, sending.end())
-    } else {
-      keeps_to_turn(sending, @timetable)
-    }
+  if @on_wire() is some(sending) and sending.queue == queue {
+    @keeps_course(sending)
   } else {
     @rest_fits(queue, @free_since())
   }
 }
 
+// The turn needn't hold what a withdrawn picture leaves, since that's never sent.
+spec fn Port.keeps_course(self, sent: Transmission) -> Bool {
+  if @wire is :withdrawn(_) {
+    @timetable.stays_open(sent.queue, sent.start, sent.end())
+  } else {
+    keeps_to_turn(sent, @timetable)
+  }
+}
+
 // If the queue has a suspended frame, its turn holds the rest of that from `tick` on.
 spec fn Port.rest_fits(self, queue: Queue, tick: Int) -> Bool {
-  if @suspended is some(frame) and frame.queue == queue {
+  if @bulk.suspended is some(frame) and frame.queue == queue {
     frame.left <= @timetable.holds_from(queue, tick)
   }
 }
@@ -389,7 +411,7 @@ proof fn rest_fits_after_silence(egress: Port, queue: Queue, from: Int, to: Int)
   require 0 <= from <= to, egress.is_unrivaled(queue), egress.is_blocked(from, to)
   claim if egress.rest_fits(queue, from) { egress.rest_fits(queue, to) }
 
-  if egress.suspended?.queue == queue {
+  if egress.bulk.suspended?.queue == queue {
     prove egress.cannot_use(bulk_gate, egress.room_needed(bulk_gate) else 0, from, to)
     prove every tick in from..to { not egress.timetable.stays_open(queue, tick, tick + 143) } by {
       if egress.timetable.stays_open(queue, tick, tick + 143) {
@@ -403,12 +425,12 @@ proof fn rest_fits_after_silence(egress: Port, queue: Queue, from: Int, to: Int)
 
 // Nor does it lose one to a command that goes in other windows.
 proof fn rest_fits_after_command(egress: Port, queue: Queue, sent: Transmission) {
-  require egress.is_unrivaled(queue), egress.may_send(sent)
+  require egress.is_unrivaled(queue), egress.is_next_piece(sent)
   claim if sent.queue != queue and egress.rest_fits(queue, sent.start) {
     egress.rest_fits(queue, sent.end())
   }
 
-  if sent.queue != queue and egress.suspended?.queue == queue {
+  if sent.queue != queue and egress.bulk.suspended?.queue == queue {
     prove every tick in sent.start..sent.end() {
       not egress.timetable.stays_open(queue, tick, tick + 143)
     } by {
@@ -431,15 +453,15 @@ spec fn Port.has_sent(self, before: Port, sent: Transmission) -> Bool {
   })
     and if @timetable.is_express(sent.queue) {
       carries(@packet(), :express, frame, sent) and @has_same_bulk_progress(before)
-    } else if sent.left > 0 and not before.is_withdrawn {
+    } else if sent.left > 0 and before.wire is not :withdrawn(_) {
       carries(@packet(), header, frame, sent)
-        and @suspended?.queue == sent.queue
+        and @bulk.suspended?.queue == sent.queue
         and @bulk_sent() == frame[..sent.offset + sent.size]
         and packet.follows(@next_bulk_header(), header)
     } else {
       carries(@packet(), header, frame, sent)
         and @next_bulk_header()
-          == :first((before.serial + 1) % (1 << 48), (before.bulk_frame_number + 1) % 4)
+          == :first((before.bulk.serial + 1) % (1 << 48), (before.bulk.frame_number + 1) % 4)
     }
 }
 
