@@ -5,7 +5,7 @@ import ./cuts { PieceSize, header_size }
 import ./packet { Count, Header, Serial, checksum, framing_size, next_count, next_serial }
 import ./padding { checks_out, padding_spoils_checksum }
 import ./receiver { Receiver }
-import ./switch_port { Limits, Port, Refusal, Tick, Transmission }
+import ./switch_port { Limits, Port, Refusal, Tick, Transmission, clear_opening_spares, spares }
 import ./timetable { Queue, Timetable }
 
 // A real port and a real receiver, on a cable that may lose any of the packets between them.
@@ -124,6 +124,26 @@ fn delivery(edit far_end: Receiver, bytes: [u8]) -> List<u8>? {
     :bulk => copy far_end.bulk_frame()
     :partial | :dropped(_) => none
   }
+}
+
+// No bulk transmission starts while a queue's oldest command could, or holds it up for more than
+// 143 ticks. Returns the transmission that `next` sent, if any.
+pub fn next_spares_command(edit egress: Port, queue: Queue, until: Tick) -> Transmission? {
+  require until >= egress.now
+  proved require egress.timetable.is_express(queue) and egress.queued(queue).size > 0
+  claim if result is some(sent) and not egress.timetable.is_express(sent.queue) {
+    spares(sent, (old egress).queued(queue)[0], queue, egress.timetable)
+  }
+
+  spec command = egress.queued(queue)[0]
+  :sent(sent) = try egress.next(until) else return none
+  prove if not egress.timetable.is_express(sent.queue) {
+    spares(sent, command, queue, egress.timetable)
+  } by {
+    clear_opening_spares(sent, command, queue, egress.timetable)
+  }
+
+  sent
 }
 
 // A picture to offer, and a tick to run until. One that's empty is refused, and so offers nothing.

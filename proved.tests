@@ -1,3 +1,4 @@
+import ./fixtures { open_port }
 import ./helpers { frame_of }
 import ./timetable { Window }
 
@@ -73,4 +74,12 @@ test "a command with the promised time is sent amid pictures" {
   steps = List.filled(3, Step { queue: 0, picture: frame_of(119), until: 1000 })
   expect keeps_its_promise(edit egress, 7, frame_of(60), steps)
   expect egress.report().queues[7].least_margin == 1
+}
+
+test "a command waits for all of a picture that's too short to cut" {
+  var egress = open_port()
+  egress.offer(0, frame_of(119))
+  _ = egress.next(1)
+  egress.offer(7, frame_of(60))
+  expect (try next_spares_command(edit egress, 7, 1000)).end() == 143
 }

@@ -306,18 +306,7 @@ pub fn Port.next(edit self, until: Tick) -> Event? {
   claim identical(@timetable, old @timetable) and @accepted == old @accepted
 
   // Time only moves forward, and the wire carries one transmission at a time.
-  claim old @now <= @now <= until
-  claim if (old self).on_wire() is some(sending) {
-    result == :sent(sending) or (result is none and @on_wire() == sending)
-  }
-
-  claim match result {
-    some(:sent(sent)) =>
-      sent.start >= (old self).free_since() and sent.end() == @now and @free_since() == @now
-    some(:dropped(drop)) =>
-      drop.tick == old @now and @now == old @now and @now < until and @wire is :free
-    none => @now == until and @free_since() >= (old self).free_since()
-  }
+  claim @keeps_time(old self, until, result)
 
   // A transmission is the next part of its queue's current frame, and a drop is all of one. Nothing
   // else leaves a queue.
@@ -327,53 +316,15 @@ pub fn Port.next(edit self, until: Tick) -> Event? {
     none => @has_same_frames(old self) and @has_same_withdrawn(old self)
   }
 
-  // No command ends late. One is dropped just when the wire is free and it can't make its deadline,
-  // and those in higher queues go first.
-  claim if result is some(:sent(sent)) and old @wire is not :withdrawn(_) {
-    is_on_time(sent, (old self).queued(sent.queue)[0])
-  }
+  // No command ends late, and only another command can make one miss its deadline.
+  claim @keeps_deadlines(old self, until, result)
 
-  claim if result is some(:dropped(drop)) { (old self).is_stale(drop.queue, @now) }
-  claim every queue: Queue {
-    if old @wire is :free and old @now < until and (old self).is_stale(queue, old @now) {
-      result is some(:dropped(drop)) and drop.queue >= queue
-    }
-  }
-
-  // Only another command can make a command late.
-  claim every queue: Queue {
-    if (old self).is_in_time(queue) and (old self).has_only_commands(queue, 1) {
-      @is_in_time(queue) and result is not some(:dropped(_))
-    }
-  }
-
-  // No bulk transmission starts while a command could, or holds one up for more than 143 ticks.
-  claim if result is some(:sent(sent)) and not @timetable.is_express(sent.queue) {
-    every queue: Queue {
-      if @timetable.is_express(queue) and (old self).queued(queue).first() is some(command) {
-        spares(sent, command, queue, @timetable)
-      }
-    }
-  }
-
-  // Nor does one take any of an opening that a command has been waiting for.
-  claim if result is some(:sent(sent)) and not @timetable.is_express(sent.queue) {
-    every queue: Queue {
-      if @timetable.is_express(queue) and (old self).queued(queue).first() is some(command) {
-        leaves_opening(sent, command, queue, @timetable)
-      }
-    }
-  }
+  // No bulk transmission takes any of an opening that a command has been waiting for. The limit on
+  // a command's wait follows from that, as `next_spares_command` in proved.stet shows.
+  claim if result is some(:sent(sent)) { (old self).gives_way(sent) }
 
   // A bulk frame stays inside its own gate, for as long as no command shares a window with it.
-  claim every queue: Queue {
-    if (old self).is_on_course(queue) and (old self).is_unrivaled(queue) {
-      @is_on_course(queue)
-        and if result is some(:sent(sent)) and sent.queue == queue {
-          @timetable.stays_open(queue, sent.start, sent.end())
-        }
-    }
-  }
+  claim @keeps_turns(old self, result)
 
   // The wire is never silent while a frame could go, unless that would be in a command's way.
   claim (old self).is_blocked(
@@ -410,14 +361,6 @@ pub fn Port.next(edit self, until: Tick) -> Event? {
     if @wire is :free { @wire = :sending(sent) }
     @now = until
     return none
-  }
-
-  prove every queue: Queue {
-    if @has_command(queue) and not @timetable.is_express(sent.queue) {
-      spares(sent, @queued(queue)[0], queue, @timetable)
-    }
-  } by {
-    clear_opening_spares(sent, @queued(queue)[0], queue, @timetable)
   }
 
   @finish(sent)

@@ -244,7 +244,12 @@ spec fn is_cut_in_time(
 
 // What a bulk transmission owes a queue whose oldest frame is `command`. Counted from any tick at
 // which that queue has been waiting, it's over within 143 ticks, if the gate will still have room.
-spec fn spares(sent: Transmission, command: Queued, queue: Queue, timetable: Timetable) -> Bool {
+internal spec fn spares(
+  sent: Transmission,
+  command: Queued,
+  queue: Queue,
+  timetable: Timetable,
+) -> Bool {
   ticks = command.bytes.size + 24
   end = sent.start + 8 + sent.size + 4 + 12
 
@@ -267,7 +272,7 @@ spec fn leaves_opening(
   timetable.lacks_room(queue, command.bytes.size + 24, from, sent.start + 8 + sent.size + 4 + 12)
 }
 
-proof fn clear_opening_spares(
+internal proof fn clear_opening_spares(
   sent: Transmission,
   command: Queued,
   queue: Queue,
@@ -440,6 +445,57 @@ proof fn rest_fits_after_command(egress: Port, queue: Queue, sent: Transmission)
     }
 
     waiting_costs_nothing(egress.timetable, queue, sent.start, sent.end())
+  }
+}
+
+// How the clock and the wire differ from `before`, once `next` has returned `event`.
+spec fn Port.keeps_time(self, before: Port, until: Int, event: Event?) -> Bool {
+  before.now <= @now <= until
+    and (if before.on_wire() is some(sending) {
+      event == :sent(sending) or (event is none and @on_wire() == sending)
+    })
+    and match event {
+      some(:sent(sent)) =>
+        sent.start >= before.free_since() and sent.end() == @now and @free_since() == @now
+      some(:dropped(drop)) =>
+        drop.tick == before.now and @now == before.now and @now < until and @wire is :free
+      none => @now == until and @free_since() >= before.free_since()
+    }
+}
+
+// What a call of `next` owes the commands that the port held `before` it.
+spec fn Port.keeps_deadlines(self, before: Port, until: Int, event: Event?) -> Bool {
+  sends_none_late = if event is some(:sent(sent)) and before.wire is not :withdrawn(_) {
+    before.queued(sent.queue).first() is some(frame) and is_on_time(sent, frame)
+  }
+
+  // One is dropped just when the wire is free and it can't make its deadline, higher queues first.
+  drops_only_stale = if event is some(:dropped(drop)) { before.is_stale(drop.queue, @now) }
+  drops_highest = every queue: Queue {
+    if before.wire is :free and before.now < until and before.is_stale(queue, before.now) {
+      event is some(:dropped(drop)) and drop.queue >= queue
+    }
+  }
+
+  keeps_lone_command = every queue: Queue {
+    if before.is_in_time(queue) and before.has_only_commands(queue, 1) {
+      @is_in_time(queue) and event is not some(:dropped(_))
+    }
+  }
+
+  sends_none_late and drops_only_stale and drops_highest and keeps_lone_command
+}
+
+// An unrivaled frame that was on course `before` a call of `next` still is, and any piece of it
+// that went was inside its own gate.
+spec fn Port.keeps_turns(self, before: Port, event: Event?) -> Bool {
+  every queue: Queue {
+    if before.is_on_course(queue) and before.is_unrivaled(queue) {
+      @is_on_course(queue)
+        and if event is some(:sent(sent)) and sent.queue == queue {
+          @timetable.stays_open(queue, sent.start, sent.end())
+        }
+    }
   }
 }
 
