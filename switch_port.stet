@@ -3,6 +3,10 @@
 // The port has no clock of its own. Its caller moves time forward with `next`, and offers frames in
 // between. Time jumps from one event to the next, and isn't stepped through tick by tick.
 
+part switch_port/offers
+part switch_port/deadlines
+part switch_port/emptying
+part switch_port/reporting
 part switch_port_terms
 
 import crc
@@ -37,20 +41,6 @@ const max_picks = 1 + short_steps + 1
 // The size of the largest frame, and how many bytes of frames each queue can hold.
 pub data Limits { max_frame: Size = default_max_frame, queue_bytes: Size = 65_536 }
 
-// Why a frame wasn't accepted.
-pub table Refusal | meaning: Str {
-  too_short       | "it's shorter than 60 bytes, so it has to be padded"
-  too_long        | "it's longer than the port's max_frame or queue_bytes"
-  never_fits      | "its gate is never open for long enough to send it"
-  queue_full      | "its queue already holds too much of its queue_bytes"
-  bulk_deadline   | "it has a deadline, and its queue is a bulk one"
-  too_late        | "it can't end by its deadline"
-}
-
-pub Refusal is Shown {
-  fn text(self) -> Text { "the frame was refused, as {@meaning}" }
-}
-
 // One packet on the wire. It carries `size` bytes of a frame from `queue`, starting `offset` bytes
 // into the frame, and leaves `left` bytes for later pieces, unless the frame is withdrawn.
 pub data Transmission { queue: Queue, start: Tick, offset: Size, size: Size, left: Size }
@@ -61,9 +51,6 @@ pub fn Transmission.end(self) -> Int {
 
   @start + @size + overhead
 }
-
-// A command that left `queue` unsent at `tick`, since it could no longer end by its deadline.
-pub data Drop { queue: Queue, tick: Tick, deadline: Int }
 
 pub type Event = sent(Transmission) | dropped(Drop)
 
@@ -195,87 +182,6 @@ pub fn Port.has_frames(self) -> Bool { @waiting != 0 }
 // Returns the bytes of the transmission that `next` last returned, from header to checksum.
 pub fn Port.packet(self) -> [u8] { @packet_buffer[..@packet_size] }
 
-// Returns the bytes of the command that `next` last dropped, as they were offered.
-pub fn Port.dropped_command(self) -> [u8] { @dropped_buffer[..@dropped_size] }
-
-// Copies a frame, without its checksum, into a queue at the present tick. A command may have a
-// `deadline`, which is the last tick at which its transmission may end.
-pub fn Port.offer(edit self, queue: Queue, frame: [u8], deadline: Int? = none) fails Refusal {
-  claim never allocates
-  claim identical(@timetable, old @timetable)
-
-  // The frame joins the end of its queue, unless it's refused. No other frame is touched.
-  claim @queued(queue)
-    == (old self).queued(queue)
-      + if succeeds { [Queued { bytes: frame, offered_at: @now, deadline }] } else { [] }
-  claim every other: Queue { other == queue or @queued(other) == (old self).queued(other) }
-  claim @accepted == old @accepted + if succeeds { [queue] } else { [] }
-  claim @has_same_bulk_progress(old self) and @has_same_withdrawn(old self)
-
-  // All that it can do to a transmission is cut it, and never behind the byte that's on the wire.
-  claim @now == old @now and @free_since() == (old self).free_since()
-  claim if @on_wire() is some(sending) {
-    (old self).on_wire() is some(before)
-      and sending.queue == before.queue
-      and (sending == before or @now - sending.start - 8 <= sending.size < before.size)
-  }
-
-  // Only a command that shares a window with a bulk frame can put that off its course.
-  claim every other: Queue {
-    if (old self).is_on_course(other) and @is_unrivaled(other) { @is_on_course(other) }
-  }
-
-  // A deadline is taken only for a command that could meet it, and is too late only if it couldn't.
-  spec has_time =
-    (old @timetable).has_time(queue, frame.size, (old self).earliest_free(), deadline else 0)
-  claim if succeeds and deadline is not none { @timetable.is_express(queue) and has_time }
-  claim if fails :too_late { deadline is not none and not has_time }
-  claim if fails :bulk_deadline { deadline is not none and not @timetable.is_express(queue) }
-  claim if fails { identical(self, Port { ..old self, totals: @totals }) }
-
-  // The promised time is enough for a command that finds no other. A bulk frame is cut in time for
-  // a command that's accepted as its queue's oldest, and no offer makes a waiting one late.
-  claim if fails :too_late and (old self).has_only_commands(queue, 0) {
-    not @timetable.keeps_promise(queue, frame.size, @now, (deadline else 0) - @now)
-  }
-
-  claim every other: Queue {
-    if (old self).is_in_time(other) { @is_in_time(other) }
-  }
-
-  if @refusal(queue, frame.size, deadline) is some(reason) {
-    @totals.queues[queue].refused += 1
-    fail reason
-  }
-
-  is_first = @queues[queue].is_empty()
-  @queues[queue].push(frame, @now, deadline)
-  @accepted = proof_only(@accepted + [queue])
-  @waiting |= gate_bit(queue)
-  if deadline is not none { @timed |= gate_bit(queue) }
-
-  // A withdrawn picture's piece is already as short as it can be.
-  if is_first and @timetable.is_express(queue) and @wire is :sending(sending) {
-    // Until it has made way, it would break the port's claims, so it's off the wire for the call.
-    @wire = :free
-    @wire = :sending(@make_way(sending))
-  }
-}
-
-fn Port.refusal(self, queue: Queue, size: Size, deadline: Int?) -> Refusal? {
-  if size < min_piece { return :too_short }
-  if size > @max_frame { return :too_long }
-
-  // Such a frame would block its queue forever.
-  if not @timetable.can_carry(queue, size) { return :never_fits }
-  if not @queues[queue].has_room(size) { return :queue_full }
-
-  due = deadline else return none
-  if not @timetable.is_express(queue) { return :bulk_deadline }
-  gates = @timetable.gates_at(@first_free())
-  if @timetable.can_end_by(gates, queue, size, due) { none } else { :too_late }
-}
-
 // Returns the first tick at which the wire can be free, if a bulk frame is cut as soon as is legal.
 fn Port.first_free(self) -> Int {
   claim result == @earliest_free()
@@ -367,144 +273,9 @@ pub fn Port.next(edit self, until: Tick) -> Event? {
   :sent(sent)
 }
 
-// Withdraws a queue's frames at the present tick, and returns how many. None of those will come out
-// of the receiver. One that's on the wire is cut as soon as is legal. If it can't be, it's sent as
-// usual, and isn't counted.
-pub fn Port.empty(edit self, queue: Queue) -> Size {
-  claim never allocates
-  claim identical(@timetable, old @timetable) and @accepted == old @accepted
-  claim @now == old @now and @free_since() == (old self).free_since()
-  claim @packet() == (old self).packet() and @dropped_command() == (old self).dropped_command()
-
-  // Every frame that can be stopped is withdrawn and counted. No other frame is touched.
-  claim @queued(queue) == (old self).queued(queue)[..Int((old self).must_finish(queue))]
-  claim result == (old self).queued(queue).size - @queued(queue).size
-  claim @totals.queues[queue].withdrawn == (old @totals).queues[queue].withdrawn + result
-  claim every other: Queue { other == queue or @queued(other) == (old self).queued(other) }
-  claim if result == 0 { identical(self, old self) }
-
-  // A transmission changes only if its frame is withdrawn, and then it ends as soon as it can.
-  claim if (old self).sending_from(queue) is not none and @queued(queue).size == 0 {
-    @withdrawn_piece() is some(piece)
-      and piece.queue == queue
-      and piece.end() == (old self).earliest_free()
-      and @current_frame(queue) == (old self).first_frame(queue)
-  } else {
-    @wire == old @wire and @has_same_withdrawn(old self)
-  }
-
-  // Only this queue's suspended frame is given up. The serial numbers run on past it.
-  claim if (old self).is_between_pieces(queue) {
-    @next_bulk_header() == :first((old @bulk).serial, ((old @bulk).frame_number + 1) % 4)
-  } else if (old @bulk).suspended?.queue == queue and @queued(queue).size == 0 {
-    @bulk == BulkProgress { ..old @bulk, suspended: none }
-      and @bulk_sent() == (old self).bulk_sent()
-  } else {
-    @has_same_bulk_progress(old self)
-  }
-
-  // It puts no picture off its course, and makes no command late.
-  claim every other: Queue {
-    if (old self).is_on_course(other) { @is_on_course(other) }
-  }
-
-  claim every other: Queue {
-    if (old self).is_in_time(other) { @is_in_time(other) }
-  }
-
-  piece = @sending_from(queue).map(sending => @cut_soonest(sending))
-  first_stays = piece?.left == 0
-  count = @queues[queue].count() - Int(first_stays)
-  if count == 0 { return 0 }
-
-  @totals.queues[queue] = @queue_report(queue)
-  @totals.queues[queue].withdrawn += count
-  if first_stays {
-    @queues[queue].keep_only_first()
-    return count
-  }
-
-  if piece is some(last) {
-    @queues[queue].read_first(0, edit @withdrawn_buffer[..last.offset + last.size + last.left])
-    @wire = :withdrawn(last)
-
-    // It won't resume. Its piece still needs its numbers, so it's `finish` that ends the frame.
-    @bulk.suspended = none
-  } else if @bulk.suspended?.queue == queue {
-    @bulk.end_frame()
-  }
-
-  @queues[queue].clear()
-  @waiting &= ~gate_bit(queue)
-  @timed &= ~gate_bit(queue)
-  count
-}
-
 // Returns the transmission on the wire, if it's of the frame that's first in this queue.
 fn Port.sending_from(self, queue: Queue) -> Transmission? {
   if @wire is :sending(sending) and sending.queue == queue { sending } else { none }
-}
-
-// Returns the worst waits and the use of the wire, from tick 0 until now.
-pub fn Port.report(self) -> Report {
-  claim every queue: Queue { @counts_each_once(queue, result.queues[queue]) }
-
-  var totals = Report { ..@totals, ticks: @now }
-  for queue in 0..queue_count { totals.queues[queue] = @queue_report(queue) }
-  totals
-}
-
-// Returns a queue's totals, with the waits so far of the frames that it holds.
-fn Port.queue_report(self, queue: Queue) -> QueueReport {
-  var line = @totals.queues[queue]
-  oldest = @queues[queue].get(0) else return line
-  line.worst_delay = max(line.worst_delay, @now - oldest.offered_at)
-
-  has_started = @sending_from(queue) is not none or @bulk.suspended?.queue == queue
-  unstarted = @queues[queue].get(Int(has_started)) else return line
-  line.worst_wait = max(line.worst_wait, @now - unstarted.offered_at)
-  line
-}
-
-// Finds the highest express queue whose oldest command can no longer end by its deadline.
-fn Port.first_stale(self) -> Drop? {
-  claim if result is some(drop) {
-    drop.tick == @now
-      and @is_stale(drop.queue, @now)
-      and @has_command(drop.queue)
-      and @queued(drop.queue)[0].deadline == drop.deadline
-  }
-
-  claim every queue: Queue {
-    if @is_stale(queue, @now) { result is some(drop) and drop.queue >= queue }
-  }
-
-  if @timed == 0 { return none }
-
-  gates = @timetable.gates_at(@now)
-  for queue in reverse 0..queue_count {
-    if not has_gate(@timed, queue) { continue }
-    command = @queues[queue].first()
-    deadline = command.deadline else continue
-    if not @timetable.can_end_by(gates, queue, command.size, deadline) {
-      return Drop { queue, tick: @now, deadline }
-    }
-  }
-
-  none
-}
-
-// Takes a queue's oldest command out unsent, and keeps its bytes for the caller.
-fn Port.drop_oldest(edit self, queue: Queue) {
-  proved require @wire is :free and @has_command(queue)
-
-  command = @queues[queue].first()
-  edit line = @totals.queues[queue]
-  line.worst_wait = max(line.worst_wait, @now - command.offered_at)
-
-  @dropped_size = command.size
-  @queues[queue].read_first(0, edit @dropped_buffer[..command.size])
-  @remove_first(queue, was_sent: false)
 }
 
 // Counts a frame's wait as over, and returns its transmission.

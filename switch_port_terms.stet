@@ -10,10 +10,6 @@ internal spec fn Port.first_frame(self, queue: Queue) -> [u8] {
   if @queued(queue).size > 0 { @queued(queue)[0].bytes } else { [] }
 }
 
-internal spec fn Port.withdrawn_piece(self) -> Transmission? {
-  if @wire is :withdrawn(piece) { piece } else { none }
-}
-
 // The frame that a queue's next transmission is part of. That's its oldest, unless a picture that
 // was withdrawn from it is still on the wire.
 internal spec fn Port.current_frame(self, queue: Queue) -> [u8] {
@@ -22,12 +18,6 @@ internal spec fn Port.current_frame(self, queue: Queue) -> [u8] {
   } else {
     @first_frame(queue)
   }
-}
-
-// A queue's counts, and the frames that it still holds, add up to those that it has accepted.
-spec fn Port.counts_each_once(self, queue: Queue, line: QueueReport) -> Bool {
-  line.sent + line.dropped + line.withdrawn + @queued(queue).size
-    == @accepted.count(other => other == queue)
 }
 
 // The earliest tick at which the next transmission to be returned may have started.
@@ -51,16 +41,6 @@ internal spec fn Port.next_bulk_header(self) -> Header {
 
 spec fn Port.has_same_bulk_progress(self, before: Port) -> Bool {
   @bulk == before.bulk and @bulk_sent() == before.bulk_sent()
-}
-
-spec fn Port.has_same_withdrawn(self, before: Port) -> Bool {
-  @withdrawn_piece() == before.withdrawn_piece()
-    and if @wire is :withdrawn(_) { @withdrawn_buffer == before.withdrawn_buffer }
-}
-
-// The queue has a suspended frame, none of which is on the wire.
-internal spec fn Port.is_between_pieces(self, queue: Queue) -> Bool {
-  @bulk.suspended?.queue == queue and @on_wire()?.queue != queue
 }
 
 spec fn Port.has_same_frames(self, before: Port) -> Bool {
@@ -88,15 +68,6 @@ spec fn Port.may_send(self, sent: Transmission) -> Bool {
     } else {
       sent.offset == 0
     }
-}
-
-// A withdrawn picture's last byte never goes, and it isn't kept to be resumed.
-spec fn Port.may_send_withdrawn(self, piece: Transmission) -> Bool {
-  is_allowed(piece, @timetable)
-    and not @timetable.is_express(piece.queue)
-    and piece.left > 0
-    and piece.offset + piece.size + piece.left <= @withdrawn_buffer.size
-    and @bulk.suspended is none
 }
 
 // How long a gate has to stay open for its queue's oldest frame to go whole, or for the suspended
@@ -282,33 +253,6 @@ internal proof fn clear_opening_spares(
   claim spares(sent, command, queue, timetable)
 }
 
-// If the frame has a deadline, its transmission is over by then.
-spec fn is_on_time(sent: Transmission, frame: Queued) -> Bool {
-  if frame.deadline is some(deadline) { sent.start + 8 + sent.size + 4 + 12 <= deadline }
-}
-
-// The queue's oldest frame has a deadline that it can't meet, if it can't start before `from`.
-spec fn Port.is_stale(self, queue: Queue, from: Int) -> Bool {
-  @queued(queue).first() is some(command)
-    and command.deadline is some(deadline)
-    and not @timetable.has_time(queue, command.bytes.size, from, deadline)
-}
-
-// The queue's oldest frame is on the wire, or can meet any deadline once what's on the wire ends.
-internal spec fn Port.is_in_time(self, queue: Queue) -> Bool {
-  sending = @on_wire() else return not @is_stale(queue, @now)
-  sending.queue == queue or not @is_stale(queue, sending.end())
-}
-
-// No command is waiting or on the wire, but for at most `count` in this queue.
-internal spec fn Port.has_only_commands(self, queue: Queue, count: Int) -> Bool {
-  every other: Queue {
-    if @timetable.is_express(other) {
-      @queued(other).size <= if other == queue { count } else { 0 }
-    }
-  }
-}
-
 // When the wire can first be free, if a bulk transmission is cut as soon as is legal.
 spec fn Port.earliest_free(self) -> Int {
   sending = @on_wire() else return @now
@@ -321,14 +265,6 @@ spec fn earliest_end(sending: Transmission, now: Int, timetable: Timetable) -> I
     and cut < sending.size
     and sending.size + sending.left - cut >= 60
   sending.start + 24 + if can_cut { cut } else { sending.size }
-}
-
-// The queue's oldest frame is on the wire up to its last byte, and no legal cut can stop it.
-spec fn Port.must_finish(self, queue: Queue) -> Bool {
-  @on_wire() is some(sending)
-    and sending.queue == queue
-    and sending.left == 0
-    and @earliest_free() == sending.end()
 }
 
 // It's a bulk queue, and none of its windows opens the gate of a command that's waiting.
@@ -463,29 +399,6 @@ spec fn Port.keeps_time(self, before: Port, until: Int, event: Event?) -> Bool {
     }
 }
 
-// What a call of `next` owes the commands that the port held `before` it.
-spec fn Port.keeps_deadlines(self, before: Port, until: Int, event: Event?) -> Bool {
-  sends_none_late = if event is some(:sent(sent)) and before.wire is not :withdrawn(_) {
-    before.queued(sent.queue).first() is some(frame) and is_on_time(sent, frame)
-  }
-
-  // One is dropped just when the wire is free and it can't make its deadline, higher queues first.
-  drops_only_stale = if event is some(:dropped(drop)) { before.is_stale(drop.queue, @now) }
-  drops_highest = every queue: Queue {
-    if before.wire is :free and before.now < until and before.is_stale(queue, before.now) {
-      event is some(:dropped(drop)) and drop.queue >= queue
-    }
-  }
-
-  keeps_lone_command = every queue: Queue {
-    if before.is_in_time(queue) and before.has_only_commands(queue, 1) {
-      @is_in_time(queue) and event is not some(:dropped(_))
-    }
-  }
-
-  sends_none_late and drops_only_stale and drops_highest and keeps_lone_command
-}
-
 // An unrivaled frame that was on course `before` a call of `next` still is, and any piece of it
 // that went was inside its own gate.
 spec fn Port.keeps_turns(self, before: Port, event: Event?) -> Bool {
@@ -518,18 +431,6 @@ spec fn Port.has_sent(self, before: Port, sent: Transmission) -> Bool {
       carries(@packet(), header, frame, sent)
         and @next_bulk_header()
           == :first((before.bulk.serial + 1) % (1 << 48), (before.bulk.frame_number + 1) % 4)
-    }
-}
-
-// How the port differs from `before`, once a command has been dropped.
-spec fn Port.has_dropped(self, before: Port, drop: Drop) -> Bool {
-  before.has_command(drop.queue)
-    and before.queued(drop.queue)[0].deadline == drop.deadline
-    and @dropped_command() == before.first_frame(drop.queue)
-    and @packet() == before.packet()
-    and @has_same_bulk_progress(before)
-    and every queue: Queue {
-      @queued(queue) == before.queued(queue)[Int(queue == drop.queue)..]
     }
 }
 
