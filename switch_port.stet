@@ -7,6 +7,9 @@ part switch_port/offers
 part switch_port/deadlines
 part switch_port/emptying
 part switch_port/reporting
+part switch_port/picking
+part switch_port/silence
+part switch_port/cutting
 part switch_port_terms
 
 import crc
@@ -29,14 +32,6 @@ import ./timetable {
 pub const last_tick = 1 << 61
 
 pub type Tick = Int where 0 <= it <= last_tick
-
-// Most silences end once a gate has closed and opened again. So the port follows that many changes
-// of the gates, which is cheap, before it searches the timetable.
-const short_steps = 2
-
-// The port picks at once, after each short step, and after the search. That last pick can't miss,
-// since the search stops only where something can go.
-const max_picks = 1 + short_steps + 1
 
 // The size of the largest frame, and how many bytes of frames each queue can hold.
 pub data Limits { max_frame: Size = default_max_frame, queue_bytes: Size = 65_536 }
@@ -182,26 +177,6 @@ pub fn Port.has_frames(self) -> Bool { @waiting != 0 }
 // Returns the bytes of the transmission that `next` last returned, from header to checksum.
 pub fn Port.packet(self) -> [u8] { @packet_buffer[..@packet_size] }
 
-// Returns the first tick at which the wire can be free, if a bulk frame is cut as soon as is legal.
-fn Port.first_free(self) -> Int {
-  claim result == @earliest_free()
-
-  sending = @on_wire() else return @now
-  @cut_soonest(sending).end()
-}
-
-// Cuts a transmission as soon as is legal. If it can't be cut, it's left as it is.
-fn Port.cut_soonest(self, sending: Transmission) -> Transmission {
-  if @timetable.is_express(sending.queue) { return sending }
-
-  unsent = sending.size + sending.left
-  shortest = earliest_cut(unsent, @now - sending.start - header_size) else return sending
-
-  // It may already have been cut, at a byte that has gone.
-  size = min(shortest, sending.size)
-  Transmission { ..sending, size, left: unsent - size }
-}
-
 // Moves the clock to the next drop or the end of the next transmission, and returns that. If
 // there's neither by `until`, it moves the clock there and returns none. Nothing is started or
 // dropped at `until` itself, so all the frames that are then offered compete fairly.
@@ -291,297 +266,7 @@ fn Port.start(edit self, picked: Transmission) -> Transmission {
   picked
 }
 
-// Moves the clock to the first tick at which something can be sent, and chooses that. If there's
-// none before `until`, it moves the clock there.
-fn Port.pick_by(edit self, until: Tick) -> Transmission? {
-  proved require @wire is :free and @now < until
-  claim identical(self, Port { ..old self, now: @now, totals: @totals }) and old @now <= @now
-  claim match result {
-    some(picked) =>
-      @may_send(picked) and @gives_way(picked) and picked.start == @now and @now < until
-    none => @now == until
-  }
-
-  claim every queue: Queue {
-    if (old self).rest_fits(queue, old @now) and (old self).is_unrivaled(queue) {
-      @rest_fits(queue, @now)
-        and if result is some(picked) and picked.queue == queue {
-          keeps_to_turn(picked, @timetable)
-        }
-    }
-  } by {
-    rest_fits_after_silence(old self, queue, old @now, @now)
-  }
-
-  claim (old self).is_blocked(old @now, @now)
-  claim Port.pick.calls.size <= 4 and Timetable.gates_at.calls.size <= 8
-
-  for steps in 0..max_picks {
-    invariant identical(self, Port { ..old self, now: @now, totals: @totals })
-      and old @now <= @now < until
-
-    // Nothing could have gone so far. Each step picks once, and a search looks up two more ticks.
-    invariant (old self).is_blocked(old @now, @now)
-    invariant Port.pick.calls.size == steps
-      and Timetable.gates_at.calls.size <= steps + 2 * max(steps - 2, 0)
-
-    gates = @timetable.gates_at(@now)
-    if @pick(gates) is some(picked) {
-      proof full_piece_keeps_to_turn(self, picked)
-      return picked
-    }
-
-    awaited = @awaited_gates()
-    if steps < short_steps {
-      end = min(gates.first_change(awaited), until)
-      proof blocked_until_change(self, gates, end)
-
-      @stay_silent(end, open_ticks: if awaited & gates.open() != 0 { end - @now } else { 0 })
-    } else {
-      end = min(@next_chance(gates), until)
-      @stay_silent(end, @timetable.open_ticks(awaited, @now, end))
-    }
-
-    if @now == until { return none }
-  }
-
-  panic("the timetable found a window without enough room")
-}
-
-// Returns the start of the first later window in which `pick` will find something to send.
-fn Port.next_chance(self, gates: Gates) -> Int {
-  proved require @timetable.gave(gates) and gates.tick == @now
-  proved require @finds_no_room(gates)
-  claim result > @now and @is_blocked(@now, min(result, last_tick))
-
-  // If a bulk frame's first chance comes too close to a command's, so do its later ones.
-  command_at = @next_express_chance(gates)
-  prove @is_clear(@now, command_at)
-  if @bulk.suspended is some(frame) {
-    start = @timetable.next_room(gates, bulk_gate, least_room(frame.left))
-    proof waits_for_room(self, gates, bulk_gate, least_room(frame.left), start, command_at)
-    return if start + least_room(frame.left) <= command_at { start } else { command_at }
-  }
-
-  var first = command_at
-  for queue in 0..queue_count {
-    invariant @now < first <= command_at
-    invariant every done in 0..queue {
-      if @room_needed(done) is some(ticks) { @cannot_use(done, ticks, @now, min(first, last_tick)) }
-    }
-
-    if not has_gate(@waiting & ~@timetable.express, queue) { continue }
-    size = @first_size(queue)
-    start = min(
-      @timetable.next_room(gates, queue, size + overhead),
-      @timetable.next_room_in_turn(gates, queue, size),
-    )
-
-    proof waits_for_room(self, gates, queue, size + overhead, start, command_at)
-    if start + least_room(size) <= command_at { first = min(first, start) }
-  }
-
-  first
-}
-
-// The same, but only for express frames. If there's no such window, it returns `no_change`.
-fn Port.next_express_chance(self, gates: Gates) -> Int {
-  proved require @timetable.gave(gates) and gates.tick < no_change
-  claim result > gates.tick
-  claim result == no_change or not @is_clear(result, result + 1)
-  claim every queue: Queue {
-    ticks = @first_frame(queue).size + 24
-    if @has_command(queue) and not gates.has_room(queue, ticks) {
-      @timetable.lacks_room(queue, ticks, gates.tick, result)
-    }
-  }
-
-  var first = no_change
-  for queue in 0..queue_count {
-    if not has_gate(@waiting & @timetable.express, queue) { continue }
-    first = min(first, @timetable.next_room(gates, queue, @first_size(queue) + overhead))
-  }
-
-  first
-}
-
-// `open_ticks` of the ticks up to `until` have an awaited gate open.
-fn Port.stay_silent(edit self, until: Tick, open_ticks: Int) {
-  proved require @wire is :free and until >= @now
-
-  ticks = until - @now
-  if @waiting == 0 {
-    @totals.idle += ticks
-  } else {
-    @totals.guard += open_ticks
-    @totals.gated += ticks - open_ticks
-  }
-
-  @now = until
-}
-
-// The gates that matter to the frames that could go next. The receiver has one buffer, so no other
-// bulk frame can start while one is suspended. That one therefore doesn't wait for its own gate.
-fn Port.awaited_gates(self) -> GateSet {
-  if @bulk.suspended is none {
-    @waiting
-  } else {
-    (@waiting & @timetable.express) | gate_bit(bulk_gate)
-  }
-}
-
-// Chooses what to send now: an express frame, or else the suspended one, or else a new bulk frame.
-// Higher queues go before lower ones.
-fn Port.pick(self, gates: Gates) -> Transmission? {
-  proved require @timetable.agrees_with(gates, @now)
-    and @timetable.gave(gates)
-    and gates.tick == @now
-  claim if result is some(picked) {
-    @may_send(picked) and @gives_way(picked) and picked.start == @now
-  }
-
-  claim if result is some(picked) and @is_unrivaled(picked.queue) {
-    is_full_piece(picked, @timetable)
-  }
-
-  claim if result is none { @finds_no_room(gates) }
-
-  if @ready_express(gates) is some(queue) { return @first_piece(queue, @first_size(queue)) }
-  if not gates.is_open(bulk_gate) { return none }
-
-  // The wire has to be free for a protected window, and for a waiting command's next opening.
-  protected_at = gates.changes_at(bulk_gate)
-  command_at = @next_express_chance(gates)
-
-  // A frame whose shortest piece would run into that opening counts as held back.
-  prove every gate: Gate {
-    if @room_needed(gate) is some(ticks) and @is_bulk(gate) {
-      if command_at < @now + shortest_of(ticks) { @is_held(gate, ticks, @now) }
-    }
-  } by {
-    command_is_due(self, command_at, @now, @now + shortest_of(@room_needed(gate) else 0))
-  }
-
-  prove every queue: Queue {
-    if @is_unrivaled(queue) {
-      @now + min(@timetable.room_from(queue, @now), max_room)
-        <= min(gates.changes_at(queue), min(protected_at, command_at))
-    }
-  } by {
-    opening_is_free(self, gates, queue, command_at)
-  }
-
-  if @bulk.suspended is some(frame) {
-    size = try largest_piece(frame.left, min(protected_at, command_at) - @now)
-    return Transmission {
-      queue: frame.queue,
-      start: @now,
-      offset: frame.sent,
-      size,
-      left: frame.left - size,
-    }
-  }
-
-  candidates = @waiting & gates.open() & ~@timetable.express
-  for queue in reverse 0..queue_count {
-    invariant every passed in queue..queue_count {
-      ticks = @first_frame(passed).size + 24
-      if has_gate(candidates, passed) and gates.has_room(passed, ticks) {
-        command_at < @now + shortest_of(ticks)
-      }
-    }
-
-    if not has_gate(candidates, queue) { continue }
-
-    // A cut frame doesn't wait for its own gate, so it mustn't start unless it can end in its turn.
-    if not @timetable.fits_turn(gates, queue, @first_size(queue)) { continue }
-    closes_at = gates.changes_at(queue)
-    size = largest_piece(@first_size(queue), min(closes_at, command_at) - @now) else continue
-    return @first_piece(queue, size)
-  }
-
-  none
-}
-
-// Returns the highest express queue whose first frame could start at the tick of `gates`, and end
-// before its gate closes.
-fn Port.ready_express(self, gates: Gates) -> Queue? {
-  proved require @timetable.gave(gates)
-  claim match result {
-    some(queue) => @has_command(queue) and gates.has_room(queue, @first_frame(queue).size + 24)
-    none => every queue: Queue {
-      if @has_command(queue) {
-        ticks = @first_frame(queue).size + 24
-        not gates.has_room(queue, ticks)
-          and not @timetable.stays_open(queue, gates.tick, gates.tick + ticks)
-      }
-    }
-  }
-
-  prove every queue: Queue {
-    if @has_command(queue) and not gates.has_room(queue, @first_frame(queue).size + 24) {
-      not @timetable.stays_open(queue, gates.tick, gates.tick + @first_frame(queue).size + 24)
-    }
-  } by {
-    gates_show_all_room(@timetable, gates, queue, @first_frame(queue).size + 24)
-  }
-
-  candidates = @waiting & gates.open() & @timetable.express
-  for queue in reverse 0..queue_count {
-    if not has_gate(candidates, queue) { continue }
-    if gates.tick + @first_size(queue) + overhead <= gates.changes_at(queue) { return queue }
-  }
-
-  none
-}
-
-// Shortens a bulk transmission, so that the wire is free at the first tick at which a waiting
-// express frame could start after a legal cut. If it's over by then anyway, it's left as it is.
-fn Port.make_way(self, sending: Transmission) -> Transmission {
-  proved require @may_send(sending) and sending.start < @now
-  claim @may_send(result) and result.start == sending.start and result.queue == sending.queue
-  claim result == sending or (result.size < sending.size and result.start + 8 + result.size >= @now)
-  claim result.size + result.left == sending.size + sending.left
-  claim if @is_unrivaled(sending.queue)
-      and @timetable.stays_open(sending.queue, sending.start, sending.end()) {
-    result == sending
-  } by {
-    has_wire_alone(@timetable, sending.queue, sending.start, sending.end())
-  }
-
-  claim every queue: Queue {
-    if @has_command(queue) and not @timetable.is_express(sending.queue) {
-      size = @first_frame(queue).size
-      is_cut_in_time(result, size, queue, @now, @timetable)
-        and @timetable.lacks_room(queue, size + 24, @now + 143, result.start + result.size + 24)
-        and @timetable.lacks_room(
-          queue,
-          size + 24,
-          earliest_end(sending, @now, @timetable),
-          result.end(),
-        )
-    }
-  }
-
-  urgent = @waiting & @timetable.express
-  if urgent == 0 or @timetable.is_express(sending.queue) { return sending }
-
-  unsent = sending.size + sending.left
-  shortest = earliest_cut(unsent, @now - sending.start - header_size) else return sending
-  var free_at = sending.start + shortest + overhead
-  gates = @timetable.gates_at(free_at)
-  if @ready_express(gates) is none { free_at = @next_express_chance(gates) }
-
-  if free_at >= sending.end() { return sending }
-  size = min(free_at - sending.start - overhead, unsent - min_piece)
-  Transmission { ..sending, size, left: unsent - size }
-}
-
 fn Port.first_size(self, queue: Queue) -> Size { @queues[queue].first().size }
-
-fn Port.first_piece(self, queue: Queue, size: Size) -> Transmission {
-  Transmission { queue, start: @now, offset: 0, size, left: @first_size(queue) - size }
-}
 
 // Moves the clock to a transmission's end, builds its packet, and suspends its frame or is done
 // with it.

@@ -70,201 +70,8 @@ spec fn Port.may_send(self, sent: Transmission) -> Bool {
     }
 }
 
-// How long a gate has to stay open for its queue's oldest frame to go whole, or for the suspended
-// frame to go on. It's none if no frame that may go next is waiting for that gate.
-spec fn Port.room_needed(self, gate: Gate) -> Int? {
-  if gate == bulk_gate {
-    frame = try @bulk.suspended
-    return 24 + if frame.left >= 120 { 60 } else { frame.left }
-  }
-
-  if @queued(gate).size == 0 or (@bulk.suspended is not none and not @timetable.is_express(gate)) {
-    return none
-  }
-
-  @first_frame(gate).size + 24
-}
-
-// At each tick in `from..to`, every frame lacks that room or is held back for a command.
-spec fn Port.is_blocked(self, from: Int, to: Int) -> Bool {
-  every gate: Gate {
-    if @room_needed(gate) is some(ticks) { @cannot_use(gate, ticks, from, to) }
-  }
-}
-
-spec fn Port.cannot_use(self, gate: Gate, ticks: Int, from: Int, to: Int) -> Bool {
-  every tick in from..to {
-    not @timetable.stays_open(gate, tick, tick + ticks) or @is_held(gate, ticks, tick)
-  }
-}
-
-// A bulk frame that needs `ticks` would be in a waiting command's way if it started at `tick`, even
-// if it were cut as short as it can be.
-spec fn Port.is_held(self, gate: Gate, ticks: Int, tick: Int) -> Bool {
-  @is_bulk(gate) and not @is_clear(tick, tick + shortest_of(ticks))
-}
-
-spec fn Port.is_bulk(self, gate: Gate) -> Bool {
-  gate == bulk_gate or not @timetable.is_express(gate)
-}
-
-// The fewest ticks that a transmission of `ticks` can be cut down to.
-spec fn shortest_of(ticks: Int) -> Int {
-  if ticks >= 120 + 24 { 60 + 24 } else { ticks }
-}
-
-// No waiting command could start at any tick in `from..to`.
-spec fn Port.is_clear(self, from: Int, to: Int) -> Bool {
-  every queue: Queue {
-    if @has_command(queue) {
-      @timetable.lacks_room(queue, @first_frame(queue).size + 24, from, to)
-    }
-  }
-}
-
-// A frame that's held back stays so until a command can start.
-proof fn stays_held(egress: Port, gate: Gate, ticks: Int, from: Int, to: Int) {
-  require egress.is_clear(from, to)
-  claim if egress.is_held(gate, ticks, from) {
-    every tick in from..to { egress.is_held(gate, ticks, tick) }
-  }
-}
-
-proof fn command_is_due(egress: Port, due: Int, from: Int, to: Int) {
-  claim if from <= due < to and not egress.is_clear(due, due + 1) { not egress.is_clear(from, to) }
-}
-
-// A bulk frame that has no room before `start` can't go before `due` either, unless a piece of it
-// would be over by then.
-proof fn waits_for_room(egress: Port, gates: Gates, gate: Gate, ticks: Int, start: Int, due: Int) {
-  require egress.is_bulk(gate)
-  require egress.is_clear(gates.tick, due), due == no_change or not egress.is_clear(due, due + 1)
-  require ticks > 0, start > gates.tick
-  require egress.is_held(gate, ticks, gates.tick)
-    or egress.timetable.lacks_room(gate, ticks, gates.tick, start)
-
-  spec least = shortest_of(ticks)
-  claim egress.cannot_use(
-    gate,
-    ticks,
-    gates.tick,
-    min(if start + least <= due { start } else { due }, last_tick),
-  )
-}
-
-// Frames that can't go now can't go until one of their gates changes.
-proof fn blocked_until_change(egress: Port, gates: Gates, end: Int) {
-  require egress.timetable.gave(gates), egress.timetable.agrees_with(gates, gates.tick)
-  require egress.finds_no_room(gates)
-  require every gate: Gate {
-    if egress.room_needed(gate) is not none { end <= gates.changes_at(gate) }
-  }
-
-  claim egress.is_blocked(gates.tick, end)
-
-  prove every gate: Gate {
-    if egress.room_needed(gate) is some(ticks) and not gates.has_room(gate, ticks) {
-      egress.timetable.lacks_room(gate, ticks, gates.tick, end)
-    }
-  } by {
-    no_room_before_change(egress.timetable, gates, gate, egress.room_needed(gate) else 1)
-  }
-
-  prove egress.is_clear(gates.tick, end)
-  prove every gate: Gate {
-    if egress.room_needed(gate) is some(ticks) { egress.cannot_use(gate, ticks, gates.tick, end) }
-  } by {
-    stays_held(egress, gate, egress.room_needed(gate) else 1, gates.tick, end)
-  }
-}
-
-spec fn Port.finds_no_room(self, gates: Gates) -> Bool {
-  every gate: Gate {
-    if @room_needed(gate) is some(ticks) {
-      not gates.has_room(gate, ticks) or @is_held(gate, ticks, gates.tick)
-    }
-  }
-}
-
 spec fn Port.has_command(self, queue: Queue) -> Bool {
   @timetable.is_express(queue) and @queued(queue).size > 0
-}
-
-spec fn Port.gives_way(self, sent: Transmission) -> Bool {
-  every queue: Queue {
-    if @has_command(queue) and not @timetable.is_express(sent.queue) {
-      command = @queued(queue)[0]
-      leaves_opening(sent, command, queue, @timetable)
-        and is_cut_in_time(sent, command.bytes.size, queue, command.offered_at, @timetable)
-    }
-  }
-}
-
-// No earlier legal cut would have let a command of `size` bytes go, if that came at tick `since`.
-spec fn is_cut_in_time(
-  sent: Transmission,
-  size: Int,
-  queue: Queue,
-  since: Int,
-  timetable: Timetable,
-) -> Bool {
-  shortest = max(60, since - sent.start - 8)
-  longest = min(sent.size - 1, sent.size + sent.left - 60)
-  timetable.lacks_room(queue, size + 24, sent.start + shortest + 24, sent.start + longest + 24 + 1)
-}
-
-// What a bulk transmission owes a queue whose oldest frame is `command`. Counted from any tick at
-// which that queue has been waiting, it's over within 143 ticks, if the gate will still have room.
-internal spec fn spares(
-  sent: Transmission,
-  command: Queued,
-  queue: Queue,
-  timetable: Timetable,
-) -> Bool {
-  ticks = command.bytes.size + 24
-  end = sent.start + 8 + sent.size + 4 + 12
-
-  (command.offered_at > sent.start
-      or not timetable.stays_open(queue, sent.start, sent.start + ticks))
-    and every tick in max(command.offered_at, sent.start)..end {
-      if timetable.stays_open(queue, tick, tick + 143 + ticks) { end - tick <= 143 }
-    }
-}
-
-// A bulk transmission isn't on the wire at any tick at which `command` could start. If the command
-// came after the transmission began, that's so from 143 ticks later.
-spec fn leaves_opening(
-  sent: Transmission,
-  command: Queued,
-  queue: Queue,
-  timetable: Timetable,
-) -> Bool {
-  from = if command.offered_at <= sent.start { sent.start } else { command.offered_at + 143 }
-  timetable.lacks_room(queue, command.bytes.size + 24, from, sent.start + 8 + sent.size + 4 + 12)
-}
-
-internal proof fn clear_opening_spares(
-  sent: Transmission,
-  command: Queued,
-  queue: Queue,
-  timetable: Timetable,
-) {
-  require leaves_opening(sent, command, queue, timetable)
-  claim spares(sent, command, queue, timetable)
-}
-
-// When the wire can first be free, if a bulk transmission is cut as soon as is legal.
-spec fn Port.earliest_free(self) -> Int {
-  sending = @on_wire() else return @now
-  earliest_end(sending, @now, @timetable)
-}
-
-spec fn earliest_end(sending: Transmission, now: Int, timetable: Timetable) -> Int {
-  cut = max(60, now - sending.start - 8)
-  can_cut = not timetable.is_express(sending.queue)
-    and cut < sending.size
-    and sending.size + sending.left - cut >= 60
-  sending.start + 24 + if can_cut { cut } else { sending.size }
 }
 
 // It's a bulk queue, and none of its windows opens the gate of a command that's waiting.
