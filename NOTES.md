@@ -21,6 +21,7 @@ None.
 
 ## Other rules
 ### Queues and turns
+- Nothing is started or dropped at the very tick that the caller runs until.
 - A frame takes up room in its queue until its last piece has been sent, or it's dropped or withdrawn.
 - A frame that may not start yet lets a lower queue's frame go.
 - Priority is strict, so a busy queue can starve a lower one. Commands that are always waiting starve a bulk frame if no piece of it fits between their openings.
@@ -41,16 +42,6 @@ None.
 - The *promised time* is the longest from an offer to its first end, over every tick of the cycle, if pictures first hold the wire for 143 ticks, or until a protected window if that's sooner. It's the timetable's answer, so it takes no account of a port's limits.
 - A command *meets* another if that's in any queue, or on the wire, at some time between its own offer and its start.
 
-### The report
-- Wasted wire time is the extra framing that cuts add, and all the time that the wire is silent while a frame waits. Silence while its gate is open counts as guard time. The bytes that a withdrawn picture had sent don't count as wasted.
-- The worst times include frames that are still queued, and dropped or withdrawn ones up to when they left, though one that had started keeps the wait that it had. Only a command that's sent has a margin.
-- `has_frames` doesn't count a withdrawn picture's piece.
-
 ### Packets
 - An express packet is ordinary Ethernet. A bulk one has the layout that packet.stet gives, with a 48-bit serial number, a CRC-8 of its header, and a masked CRC-32 whose top bit is a parity bit. 802.3br's counts wrap at four, so with those alone no receiver could keep rule 3.
 - A bulk packet whose header fails its CRC-8 is dropped as unreadable, and leaves the receiver as a lost one would.
-- The receiver has no clock. It keeps a half-stitched frame until a later bulk packet shows that a piece is missing.
-
-### Time
-- Nothing is started or dropped at the very tick that the caller runs until.
-- A cycle lasts at most 2^48 ticks, and the clock stops at 2^61.

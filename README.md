@@ -1,10 +1,14 @@
 # express
-A switch port, as a Stet package, for a cable that carries both urgent commands and bulky pictures. It opens and closes eight queues on a repeating timetable, and cuts a bulk frame partway to let an express frame through. A command may have a deadline, and is then never sent late. A queue can be emptied when its camera or controller restarts. A simulated receiver stitches the pieces together in one buffer, and the port reports its worst waits and wasted wire time.
+This Stet package is a switch port for a cable that carries both urgent commands and bulky pictures, as an airport's baggage diverters and tag cameras need. It gets the commands through on time in two ways. It opens and closes eight queues on a repeating timetable, and it cuts a picture partway to let a command pass. A simulated receiver stitches the pieces together in one buffer, and the port reports its worst waits and wasted wire time.
 
 It's modeled on Ethernet's timed gates (IEEE 802.1Qbv) and frame preemption (802.3br). It isn't compatible with real hardware: it has no link handshake, and its bulk packets have their own header and checksum, since the standard's can hide a lost piece or slight damage.
 
-## Using it
-Add it with `stet add DIR airport/express`, where DIR is this folder. Time is counted in *ticks*. A tick is the time that one byte takes on the wire: 80 ns at 100 Mb/s, or 8 ns at 1 Gb/s. A transmission takes 24 ticks more than the bytes that it carries, for its header, checksum and gap.
+## Sending a picture and a command
+You choose which queues are *express*. Those carry the frames that this page calls commands. The others are *bulk*, and carry pictures. A timetable is a cycle of *windows*, each of which opens the *gates* of some queues for a time. A window that opens no bulk queue is *protected*: no picture is on the wire during it, so it's kept clear for commands.
+
+Time is counted in *ticks*. A tick is the time that one byte takes on the wire, which is 80 ns at 100 Mb/s, or 8 ns at 1 Gb/s. A transmission takes 24 ticks more than the bytes that it carries, for its header, checksum and gap. The port has no clock of its own. You queue frames with `offer`, and move time forward with `next`.
+
+To try it, make a program with `stet new sorter tool empty`. In its folder, run `stet add DIR airport/express`, where DIR is this package's folder. Then put this in src/main.stet, and run it with `stet run src/main.stet`.
 
 ```stet
 import airport/express { Port, Receiver, Timetable, Window }
@@ -45,25 +49,85 @@ fn run(edit egress: Port, edit receiver: Receiver, until: Int) {
 the command waited 16, and 248 were wasted
 ```
 
-| Call | What it does |
-|-|-|
-| `Timetable.new(windows, express)` | Makes a cycle that starts at tick 0. The queues that aren't listed in `express` are bulk. |
-| `promised_time(queue, size)` | Returns how long after its offer a timetable can promise that a command will end. It's none for a bulk queue, or a size that the queue can't carry. |
-| `Port.new(timetable, limits)` | Makes a port. `Limits` sets the largest frame (1,518 bytes by default) and the bytes of frames that each queue holds (`queue_bytes`, 64 KiB). |
-| `offer(queue, frame, deadline)` | Queues a frame at the present tick. It fails if the frame is under 60 bytes, is too long, might never get through its gate, or finds its queue full. After those, it fails if it's a bulk frame with a deadline, or a command that's too late for its own. The deadline may be left out. |
-| `next(until)` | Runs the wire until a transmission ends or a command is dropped, and returns `:sent(transmission)` or `:dropped(drop)`. If there's neither by `until`, it stops there and returns none. Time can't go backward. |
-| `empty(queue)` | Withdraws all the frames that it can from a queue, at the present tick, and returns how many. It never fails. |
-| `packet()` | Returns the last transmission's bytes. |
-| `dropped_command()` | Returns the last dropped command's bytes. |
-| `report()` | Returns each queue's counts, worst waits and least margin, and how the wire's time was spent. |
-| `Receiver.new(max_frame)` | Makes a receiver. If you raise the port's `max_frame`, raise this too. A new port needs a new receiver: each port numbers its packets from 0, so an old receiver could join two ports' pieces into one frame. |
-| `receive(packet)` | Returns an express frame, or says that `bulk_frame()` is ready, that more pieces are due, or why the packet was dropped. |
+The picture is cut once for the command, and once for the protected window. The wasted ticks are the 200 of that window, and 24 for each cut.
 
-Express frames go first, then a suspended frame, and then new bulk frames. Among express queues, and among bulk ones, the higher number goes first. NOTES.md has the finer rules.
+## What's proved, in short
+The compiler proves these for every timetable and any order of calls:
+- No picture runs into a protected window, and a cut leaves at least 60 bytes on each side.
+- A frame that's sent, and fits the receiver's buffer, comes out byte for byte if none of its pieces was lost, and doesn't come out at all if any was.
+- A picture that's on the wire holds a command up for at most 143 ticks, if that command is the oldest in its queue and its gate stays open.
+- No command ends after its deadline, and no frame that you withdraw comes out.
+
+The proofs don't limit how long commands hold each other up, or show that the port never panics. Most of them assume that the cable may lose packets, but doesn't change, repeat or reorder them.
+
+Other things are only tested. They include which frames are accepted, the order among queues, the report's times, and that flipped bits are caught. Constant time is partly proved, and partly measured. [The last section](#whats-proved-in-full) has the full lists, with their conditions. To check them, run `stet prove --thorough` and then `stet test --thorough --scripts` in this folder.
+
+## The demo
+`stet build demo/main.stet -o tmp/demo && tmp/demo` sends one second of a baggage sorter's traffic down a 100 Mb/s cable, through four differently configured ports. Commands come on a schedule, and emergency stops at any time.
+
+```text
+                   worst wait, in microseconds
+                   command       stop    picture       cuts     wasted     intact
+priority only        122.9      121.9     3231.4          0      0.00%  7787/7787
+gates                  0.0      120.8     3334.4          0      1.91%  7787/7787
+cuts                   6.6        7.5     3250.6        985      0.19%  7787/7787
+gates and cuts         0.0       11.5     3250.6        987      0.20%  7787/7787
+```
+
+## The calls
+| On a `Timetable` | What it does |
+|-|-|
+| `Timetable.new(windows, express)` | It makes a cycle that starts at tick 0, and lasts for `cycle` ticks. It fails if there are no windows, one is shorter than a tick, or they add up to more than 2^48 ticks. |
+| `is_open(queue, tick)`, `is_protected(tick)` | They say whether the window at that tick opens the queue's gate, or is protected. The tick can't be negative. |
+| `is_express(queue)` | It says whether the queue was listed in `express`. |
+| `can_carry(queue, size)` | It says whether the gates let a frame of that size start, and then get through however it's cut. It's false for under 60 bytes, and takes no account of a port's limits. |
+| `promised_time(queue, size)` | It returns how long after its offer a command can be promised to end. That's none for a bulk queue, or a size that the queue can't carry. |
+
+| On a `Port` | What it does |
+|-|-|
+| `Port.new(timetable, limits)` | It makes a port, whose `timetable` you can still read. `Limits` sets the largest frame (`max_frame`, 1,518 bytes by default) and the bytes of frames that each queue holds (`queue_bytes`, 64 KiB). |
+| `offer(queue, frame, deadline)` | It queues a frame at the present tick, which is `now`. It fails if the frame is under 60 bytes (it's never padded), is too long, might never get through its gate, or finds its queue full. After those, it fails if it's a bulk frame with a deadline, or a command that's too late for its own. The deadline may be left out. |
+| `next(until)` | It runs the wire until a transmission ends or a command is dropped, and returns `:sent(transmission)` or `:dropped(drop)`. If there's neither by `until`, it stops there and returns none. Time can't go backward, or past `last_tick`, which is 2^61. |
+| `packet()` | It returns the last transmission's bytes, to give to the receiver. |
+| `dropped_command()` | It returns the last dropped command's bytes. |
+| `empty(queue)` | It withdraws all the frames that it can from a queue, at the present tick, and returns how many. It never fails. |
+| `has_frames()` | It says whether any frame is waiting or partly sent. A withdrawn picture doesn't count, even while its piece is still on the wire. |
+| `report()` | It returns the counts and times that the next section explains. |
+
+A transmission lasts from its `start` to its `end()`. It carries `size` bytes of a frame from its `queue`, after the `offset` bytes that went earlier, and leaves `left` more. A drop has the command's `queue` and `deadline`, and the `tick` at which it was dropped.
+
+| On a `Receiver` | What it does |
+|-|-|
+| `Receiver.new(max_frame)` | It makes a receiver, whose buffer holds `max_frame()` bytes. If you raise the port's `max_frame`, raise this too. A new port needs a new receiver: each port numbers its packets from 0, so an old receiver could join two ports' pieces into one frame. |
+| `receive(packet)` | It returns a command, or says that a picture is ready, that more pieces are due, or why the packet was dropped. |
+| `bulk_frame()` | It returns the picture that's ready. Read it before the next bulk packet, which reuses the buffer. |
+| `is_stitching()` | It says whether the buffer holds part of a picture. The receiver has no clock, so if the rest is lost or withdrawn, this stays true until a later bulk packet shows that. |
+
+Express frames go first, then a *suspended* frame, which is one that has been cut, and then new bulk frames. Among express queues, and among bulk ones, the higher number goes first. NOTES.md has the finer rules.
 
 A lower queue doesn't make room for the opening of a higher one of its own class, express or bulk. So a busy queue 6 can run over every short opening of queue 7, and a busy queue 0 over those of queue 1. Close the lower queue in the windows that the higher one needs.
 
-### Deadlines
+## The report
+A report covers the `ticks` from 0 until now, and each of those is in just one of these times:
+
+| Time | What the wire was doing |
+|-|-|
+| `useful()` | It was carrying frames, with one header, checksum and gap for each. |
+| `idle` | It was silent, since no frame was waiting. |
+| `gated` | It was silent, since every frame that could go next was behind a closed gate. |
+| `guard` | It was silent though such a frame's gate was open, since the gate would close, the queue's turn would end or a command would be due too soon. |
+| `cut_overhead()` | It was carrying the extra header, checksum and gap that each of the `cuts` needs. |
+
+`wasted()` is the sum of the last three. **A withdrawn picture's bytes count as useful time,** though they never come out of the receiver. So `useful()` doesn't measure what was delivered.
+
+For each of its `queues`, a report counts the frames that were `sent`, `refused`, `dropped` and `withdrawn`, and gives three more times:
+- `worst_wait` is the longest from a frame's offer to the start of its first transmission.
+- `worst_delay` is the longest from a frame's offer to the end of its last transmission.
+- `least_margin` is the fewest ticks that any command had to spare, among those that were sent with a deadline. It's none until one has been.
+
+Both worst times count a frame that's still queued up to now, so a starved queue can't look healthy. They count a dropped or withdrawn one up to when it left, though one that had started keeps the wait that it had.
+
+## Deadlines
 A command's *deadline* is the last tick at which its transmission may end. If it can't make that even with no other frame waiting, `offer` refuses it as `too_late`. If other commands hold it up until it can't, `next` drops it and says so. A command without a deadline is never dropped.
 
 ```stet
@@ -104,12 +168,12 @@ a command can be promised 967 ticks
 1000 to 1084: sent
 ```
 
-A command whose deadline is at least the *promised time* after its offer is never refused as too late or dropped, whenever it's offered and whatever the pictures do. In the report, a queue's `least_margin` is the fewest ticks that any command it sent had to spare. There are two limits:
+A command whose deadline is at least the *promised time* after its offer is never refused as too late or dropped, whenever it's offered and whatever the pictures do. There are two limits:
 - **Deadlines never change the order of sending.** A command behind another is only judged once it's the oldest in its queue and the wire is free. So its drop may be reported after its deadline has passed.
 - **The promise is for a command that meets no other,** in its own queue or any other. One that's accepted can still be dropped if it does.
 
-### Emptying a queue
-After a camera or a controller restarts, its old frames are useless. `empty` *withdraws* them, so that they never come out of the receiver, and frees their room at once. Other queues keep their frames, and the receiver stays in use. This has the first example's `run`:
+## Emptying a queue
+After a camera or a controller restarts, its old frames are useless. `empty` *withdraws* them, so that they never come out of the receiver, and frees their room at once. Other queues keep their frames, and the receiver stays in use.
 
 ```stet
 import airport/express { Port, Receiver, Timetable, Window }
@@ -127,6 +191,20 @@ fn main() {
   egress.offer(0, List.filled(200, u8(0xbb)))
   run(edit egress, edit receiver, until: 3000)
 }
+
+fn run(edit egress: Port, edit receiver: Receiver, until: Int) {
+  while egress.next(until) is some(event) {
+    :sent(sent) = event else panic("only a command with a deadline can be dropped")
+    outcome = match receiver.receive(egress.packet()) {
+      :express(frame) => "a command of {frame.size} bytes"
+      :bulk => "a picture of {receiver.bulk_frame().size} bytes"
+      :partial => "a piece of {sent.size} bytes"
+      :dropped(fault) => "dropped, as {fault.meaning}"
+    }
+
+    Console.print("{sent.start} to {sent.end()}: {outcome}")
+  }
+}
 ```
 ```text
 3 pictures were withdrawn
@@ -138,7 +216,7 @@ A picture that's on the wire is cut as soon as is legal. `next` still returns th
 - **A frame that's on the wire and can't be stopped still comes out.** That's any command, or a picture on its last piece that's too short or too far gone to cut. It counts as sent, and not as withdrawn. So one old command can still arrive after its queue is emptied.
 - **A cut that's already due for a withdrawn command is still made.** Like any command's cut, it can push the picture's end into another queue's window.
 
-### Giving each camera its own window
+## Giving each camera its own window
 A bulk queue's *turn* is an unbroken run of windows that each open its gate or are protected. A frame that would have to be cut for a protected window starts only if it's sure to end within its turn. Otherwise it waits for a turn with enough room, and if there's none, `offer` refuses it as `never_fits`. A queue whose gate is open in every unprotected window has a turn that never ends.
 
 Each of a turn's openings holds as many bytes as it has ticks left, less 24. There are three limits:
@@ -152,7 +230,7 @@ For example, take windows of 100 ticks for queue 0, 100 for queues 0 and 7, 100 
 
 If a picture does get stuck, `empty` on its queue withdraws it and frees the others. It's the queue of the last bulk transmission that `next` returned, which had bytes `left`.
 
-### Damage on the way
+## Damage on the way
 This damage is always caught, whatever the frame holds, and even if it was withdrawn:
 
 | Damage to a packet | What the receiver does | How that's known |
@@ -162,38 +240,28 @@ This damage is always caught, whatever the frame holds, and even if it was withd
 
 All other damage is left to chance. That includes four or more flips, flips in a longer frame, other padding, padding and flips in the same packet, and a packet that's cut short. The checksum misses about one random change in four billion to a command, and one in two billion to a piece, which has two right checksums. Those odds don't hold for a forgery, or for a frame that holds its own checksum just where its packet is cut short.
 
-### Counting lost frames
+**Commands that swap places on the way come out swapped,** with no fault, since their packets aren't numbered. A command or an uncut picture that arrives twice is delivered twice. If your cable can do either, put a number of your own in each frame.
+
+## Counting lost frames
 The receiver's `discarded` counts only the frames that it had begun to stitch, and then gave up. **It can stay 0 while pictures are lost,** so it doesn't show that the cable is sound. It leaves out any frame whose first or only packet was lost or damaged. It also includes pictures that were withdrawn partway, which the cable didn't lose.
 
 To learn the true loss, count the frames that come out of `receive`, as `:express` or `:bulk`. Subtract that from the frames that the port sent, which is the sum of `sent` over `report().queues`. Do it when no packet is on its way. For pictures alone, use just `:bulk` and the bulk queues. `sent` counts a frame once, however it was cut, and leaves out those that were dropped or withdrawn.
-
-## The demo
-`stet build demo/main.stet -o tmp/demo && tmp/demo` sends one second of a baggage sorter's traffic down a 100 Mb/s cable, through four differently configured ports. Commands come on a schedule, and emergency stops at any time.
-
-```text
-                   worst wait, in microseconds
-                   command       stop    picture       cuts     wasted     intact
-priority only        122.9      121.9     3231.4          0      0.00%  7787/7787
-gates                  0.0      120.8     3334.4          0      1.91%  7787/7787
-cuts                   6.6        7.5     3250.6        985      0.19%  7787/7787
-gates and cuts         0.0       11.5     3250.6        987      0.20%  7787/7787
-```
 
 ## Speed
 Picking a transmission looks at one frame in each of the eight queues, and at one precomputed row of the timetable, which it finds in at most eight reads. What the rest of a turn holds is precomputed too. If nothing can go, the port tries the next two changes of the gates, and then skips straight to the first opening or turn that's long enough. The same search tells it when a waiting command will need the wire. So `next` picks at most four times, however long the queues and the timetable are. Before that, it judges the oldest command in each queue that has deadlines, with one more search for each, and it makes at most one drop in a call.
 
 That search takes two hops past any number of equally short openings. If every opening is a little longer than the last, it takes a few dozen, and it never takes more than the frame has ticks.
 
-`stet build bench/main.stet -o tmp/bench && tmp/bench` times offering, sending and receiving together. On one core of a shared machine, a short frame took 80 to 130 ns depending on the run, and a full-size one about 240. A thousand windows, or a million frames in each queue, made little difference, and a million windows at most doubled it. A frame that passes up every opening but one took about 150 ns with 2 windows, and 250 to 350 with a thousand or a million. The timetable pays for that in advance: a million windows take a second or two to prepare, and about 1 GB if each is 12,500 ticks long.
+`stet build bench/main.stet -o tmp/bench && tmp/bench` times offering, sending and receiving together. On one core of a shared machine, a short frame took 75 to 100 ns, and a full-size one about 195. A thousand windows, or a million frames in each queue, made little difference, and a million windows about doubled it at worst. A frame that passes up every opening but one took about 120 ns with 2 windows, and about 200 with a thousand or a million. The timetable pays for that in advance: a million windows take 1 to 1.5 seconds to prepare, and about 1 GB if each is 12,500 ticks long.
 
-With a million commands stale together, a drop took about 50 ns. `promised_time` took under a second for a million windows, whether the bulk ones had 200 ticks or 200 million, so ask once and keep the answer.
+With a million commands stale together, a drop took 15 to 20 ns. `promised_time` took under half a second for a million windows, whether the bulk ones had 200 ticks or 200 million, so ask once and keep the answer.
 
 Emptying a queue of a million frames took about a microsecond. It copies at most one frame, which is a picture that it withdraws from the wire.
 
 ## Memory
 A port takes about 1.4 times `queue_bytes` for each queue that's opened, and allocates it all when it's made. That's 90 KiB each by default, and a program with two queues of 64 MiB took 184 MiB once they were full. A queue that no window opens takes no memory for frames, and nor does one that's never open for the 84 ticks of the shortest frame. Apart from its queues and its timetable, a port has three buffers of about `max_frame` bytes.
 
-## What's proved
+## What's proved, in full
 These hold for every timetable, and any order of calls. They're about the calls that return: it isn't proved that the port never panics.
 
 - **Protected windows.** No bulk transmission overlaps one, even with the gap that follows it. A frame's first transmission is wholly inside its own gate's opening, and an express frame is never cut.
@@ -217,7 +285,7 @@ These hold for every timetable, and any order of calls. They're about the calls 
 
 There are two gaps that several of those share:
 - **Only pictures are proved to make way for a command.** No proof limits how long other commands hold it up, even from a lower queue.
-- **The cable may lose packets, but is taken not to repeat or change them,** except in the rules on padding, a damaged header and the receiver. A command or an uncut picture that arrives twice is delivered twice.
+- **The cable may lose packets, but is taken not to change, repeat or reorder them,** except in the rules on padding, a damaged header and the receiver.
 
 **Checked on every call,** with a panic if it's false:
 - The timetable finds the right window for a tick, and an opening for each command that it can carry.
@@ -237,4 +305,4 @@ There are two gaps that several of those share:
 - Constant time, beyond the limits on lookups and picks above. test/constant_time.stet fails if 20,000 queued frames, or 20,000 windows in a cycle or in one turn, make a transmission ten times as slow as 8 do. So it does if 20,000 stale commands or windows slow a drop that much, or if 20,000 frames slow an emptying.
 - How much memory a port takes (test/memory.stet).
 
-The port is compared with a plain one that steps through every tick (tests/model.tests).
+tests/drawn_runs.tests compares the port with a plain one that steps through every tick, on drawn timetables and traffic.
