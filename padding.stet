@@ -84,6 +84,8 @@ proof fn zero_shifts_mask(earlier: [u8], padded: [u8]) {
   crc.register_after_prefix(~u32(0), polynomial, frame, frame.size - 1, frame.size - 1)
   spec sum = crc.crc32_of(0, frame[..frame.size - 1])
   spec check = padded[..padded.size - 1].load_le32(end)
+
+  // The frame is a byte longer, so its CRC-32 takes one more step.
   prove crc.crc32_of(0, frame) == ~Crc.shift_bits(~sum ^ u32(padded[end]), polynomial, 8)
   byte_joins_frame(sum, check)
 }

@@ -30,8 +30,6 @@ fn Port.pick(self, gates: Gates) -> Transmission? {
     if @room_needed(gate) is some(ticks) and @is_bulk(gate) {
       if command_at < @now + shortest_of(ticks) { @is_held(gate, ticks, @now) }
     }
-  } by {
-    command_is_due(self, command_at, @now, @now + shortest_of(@room_needed(gate) else 0))
   }
 
   prove every queue: Queue {

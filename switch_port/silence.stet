@@ -219,10 +219,6 @@ proof fn stays_held(egress: Port, gate: Gate, ticks: Int, from: Int, to: Int) {
   }
 }
 
-proof fn command_is_due(egress: Port, due: Int, from: Int, to: Int) {
-  claim if from <= due < to and not egress.is_clear(due, due + 1) { not egress.is_clear(from, to) }
-}
-
 // A bulk frame that has no room before `start` can't go before `due` either, unless a piece of it
 // would be over by then.
 proof fn waits_for_room(egress: Port, gates: Gates, gate: Gate, ticks: Int, start: Int, due: Int) {
