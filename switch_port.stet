@@ -56,6 +56,10 @@ pub fn Transmission.end(self) -> Int {
 type Wire = free | sending(Transmission) | withdrawn(Transmission)
 
 fn Port.on_wire(self) -> Transmission? {
+  // Other claims call this, so these keep a slip in it from changing what they say.
+  claim (result is none) == (@wire is :free)
+  claim if result is some(sent) { @wire == :sending(sent) or @wire == :withdrawn(sent) }
+
   match @wire {
     :free => none
     :sending(transmission) | :withdrawn(transmission) => transmission
